@@ -1,0 +1,72 @@
+// A drawing is a list of colored lines in the sky.
+import ./vector { Vector }
+
+// The part of the sky that can be drawn on. It starts above the rooftops.
+pub const sky_half_width = 1200
+pub const sky_bottom = 130
+pub const sky_top = 1500
+
+// This keeps a drawing small enough to send in a link, and to animate.
+pub const max_spots = 4000
+
+pub table Ink | label: Str | color: Literal {
+  gold        | "Gold"     | "#ffc247"
+  red         | "Red"      | "#ff5340"
+  pink        | "Pink"     | "#ff6fc0"
+  violet      | "Violet"   | "#a97dff"
+  blue        | "Blue"     | "#4db5ff"
+  green       | "Green"    | "#6fe865"
+  silver      | "Silver"   | "#e6eeff"
+}
+
+pub type Across = Int where -sky_half_width <= it <= sky_half_width
+pub type Height = Int where sky_bottom <= it <= sky_top
+
+// A place that can be drawn on. Its numbers are whole, so that a link gives back the same picture.
+pub data Spot { x: Across, y: Height }
+
+pub fn Spot.nearest(point: Vector) -> Spot {
+  Spot {
+    x: point.x.round().to_int_clamped(-sky_half_width, sky_half_width),
+    y: point.y.round().to_int_clamped(sky_bottom, sky_top),
+  }
+}
+
+pub fn Spot.point(self) -> Vector { Vector { x: F64(@x), y: F64(@y) } }
+
+// A line through some spots. With only one, it's a dot.
+pub data Stroke { ink: Ink, spots: List<Spot> } where spots.size > 0
+
+pub fn length_through(spots: [Spot]) -> F64 {
+  var total = 0.0
+  for i in 1..spots.size { total += spots[i - 1].point().distance_to(spots[i].point()) }
+
+  total
+}
+
+pub fn Stroke.distance_to(self, point: Vector) -> F64 {
+  var nearest = point.distance_to(@spots[0].point())
+  for i in 1..@spots.size {
+    nearest = min(nearest, point.distance_to_segment(@spots[i - 1].point(), @spots[i].point()))
+  }
+
+  nearest
+}
+
+fn spot_count(strokes: [Stroke]) -> Int { strokes.sum(stroke => stroke.spots.size) }
+
+pub type Drawing { pub readonly strokes: List<Stroke> }
+  claim spot_count(@strokes) <= max_spots
+
+pub fn Drawing.new() -> Drawing { Drawing { strokes: [] } }
+
+// This is none if the strokes are more than a drawing can hold.
+pub fn Drawing.of(take strokes: List<Stroke>) -> Drawing? {
+  claim (result is none) == (spot_count(strokes) > max_spots)
+  claim if result is some(drawing) { drawing.strokes == strokes }
+
+  if spot_count(strokes) > max_spots { return none }
+  Drawing { strokes }
+}
+
+pub fn Drawing.is_empty(self) -> Bool { @strokes.is_empty() }

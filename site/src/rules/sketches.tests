@@ -1,0 +1,20 @@
+// Helpers that make drawings for the tests.
+import ./drawing { Drawing, Ink, Spot, Stroke }
+
+pub fn line(ink: Ink, places: [(Int, Int)]) -> Stroke {
+  Stroke { ink, spots: places.map(((x, y)) => Spot { x, y }) }
+}
+
+pub fn drawing_of(strokes: [Stroke]) -> Drawing {
+  Drawing.of(strokes) else panic("the test's drawing is too large")
+}
+
+// As large a drawing as there can be, of long lines that cross the whole sky.
+pub fn largest_scribble() -> Drawing {
+  drawing_of(List.filled_by(400, i => {
+    line(Ink.all[i % 7], List.filled_by(10, j => {
+      n = i * 10 + j
+      (n * n * 37 % 2401 - 1200, 130 + n * 7919 % 1371)
+    }))
+  }))
+}

@@ -1,0 +1,70 @@
+// Deals the dots out into groups, one for each rocket. Any suggestion may be passed in, since the
+// rules that a group has to keep are enforced here.
+import ./sampling { Dot }
+
+pub const lowest_limit = 20
+pub const highest_limit = 200
+
+// The most sparks that one rocket may carry.
+pub type SparkLimit = Int where lowest_limit <= it <= highest_limit
+
+// No two dots of a group are further apart than this.
+pub const max_span = 360
+
+pub fn can_share_a_rocket(a: Dot, b: Dot) -> Bool {
+  (across, up) = (Int(a.spot.x) - b.spot.x, Int(a.spot.y) - b.spot.y)
+  a.ink == b.ink and across * across + up * up <= max_span * max_span
+}
+
+pub type Group { pub readonly dots: List<Dot> }
+  claim @dots.size > 0
+  claim every a in @dots {
+    every b in @dots { can_share_a_rocket(a, b) }
+  }
+
+// A dot, and the number of the cluster that's suggested for it.
+pub data Suggestion { dot: Dot, cluster: Int }
+
+// `clusters` suggests a cluster for each dot. A cluster that breaks a rule is cut into several
+// groups, and any other becomes one group.
+pub fn deal(dots: [Dot], clusters: [Int], limit: SparkLimit) -> List<Group> {
+  require clusters.size == dots.size
+  claim is_permutation(result.flat_map(group => group.dots), dots)
+  claim every group in result { group.dots.size <= limit }
+
+  var queue = List.filled_by(dots.size, i => Suggestion { dot: dots[i], cluster: clusters[i] })
+  prove queue.map(next => next.dot) == dots
+  queue.sort_by(next => next.cluster)
+  cut_into_groups(queue, limit)
+}
+
+fn cut_into_groups(queue: [Suggestion], limit: SparkLimit) -> List<Group> {
+  claim result.flat_map(group => group.dots) == queue.map(next => next.dot)
+  claim every group in result { group.dots.size <= limit }
+
+  var groups = List<Group>(), start = 0
+  while start < queue.size {
+    group = first_group(queue[start..], limit)
+    start += group.dots.size
+    groups.push(group)
+  }
+
+  groups
+}
+
+// Takes dots from the front of the queue for as long as they belong together.
+fn first_group(queue: [Suggestion], limit: SparkLimit) -> Group {
+  require queue.size > 0
+  claim result.dots.size <= min(limit, queue.size)
+  claim result.dots == queue[..result.dots.size].map(next => next.dot)
+
+  var dots: List<Dot> = [queue[0].dot]
+  while dots.size < min(limit, queue.size) {
+    next = queue[dots.size]
+    if next.cluster != queue[0].cluster { break }
+    if not dots.all(dot => can_share_a_rocket(dot, next.dot)) { break }
+    dots.push(next.dot)
+  }
+
+  Group { dots }
+}

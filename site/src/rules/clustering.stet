@@ -1,0 +1,139 @@
+// Suggests which dots should share a rocket. This only has to make the groups look good, since
+// grouping.stet enforces the rules on whatever it suggests.
+import math { pi }
+import ./drawing { Ink }
+import ./grouping { SparkLimit, can_share_a_rocket }
+import ./sampling { Dot }
+import ./vector { Vector }
+
+const cut_directions = 6
+const settling_rounds = 6
+
+// A cut is judged by the sum of squared distances from each dot to the middle of its side. One
+// that needs an extra rocket has to lower that sum by this much.
+const rocket_price = 400_000.0
+
+// A dot, with its position in the list that's being clustered.
+data Member { index: Int, dot: Dot, point: Vector }
+
+type Cluster = List<Member>
+
+// Returns the number of a cluster for each dot.
+pub fn suggest(dots: [Dot], limit: SparkLimit) -> List<Int> {
+  claim result.size == dots.size
+
+  everyone = List.filled_by(dots.size, index => {
+    Member { index, dot: dots[index], point: dots[index].spot.point() }
+  })
+
+  var numbers = List.filled(dots.size, 0), count = 0
+  for ink in Ink.all {
+    var clusters = split_until_small(everyone.filter(member => member.dot.ink == ink), limit)
+    for _ in 0..settling_rounds { settle(edit clusters, limit) }
+    for cluster in merge_neighbors(clusters, limit) {
+      for member in cluster { numbers[member.index] = count }
+      count += 1
+    }
+  }
+
+  numbers
+}
+
+fn split_until_small(take members: Cluster, limit: SparkLimit) -> List<Cluster> {
+  var small = List<Cluster>(), waiting: List<Cluster> = [members]
+  while waiting.pop() is some(cluster) {
+    if cluster.is_empty() { continue }
+    if cluster.size <= limit and are_compatible(cluster, cluster) {
+      small.push(cluster)
+    } else {
+      cut = best_cut(cluster, limit)
+      waiting.push(copy cut.members[..cut.at])
+      waiting.push(copy cut.members[cut.at..])
+    }
+  }
+
+  small
+}
+
+fn are_compatible(some_members: [Member], others: [Member]) -> Bool {
+  some_members.all(a => others.all(b => can_share_a_rocket(a.dot, b.dot)))
+}
+
+// A straight cut through a cluster, which has the members before `at` on one side.
+data Cut { members: Cluster, at: Int, cost: F64 }
+
+fn best_cut(cluster: [Member], limit: SparkLimit) -> Cut {
+  var best = cut_across(cluster, 0.0, limit)
+  for turn in 1..cut_directions {
+    cut = cut_across(cluster, pi * F64(turn) / F64(cut_directions), limit)
+    if cut.cost < best.cost { best = cut }
+  }
+
+  best
+}
+
+fn cut_across(cluster: [Member], angle: F64, limit: SparkLimit) -> Cut {
+  direction = Vector { x: angle.cos(), y: angle.sin() }
+  members = cluster.sorted_by(member => member.point.dot(direction).ordered_bits())
+  total = sum_of(members)
+  var before = Vector {}, best_at = 1, best_cost = F64.infinity()
+  for at in 1..members.size {
+    before += members[at - 1].point
+    cost = side_cost(before, at, limit) + side_cost(total - before, members.size - at, limit)
+    if cost < best_cost { (best_at, best_cost) = (at, cost) }
+  }
+
+  Cut { members, at: best_at, cost: best_cost }
+}
+
+// The squared distances to a side's middle add up to Σ|p|² - |Σp|²/n. The first term is the same
+// for every cut, so it's left out.
+fn side_cost(sum: Vector, count: Int, limit: SparkLimit) -> F64 {
+  rocket_price * F64(count.ceil_div(limit)) - sum.dot(sum) / F64(count)
+}
+
+fn sum_of(members: [Member]) -> Vector {
+  var sum = Vector {}
+  for member in members { sum += member.point }
+  sum
+}
+
+// Straight cuts leave some dots nearer to another cluster's middle, so move those that can go.
+fn settle(edit clusters: List<Cluster>, limit: SparkLimit) {
+  middles = clusters.map(cluster => sum_of(cluster) / F64(cluster.size))
+  for home in 0..clusters.size {
+    for i in reverse 0..clusters[home].size {
+      member = clusters[home][i]
+      nearest = nearest_to(member.point, middles)
+      if nearest == home or clusters[home].size == 1 { continue }
+      if clusters[nearest].size < limit and are_compatible([member], clusters[nearest]) {
+        _ = clusters[home].swap_remove(i)
+        clusters[nearest].push(member)
+      }
+    }
+  }
+}
+
+fn nearest_to(point: Vector, middles: [Vector]) -> Int {
+  var nearest = 0, least = F64.infinity()
+  for i, middle in middles {
+    distance = point.distance_to(middle)
+    if distance < least { (nearest, least) = (i, distance) }
+  }
+
+  nearest
+}
+
+// Joins clusters that one rocket could carry together.
+fn merge_neighbors(take clusters: List<Cluster>, limit: SparkLimit) -> List<Cluster> {
+  var merged = List<Cluster>()
+  for cluster in take clusters {
+    partner = merged.find_where(other => {
+      other.size + cluster.size <= limit and are_compatible(other, cluster)
+    })
+
+    if partner is some(at) { merged[at].append(cluster) } else { merged.push(cluster) }
+  }
+
+  merged
+}

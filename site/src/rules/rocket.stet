@@ -1,0 +1,87 @@
+// Builds the rocket that carries one group of dots.
+import ./drawing { Ink, Spot }
+import ./flight { Drag, Flight, aim, coincide }
+import ./grouping { Group }
+import ./noise { noise }
+import ./sampling { Dot }
+import ./vector { Vector }
+
+const barge_spacing = 150
+const rocket_drag = 0.9
+
+// Sparks get enough drag to have spent about 95% of their speed by the time that they arrive. That
+// is why the picture hangs.
+const braking = 3.1
+
+pub type Spark { pub readonly target: Dot, pub readonly flight: Flight }
+  // It's on its dot as the countdown ends.
+  claim coincide(@flight.position(0.0), @target.spot.point())
+
+// When a rocket leaves its barge, and when it bursts.
+pub data Cue { lift: F64, burst: F64 } where -10.0 <= lift and lift + 1.0 <= burst <= -0.5
+
+pub type Rocket {
+  pub readonly ink: Ink,
+  pub readonly cue: Cue,
+  pub readonly ascent: Flight,
+  pub readonly burst_spot: Spot,
+  pub readonly sparks: List<Spark>,
+}
+  // It leaves the water on cue, and is at its bursting point when it bursts.
+  claim @ascent.origin.y == 0.0 and @ascent.start == @cue.lift
+  claim coincide(@ascent.position(@cue.burst), @burst_spot.point())
+  // Its sparks all start from there, at that moment, and have the color of their dots.
+  claim every spark in @sparks {
+    spark.flight.origin == @burst_spot.point() and spark.flight.start == @cue.burst
+  }
+  claim every spark in @sparks { spark.target.ink == @ink }
+
+pub fn Rocket.new(group: Group, cue: Cue) -> Rocket {
+  claim result.targets() == group.dots
+  claim identical(result.cue, cue)
+
+  burst_spot = bursting_point(group.dots)
+  ascent = aim(barge_below(burst_spot), burst_spot.point(), rocket_drag, cue.lift, cue.burst)
+  sparks = group.dots.map(target => {
+    drag = spark_drag(target.spot, -cue.burst)
+    Spark { target, flight: aim(burst_spot.point(), target.spot.point(), drag, cue.burst, 0.0) }
+  })
+
+  Rocket { ink: group.dots[0].ink, cue, ascent, burst_spot, sparks }
+}
+
+pub fn Rocket.targets(self) -> List<Dot> { @sparks.map(spark => spark.target) }
+
+// A round group bursts from its middle. A thin one would then be a mere streak, so it bursts from
+// one side, and opens like a fan.
+fn bursting_point(dots: [Dot]) -> Spot {
+  count = F64(dots.size)
+  middle = Vector {
+    x: dots.sum(dot => F64(dot.spot.x)) / count,
+    y: dots.sum(dot => F64(dot.spot.y)) / count,
+  }
+
+  offsets = dots.map(dot => dot.spot.point() - middle)
+  angle = offsets.sum(it => 2.0 * it.x * it.y).atan2(offsets.sum(it => it.x * it.x - it.y * it.y))
+  lengthwise = Vector { x: (angle / 2.0).cos(), y: (angle / 2.0).sin() }
+  below = Vector { x: lengthwise.y, y: -lengthwise.x }
+  Spot.nearest(middle + below * (0.8 * (spread(offsets, lengthwise) - spread(offsets, below))))
+}
+
+// The standard deviation of the offsets in one direction.
+fn spread(offsets: [Vector], direction: Vector) -> F64 {
+  (offsets.sum(offset => offset.dot(direction).powi(2)) / F64(offsets.size)).sqrt()
+}
+
+// The barges are moored in a row. A rocket comes from one that's a little nearer the middle than
+// it's going, so that the rockets fan out.
+fn barge_below(spot: Spot) -> Vector {
+  mooring = (spot.x * 4 / 5 + barge_spacing / 2).floor_div(barge_spacing)
+  Vector { x: F64(mooring * barge_spacing), y: 0.0 }
+}
+
+// No two sparks are quite alike, so afterward they sink at different speeds, and the lines fray.
+fn spark_drag(spot: Spot, flight_time: F64) -> Drag {
+  typical = (braking / flight_time).clamp(1.3, 2.8)
+  typical * (0.75 + 0.5 * noise(spot.x, salt: spot.y))
+}

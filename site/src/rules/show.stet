@@ -1,0 +1,86 @@
+// Turns a drawing into a timed show.
+import ./clustering
+import ./drawing { Drawing }
+import ./grouping { Group, SparkLimit, can_share_a_rocket, deal }
+import ./noise { noise }
+import ./rocket { Cue, Rocket }
+import ./sampling { Dot, sample }
+
+// The other columns are in milliseconds: how long a rocket climbs, and how long before zero the
+// first and the last ones burst.
+pub table Countdown | seconds: Int | climb: Int | first_burst: Int | last_burst: Int {
+  three             | 3            | 1300       | 1650             | 950
+  five              | 5            | 2100       | 2700             | 1100
+  ten               | 10           | 3200       | 3800             | 1300
+}
+
+pub data Settings { limit: SparkLimit = 90, countdown: Countdown = :five }
+
+pub type Show { pub readonly settings: Settings, pub readonly rockets: List<Rocket> }
+  // No rocket is empty, or over its limit.
+  claim every rocket in @rockets { 1 <= rocket.sparks.size <= @settings.limit }
+  // A rocket's sparks are bound for dots of one color that are near each other.
+  claim every rocket in @rockets {
+    every a in rocket.targets() {
+      every b in rocket.targets() { can_share_a_rocket(a, b) }
+    }
+  }
+  // Every rocket lifts and bursts while the countdown is running.
+  claim every rocket in @rockets {
+    -F64(@settings.countdown.seconds) <= rocket.cue.lift < rocket.cue.burst < 0.0
+  }
+
+pub fn Show.new(drawing: Drawing, settings: Settings) -> Show {
+  // Each dot gets exactly one spark, and there are no other sparks.
+  claim is_permutation(result.rockets.flat_map(rocket => rocket.targets()), sample(drawing))
+  claim result.settings == settings
+
+  dots = sample(drawing)
+  groups = deal(dots, clustering.suggest(dots, settings.limit), settings.limit)
+  in_order = groups.sorted_by(firing_rank)
+  proof reordering_keeps_the_dots(in_order, groups)
+  var rockets = List<Rocket>()
+  for turn, group in in_order {
+    invariant rockets.flat_map(it => it.targets()) == in_order[..turn].flat_map(it => it.dots)
+
+    rockets.push(Rocket(group, cue_for(turn, groups.size, settings.countdown)))
+  }
+
+  Show { settings, rockets }
+}
+
+pub fn Show.spark_count(self) -> Int { @rockets.sum(rocket => rocket.sparks.size) }
+
+// The rockets go up in a scattered order, so that the picture isn't given away too soon.
+fn firing_rank(group: Group) -> u64 {
+  noise(group.dots[0].spot.y, salt: group.dots[0].spot.x).ordered_bits()
+}
+
+// The bursts come at an even pace.
+fn cue_for(turn: Int, count: Int, countdown: Countdown) -> Cue {
+  require 0 <= turn < count
+  claim -F64(countdown.seconds) <= result.lift
+
+  delay = (countdown.first_burst - countdown.last_burst) * turn / max(count - 1, 1)
+  burst = delay - countdown.first_burst
+  Cue { lift: F64(burst - countdown.climb) / 1000.0, burst: F64(burst) / 1000.0 }
+}
+
+proof fn reordering_keeps_the_dots(a: [Group], b: [Group]) {
+  require is_permutation(a, b)
+  claim is_permutation(a.flat_map(it => it.dots), b.flat_map(it => it.dots))
+
+  prove every dot: Dot {
+    a.flat_map(it => it.dots).count_of(dot) == b.flat_map(it => it.dots).count_of(dot)
+  } by {
+    counts_add_up(a, dot)
+    counts_add_up(b, dot)
+    permutation_sum(a, b, it => it.dots.count_of(dot))
+  }
+}
+
+proof fn counts_add_up(groups: [Group], dot: Dot) {
+  claim groups.flat_map(it => it.dots).count_of(dot) == groups.sum(it => it.dots.count_of(dot))
+
+  if groups.size > 0 { counts_add_up(groups[..groups.size - 1], dot) }
+}

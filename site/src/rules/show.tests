@@ -1,0 +1,56 @@
+import ./drawing { Spot, Stroke }
+import ./sketches { drawing_of, largest_scribble, line }
+import ./vector { Vector }
+
+fn show_of(strokes: [Stroke], limit: SparkLimit = 90, countdown: Countdown = :five) -> Show {
+  Show(drawing_of(strokes), Settings { limit, countdown })
+}
+
+// The spots that the sparks are at as the countdown ends, in order.
+fn spots_at_zero(show: Show) -> List<(Int, Int)> {
+  sparks = show.rockets.flat_map(rocket => rocket.sparks)
+  spots = sparks.map(spark => Spot.nearest(spark.flight.position(0.0)))
+  spots.map(spot => (Int(spot.x), Int(spot.y))).sorted()
+}
+
+expect show_of([]).rockets.is_empty()
+
+test "at zero there's one spark on each dot of a line" {
+  show = show_of([line(:red, [(0, 200), (413, 200)])], limit: 20, countdown: each(Countdown.all))
+  expect show.rockets.size == 3 and show.spark_count() == 60
+  expect spots_at_zero(show) == List.filled_by(60, i => (7 * i, 200))
+}
+
+test "the bursts are spread evenly, and each rocket climbs for the same time" {
+  show = show_of([line(:red, [(0, 200), (413, 200)])], limit: 20)
+  expect show.rockets.map(rocket => (rocket.cue.lift, rocket.cue.burst))
+    == [(-4.8, -2.7), (-4.0, -1.9), (-3.2, -1.1)]
+}
+
+test "a square bursts from its middle, and a level line from below" {
+  square = line(:blue, [(300, 400), (440, 400), (440, 540), (300, 540), (300, 400)])
+  rocket = show_of([square]).rockets[0]
+  expect rocket.burst_spot == Spot { x: 370, y: 470 }
+  expect rocket.ascent.origin == Vector { x: 300.0, y: 0.0 }
+
+  // Its 21 dots have a standard deviation of 42.4, and 0.8 of that is 34.
+  level = line(:blue, [(-70, 400), (70, 400)])
+  expect show_of([level]).rockets[0].burst_spot == Spot { x: 0, y: 366 }
+}
+
+test "the picture hangs at zero, and then droops" (stroke: Stroke, settings: Settings) {
+  for rocket in Show(drawing_of([stroke]), settings).rockets {
+    for spark in rocket.sparks {
+      dot = spark.target.spot.point()
+      expect spark.flight.position(0.05).distance_to(dot) < 7.0
+      expect spark.flight.position(6.0).y < dot.y - 20.0
+    }
+  }
+}
+
+test "the largest drawing makes a show" {
+  set_time_limit(120s)
+  show = Show(largest_scribble(), Settings { limit: each(20, 200) })
+  dots = sample(largest_scribble())
+  expect spots_at_zero(show) == dots.map(dot => (Int(dot.spot.x), Int(dot.spot.y))).sorted()
+}

@@ -1,0 +1,55 @@
+// Fits the sky to the window. A wide window shows more to the sides, and a tall one more above.
+import ./drawing { Drawing, Spot, sky_bottom, sky_half_width, sky_top }
+import ./vector { Vector }
+
+// Every window shows at least this much of the sky.
+const core_half_width = 390
+const core_top = 800
+
+// These are in pixels. Nothing can be drawn under the top bar, or right at the window's edge.
+const top_margin = 68.0
+const side_margin = 12.0
+
+// `shore` is how far down the window the water starts, and `scale` is in pixels for each unit.
+pub data Camera { width: F64, height: F64, shore: F64, scale: F64 }
+
+// It steps back far enough to show all of a drawing, even one that was made in another window.
+pub fn Camera.new(window_width: Int, window_height: Int, drawing: Drawing) -> Camera {
+  (width, height) = (F64(max(window_width, 100)), F64(max(window_height, 200)))
+  shore = height - water_depth(width, height)
+  spots = drawing.strokes.flat_map(stroke => stroke.spots)
+  half_width = max(core_half_width, spots.map(spot => Int(spot.x).abs()).max() else 0)
+  top = max(core_top, spots.map(spot => Int(spot.y)).max() else 0)
+  scale = min((width / 2.0 - side_margin) / F64(half_width), (shore - top_margin) / F64(top))
+  Camera { width, height, shore, scale }
+}
+
+// The controls float on the water, and take more rows in a narrow window.
+fn water_depth(width: F64, height: F64) -> F64 {
+  (height * (if width < 760.0 { 0.21 } else { 0.16 })).clamp(64.0, 180.0).round()
+}
+
+pub fn Camera.to_screen(self, point: Vector) -> Vector {
+  Vector { x: @width / 2.0 + point.x * @scale, y: @shore - point.y * @scale }
+}
+
+pub fn Camera.to_sky(self, pixel: Vector) -> Vector {
+  Vector { x: (pixel.x - @width / 2.0) / @scale, y: (@shore - pixel.y) / @scale }
+}
+
+// The part of the sky that can be drawn on in this window.
+pub data Frame { half_width: F64, bottom: F64, top: F64 }
+
+// Whatever is drawn inside the frame is already in view, so the camera never jumps under the pen.
+pub fn Camera.frame(self) -> Frame {
+  corner = @to_sky(Vector { x: @width - side_margin, y: top_margin })
+  Frame {
+    half_width: min((corner.x + 1e-9).floor(), F64(sky_half_width)),
+    bottom: F64(sky_bottom),
+    top: min((corner.y + 1e-9).floor(), F64(sky_top)),
+  }
+}
+
+pub fn Frame.nearest_spot(self, point: Vector) -> Spot {
+  Spot.nearest(Vector { x: point.x.clamp(-@half_width, @half_width), y: min(point.y, @top) })
+}

@@ -1,0 +1,16 @@
+// The window's size, which the sky fills.
+import browser
+
+pub var size = Window.size()
+pub var pixel_ratio = sharpness()
+
+task follow_window {
+  loop {
+    await Window.wait_for(["resize"])
+    @size = Window.size()
+    @pixel_ratio = sharpness()
+  }
+}
+
+// More than two pixels to a point would cost frames, and sparks would look no better.
+fn sharpness() -> F64 { window.device_pixel_ratio.clamp(1.0, 2.0) }

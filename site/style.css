@@ -15,3 +15,87 @@ html, body {
   height: 100%;
   touch-action: none;
 }
+
+:root {
+  --radius: 12px;
+  --font-heading: "Iowan Old Style", "Palatino Linotype", Palatino, Georgia, serif;
+  --glass: rgb(14 15 36 / 0.8);
+  --glass-edge: 1px solid rgb(255 255 255 / 0.11);
+}
+
+#sky.tool-pen { cursor: crosshair }
+#sky.tool-eraser { cursor: cell }
+
+/* The top bar */
+
+.top-bar {
+  position: fixed;
+  inset: 0 0 auto;
+  display: flex;
+  align-items: center;
+  gap: 4px;
+  height: 58px;
+  padding: 0 14px 0 22px;
+  user-select: none;
+
+  h1 {
+    margin: 0 auto 0 0;
+    font-size: 1.35rem;
+    font-weight: 500;
+    line-height: 1.05;
+    white-space: nowrap;
+  }
+
+  em { color: var(--primary-text) }
+}
+
+/* The dock, which lets the pointer through to the sky wherever it has no panel */
+
+.dock {
+  position: fixed;
+  inset: auto 10px max(14px, env(safe-area-inset-bottom));
+  display: grid;
+  justify-items: center;
+  gap: 8px;
+  pointer-events: none;
+  user-select: none;
+}
+
+.panel {
+  display: flex;
+  align-items: center;
+  gap: 6px 16px;
+  max-width: 100%;
+  padding: 8px;
+  border: var(--glass-edge);
+  border-radius: 18px;
+  background: var(--glass);
+  box-shadow: 0 8px 30px rgb(0 0 0 / 0.4);
+  pointer-events: auto;
+}
+
+.tools, .inks { display: flex; align-items: center; gap: 2px }
+
+.tools button {
+  flex-direction: column;
+  gap: 3px;
+  width: 58px;
+  height: 50px;
+  padding: 0;
+  font-size: 0.72rem;
+
+  svg { width: 18px; height: 18px }
+}
+
+.panel .ghost[aria-pressed="true"] { background: rgb(255 255 255 / 0.13); color: white }
+
+.swatch {
+  width: 32px;
+  height: 32px;
+  padding: 5px;
+  border: 2px solid transparent;
+  border-radius: 50%;
+  background: currentColor content-box;
+
+  &[aria-pressed="true"] { padding: 3px; border-color: currentColor; box-shadow: 0 0 14px -3px }
+}

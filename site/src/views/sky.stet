@@ -1,25 +1,71 @@
-// The canvas, which is painted again whenever something on it changes.
+// The canvas, which hears the pointer, and is painted again whenever something on it changes.
 import browser
 import ../paint/layers { Layers }
+import ../paint/sketch
 import ../rules/camera { Camera }
-import ../rules/drawing { Drawing }
+import ../rules/drawing { Spot }
+import ../rules/vector { Vector }
+import ../state/studio
 import ../state/viewport
 
-live camera = Camera(viewport.size.0, viewport.size.1, Drawing())
+live camera = Camera(viewport.size.0, viewport.size.1, studio.drawing)
+
+var layers: Layers? = none
+
+// The pointer that began the gesture. Any other, such as a resting palm, is ignored.
+var holder = 0
 
 pub view Sky() {
-  var layers: Layers? = none
-
   task fit {
     restart on @camera, viewport.pixel_ratio
 
     await next_draw()
-    canvas = document.element("canvas#sky")
-    @layers = Layers.of(canvas, @camera, viewport.pixel_ratio)
-    if @layers is some(layers) {
-      layers.paint(0.0, _ => {})
-    }
+    @layers = Layers.of(document.element("canvas#sky"), @camera, viewport.pixel_ratio)
+    paint()
   }
 
-  <canvas id="sky" role="img" aria-label="The night sky"></canvas>
+  task repaint {
+    restart on studio.strokes, studio.hover, studio.tool
+
+    _ = await Window.next_frame()
+    paint()
+  }
+
+  <canvas
+    id="sky"
+    class="tool-{studio.tool.name}"
+    role="img"
+    aria-label="The night sky, with {studio.drawing.strokes.size.with_noun("line", "lines")}"
+    on.pointerdown={press(event)}
+    on.pointermove={move(event)}
+    on.pointerup={if event.id == @holder { studio.release() }}
+    on.pointercancel={if event.id == @holder { studio.cancel_gesture() }}
+    on.pointerleave={studio.hover_over(none)}
+  ></canvas>
+}
+
+fn press(event: PointerEvent) {
+  if event.button != 0 or (studio.gesture is not none and event.id != @holder) { return }
+  @holder = event.id
+  studio.press(spot_under(event))
+}
+
+fn move(event: PointerEvent) {
+  if event.id == @holder { studio.drag(spot_under(event)) }
+  if not event.touch { studio.hover_over(spot_under(event)) }
+}
+
+fn spot_under(event: PointerEvent) -> Spot {
+  @camera.frame().nearest_spot(@camera.to_sky(Vector { x: event.x, y: event.y }))
+}
+
+fn paint() {
+  if @layers is some(layers) { paint_studio(layers) }
+}
+
+fn paint_studio(target: Layers) {
+  target.paint(0.0, pen => sketch.paint_lines(pen, studio.strokes, 1.0))
+  if studio.tool == :eraser and studio.hover is some(spot) {
+    sketch.paint_eraser(target.overlay(), spot)
+  }
 }

@@ -1,0 +1,37 @@
+// What the pointer does between being pressed and being let go. The drawing itself isn't changed
+// until then, so a gesture that's interrupted leaves no trace.
+import ./drawing { Drawing, Ink, Spot, Stroke }
+import ./smoothing { simplify }
+
+const jitter = 1.5
+pub const eraser_radius = 14.0
+
+pub type Gesture = inking(line: Stroke) | erasing(at: Spot, spared: List<Stroke>)
+
+pub fn Gesture.pen(ink: Ink, spot: Spot) -> Gesture { :inking(Stroke { ink, spots: [spot] }) }
+
+pub fn Gesture.eraser(drawing: Drawing, spot: Spot) -> Gesture {
+  :erasing(spot, untouched(drawing.strokes, spot, spot))
+}
+
+pub fn Gesture.moved_to(self, spot: Spot) -> Gesture {
+  match self {
+    :inking(line) => :inking(Stroke { ink: line.ink, spots: line.spots + [spot] })
+    :erasing(at, spared) => :erasing(spot, untouched(spared, at, spot))
+  }
+}
+
+// The strokes that the drawing would have if the gesture ended now.
+pub fn Gesture.outcome(self, drawing: Drawing) -> List<Stroke> {
+  match self {
+    :inking(line) => drawing.strokes + [Stroke { ..line, spots: simplify(line.spots, jitter) }]
+    :erasing(_, spared) => spared
+  }
+}
+
+// A quick swipe jumps a long way between two events, so the whole of its path is rubbed.
+fn untouched(strokes: [Stroke], from: Spot, to: Spot) -> List<Stroke> {
+  steps = 1 + (2.0 * from.point().distance_to(to.point()) / eraser_radius).to_int_clamped(0, 500)
+  path = List.filled_by(steps + 1, i => from.point().toward(to.point(), F64(i) / F64(steps)))
+  strokes.filter(stroke => path.all(point => stroke.distance_to(point) > eraser_radius))
+}

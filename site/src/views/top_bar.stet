@@ -1,0 +1,25 @@
+import icons { Icon }
+import ../state/studio
+
+pub view TopBar() {
+  <header class="top-bar">
+    <h1>"Fireworks " <em>"on the Count"</em></h1>
+    <IconButton label="Undo" disabled={not studio.history.can_undo()} on.click={studio.undo()}>
+      <Icon name={icons.undo_2}/>
+    </IconButton>
+    <IconButton label="Redo" disabled={not studio.history.can_redo()} on.click={studio.redo()}>
+      <Icon name={icons.redo_2}/>
+    </IconButton>
+    <IconButton
+      label="Clear the sky"
+      disabled={studio.drawing.is_empty()}
+      on.click={studio.clear()}
+    >
+      <Icon name={icons.trash_2}/>
+    </IconButton>
+  </header>
+}
+
+pub view IconButton(label: Str, children: view(), ...button) {
+  <button class="ghost icon" aria-label={label} data-tip={label} ...>children()</button>
+}

@@ -62,3 +62,15 @@ test "a second finger doesn't disturb the first one's line" {
   tab.finger_up()
   expect has_lines(tab, 1) and is_lit(tab, 0, 400) and not is_lit(tab, 0, 600)
 }
+
+test "an example replaces the picture, and Undo brings that back" {
+  tab = open_empty_sky()
+  drag_through(tab, [(-600, 400), (-500, 400)])
+  tab.click("Examples")
+  tab.click("Spiky durian")
+
+  // This is the tip of its topmost spike.
+  expect is_lit(tab, 0, 599) and not is_lit(tab, -550, 400)
+  tab.click("Undo")
+  expect has_lines(tab, 1) and is_lit(tab, -550, 400)
+}

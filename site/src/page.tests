@@ -11,7 +11,11 @@ pub fn open_page(address: Str = "/", browser: Str = "tab") -> BrowserTab {
   tab
 }
 
-pub fn open_empty_sky() -> BrowserTab { open_page() }
+pub fn open_empty_sky() -> BrowserTab {
+  tab = open_page()
+  tab.click("Clear the sky")
+  tab
+}
 
 pub fn point_at(tab: BrowserTab, x: Int, y: Int) { tab.point_at(sky(), F64(700 + x), F64(868 - y)) }
 

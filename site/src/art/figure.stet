@@ -101,6 +101,6 @@ pub fn Figure.placed(self, at: Vector, frame: Frame) -> List<Stroke> {
 
 pub fn Figure.strokes(self) -> List<Stroke> {
   @curves.map(curve => {
-    Stroke { ink: curve.ink, spots: simplify(curve.points.map(point => Spot.nearest(point)), 0.8) }
+    Stroke { ink: curve.ink, spots: simplify(curve.points.map(point => Spot.nearest(point)), 0.6) }
   })
 }

@@ -1,12 +1,13 @@
 // The picture that's being made, and the tools that change it.
 import extra/undo
 import widgets/toasts
+import ../art/examples { Example }
 import ../rules/drawing { Drawing, Ink, Spot, Stroke }
 import ../rules/gesture { Gesture }
 
 pub type Tool = pen | eraser
 
-pub var drawing = Drawing()
+pub var drawing = Example.birthday.drawing()
 pub var history = undo.History<Drawing>.new(max_steps: 200)
 pub var tool = Tool.pen
 pub var ink = Ink.gold
@@ -44,6 +45,7 @@ pub fn release() {
 pub fn cancel_gesture() { @gesture = none }
 
 pub fn clear() { redraw([]) }
+pub fn open_example(example: Example) { redraw(example.drawing().strokes) }
 
 // In the middle of a gesture, the thing to take back is that gesture.
 pub fn undo() {

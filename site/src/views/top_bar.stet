@@ -1,4 +1,6 @@
 import icons { Icon }
+import widgets/menus
+import ../art/examples { Example }
 import ../state/studio
 
 pub view TopBar() {
@@ -17,6 +19,14 @@ pub view TopBar() {
     >
       <Icon name={icons.trash_2}/>
     </IconButton>
+    <menus.Menu class="ghost" aria-label="Examples">
+      view label() {
+        <Icon name={icons.images}/><span class="wide-only">"Examples"</span>
+      }
+      for example in Example.all {
+        <menus.MenuItem on.click={studio.open_example(example)}>{example.label}</menus.MenuItem>
+      }
+    </menus.Menu>
   </header>
 }
 

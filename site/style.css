@@ -25,6 +25,7 @@ html, body {
 
 #sky.tool-pen { cursor: crosshair }
 #sky.tool-eraser { cursor: cell }
+#sky.watching { cursor: default }
 
 /* The top bar */
 
@@ -98,4 +99,69 @@ html, body {
   background: currentColor content-box;
 
   &[aria-pressed="true"] { padding: 3px; border-color: currentColor; box-shadow: 0 0 14px -3px }
+}
+
+.launch {
+  height: 50px;
+  padding-inline: 20px;
+  font-size: 1.05rem;
+  font-weight: 600;
+
+  &:enabled { background: #ffc247; color: #221500; box-shadow: 0 0 24px -6px #ffc247 }
+  &:enabled:hover { background: #ffd376 }
+}
+
+/* Watching a show */
+
+.count {
+  position: fixed;
+  inset: 3vh auto auto 4vw;
+  font: 500 clamp(4rem, 17vmin, 10rem) / 1 var(--font-heading);
+  font-variant-numeric: lining-nums;
+  color: #fff3dc;
+  text-shadow: 0 0 0.3em rgb(255 194 71 / 0.55);
+  pointer-events: none;
+
+  span { display: block; animation: beat 1s ease-out both }
+}
+
+@keyframes beat {
+  from { scale: 1.2 }
+  to { opacity: 0.45 }
+}
+
+.dock .panel { transition: opacity 0.5s }
+.dock.resting .panel:not(:hover, :has(input:focus-visible)) { opacity: 0.3 }
+.transport { width: 720px; gap: 6px }
+
+.timeline {
+  flex: 1;
+  min-width: 110px;
+
+  input { display: block; width: 100%; margin: 8px 0 0 }
+
+  /* The thumb's middle stops short of each end of the track. */
+  .marks { position: relative; height: 16px; margin-inline: 8px }
+
+  button {
+    position: absolute;
+    translate: -50%;
+    padding: 0 8px 6px;
+    font-size: 0.72rem;
+    color: var(--primary-text);
+  }
+}
+
+.clock {
+  width: 4.9em;
+  padding-right: 6px;
+  font-size: 0.85rem;
+  font-variant-numeric: tabular-nums;
+  text-align: right;
+  white-space: nowrap;
+  color: var(--muted-foreground);
+}
+
+@media (prefers-reduced-motion: reduce) {
+  .count span { animation: none }
 }

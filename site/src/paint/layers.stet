@@ -58,7 +58,7 @@ pub fn Layers.paint(self, time: F64, shine: fn(CanvasRenderingContext2D)) {
   @screen.draw_image(@backdrop.canvas, 0, 0, @camera.width, @camera.height)
   @screen.global_composite_operation = :lighter
   @screen.draw_image(@light.canvas, 0, 0, @camera.width, @camera.shore)
-  @screen.global_alpha = 0.55
+  @screen.global_alpha = 0.65
   @screen.draw_image(@glows[1].canvas, 0, 0, @camera.width, @camera.shore)
   @reflect(time)
 }

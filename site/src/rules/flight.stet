@@ -2,7 +2,7 @@
 // seconds, and the countdown ends at time 0.
 import ./vector { Vector }
 
-pub const gravity = 42.0
+pub const gravity = 56.0
 
 // The share of its velocity that the air takes from a body, per second.
 pub type Drag = F64 where 0.4 <= it <= 4.0

@@ -2,7 +2,7 @@
 fn simulate_steps(flight: Flight, seconds: F64) -> Vector {
   steps = 4000
   step = seconds / F64(steps)
-  weight = Vector { y: -42.0 }
+  weight = Vector { y: -56.0 }
   var position = flight.origin, velocity = flight.velocity
   for _ in 0..steps {
     halfway = velocity + (weight - velocity * flight.drag) * (step / 2.0)
@@ -35,7 +35,7 @@ test "gravity and drag alone carry a body to its target, and on past it" (
 
 test "a body that's dropped settles to the speed at which drag balances gravity" {
   flight = Flight { origin: Vector {}, velocity: Vector {}, drag: 2.0, start: 0.0 }
-  expect (flight.position(20.0).y - flight.position(21.0).y).is_near(21.0, 1e-9)
+  expect (flight.position(20.0).y - flight.position(21.0).y).is_near(28.0, 1e-9)
 }
 
 test "aiming works at the ends of its ranges" {

@@ -9,10 +9,6 @@ import ./vector { Vector }
 const barge_spacing = 150
 const rocket_drag = 0.9
 
-// Sparks get enough drag to have spent about 95% of their speed by the time that they arrive. That
-// is why the picture hangs.
-const braking = 3.1
-
 pub type Spark { pub readonly target: Dot, pub readonly flight: Flight }
   // It's on its dot as the countdown ends.
   claim coincide(@flight.position(0.0), @target.spot.point())
@@ -43,7 +39,7 @@ pub fn Rocket.new(group: Group, cue: Cue) -> Rocket {
   burst_spot = bursting_point(group.dots)
   ascent = aim(barge_below(burst_spot), burst_spot.point(), rocket_drag, cue.lift, cue.burst)
   sparks = group.dots.map(target => {
-    drag = spark_drag(target.spot, -cue.burst)
+    drag = spark_drag(target.spot)
     Spark { target, flight: aim(burst_spot.point(), target.spot.point(), drag, cue.burst, 0.0) }
   })
 
@@ -80,8 +76,6 @@ fn barge_below(spot: Spot) -> Vector {
   Vector { x: F64(mooring * barge_spacing), y: 0.0 }
 }
 
-// No two sparks are quite alike, so afterward they sink at different speeds, and the lines fray.
-fn spark_drag(spot: Spot, flight_time: F64) -> Drag {
-  typical = (braking / flight_time).clamp(1.3, 2.8)
-  typical * (0.75 + 0.5 * noise(spot.x, salt: spot.y))
-}
+// Light sparks dart out and stop, while heavy ones arc over. So a burst is a blur until they all
+// meet the lines at zero, and afterward they sink at different speeds, and the lines fray.
+fn spark_drag(spot: Spot) -> Drag { 0.6 * 6.5.pow(noise(spot.x, salt: spot.y)) }

@@ -9,9 +9,9 @@ import ./sampling { Dot, sample }
 // The other columns are in milliseconds: how long a rocket climbs, and how long before zero the
 // first and the last ones burst.
 pub table Countdown | seconds: Int | climb: Int | first_burst: Int | last_burst: Int {
-  three             | 3            | 1300       | 1650             | 950
-  five              | 5            | 2100       | 2700             | 1100
-  ten               | 10           | 3200       | 3800             | 1300
+  three             | 3            | 1300       | 1600             | 800
+  five              | 5            | 2300       | 2400             | 800
+  ten               | 10           | 3200       | 3400             | 900
 }
 
 pub data Settings { limit: SparkLimit = 90, countdown: Countdown = :five }

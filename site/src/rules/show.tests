@@ -24,7 +24,7 @@ test "at zero there's one spark on each dot of a line" {
 test "the bursts are spread evenly, and each rocket climbs for the same time" {
   show = show_of([line(:red, [(0, 200), (413, 200)])], limit: 20)
   expect show.rockets.map(rocket => (rocket.cue.lift, rocket.cue.burst))
-    == [(-4.8, -2.7), (-4.0, -1.9), (-3.2, -1.1)]
+    == [(-4.7, -2.4), (-3.9, -1.6), (-3.1, -0.8)]
 }
 
 test "a square bursts from its middle, and a level line from below" {
@@ -42,7 +42,9 @@ test "the picture hangs at zero, and then droops" (stroke: Stroke, settings: Set
   for rocket in Show(drawing_of([stroke]), settings).rockets {
     for spark in rocket.sparks {
       dot = spark.target.spot.point()
-      expect spark.flight.position(0.05).distance_to(dot) < 7.0
+
+      // This is as far as the clock gets in the first third of a second.
+      expect spark.flight.position(0.019).distance_to(dot) < 7.0
       expect spark.flight.position(6.0).y < dot.y - 20.0
     }
   }

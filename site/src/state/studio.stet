@@ -4,10 +4,13 @@ import widgets/toasts
 import ../art/examples { Example }
 import ../rules/drawing { Drawing, Ink, Spot, Stroke }
 import ../rules/gesture { Gesture }
+import ../rules/show { Settings, Show }
+import ./theater
 
 pub type Tool = pen | eraser
 
 pub var drawing = Example.birthday.drawing()
+pub var settings = Settings {}
 pub var history = undo.History<Drawing>.new(max_steps: 200)
 pub var tool = Tool.pen
 pub var ink = Ink.gold
@@ -18,6 +21,13 @@ pub var hover: Spot? = none
 
 // The lines to show, which include what a gesture has done so far.
 pub live strokes = @gesture?.outcome(@drawing) else @drawing.strokes
+
+pub live show = Show(@drawing, @settings)
+
+pub fn launch() {
+  cancel_gesture()
+  if not @drawing.is_empty() { theater.launch(@show) }
+}
 
 pub fn choose_tool(chosen: Tool) { @tool = chosen }
 

@@ -22,6 +22,13 @@ pub view Dock() {
           ></button>
         }
       </div>
+      <button
+        class="primary launch"
+        disabled={studio.drawing.is_empty()}
+        on.click={studio.launch()}
+      >
+        <Icon name={icons.rocket}/>"Launch"
+      </button>
     </div>
   </footer>
 }

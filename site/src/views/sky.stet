@@ -1,14 +1,18 @@
 // The canvas, which hears the pointer, and is painted again whenever something on it changes.
 import browser
+import ../paint/fireworks
 import ../paint/layers { Layers }
 import ../paint/sketch
 import ../rules/camera { Camera }
 import ../rules/drawing { Spot }
 import ../rules/vector { Vector }
 import ../state/studio
+import ../state/theater
 import ../state/viewport
 
 live camera = Camera(viewport.size.0, viewport.size.1, studio.drawing)
+
+live is_watching = theater.show is not none
 
 var layers: Layers? = none
 
@@ -25,15 +29,24 @@ pub view Sky() {
   }
 
   task repaint {
-    restart on studio.strokes, studio.hover, studio.tool
+    restart on studio.strokes, studio.hover, studio.tool, @is_watching
 
     _ = await Window.next_frame()
+    paint()
+  }
+
+  // The clock only moves in a frame, so there's no need to wait for another.
+  task animate {
+    run while @is_watching
+    restart on theater.time
+
     paint()
   }
 
   <canvas
     id="sky"
     class="tool-{studio.tool.name}"
+    class.watching={@is_watching}
     role="img"
     aria-label="The night sky, with {studio.drawing.strokes.size.with_noun("line", "lines")}"
     on.pointerdown={press(event)}
@@ -45,14 +58,15 @@ pub view Sky() {
 }
 
 fn press(event: PointerEvent) {
-  if event.button != 0 or (studio.gesture is not none and event.id != @holder) { return }
+  if @is_watching or event.button != 0 { return }
+  if studio.gesture is not none and event.id != @holder { return }
   @holder = event.id
   studio.press(spot_under(event))
 }
 
 fn move(event: PointerEvent) {
   if event.id == @holder { studio.drag(spot_under(event)) }
-  if not event.touch { studio.hover_over(spot_under(event)) }
+  if not event.touch and not @is_watching { studio.hover_over(spot_under(event)) }
 }
 
 fn spot_under(event: PointerEvent) -> Spot {
@@ -60,7 +74,13 @@ fn spot_under(event: PointerEvent) -> Spot {
 }
 
 fn paint() {
-  if @layers is some(layers) { paint_studio(layers) }
+  target = @layers else return
+  if theater.show is some(show) {
+    target.paint(theater.time, pen => fireworks.paint(pen, show, theater.time))
+    fireworks.paint_barges(target.overlay(), show)
+  } else {
+    paint_studio(target)
+  }
 }
 
 fn paint_studio(target: Layers) {

@@ -2,6 +2,7 @@ import icons { Icon }
 import widgets/menus
 import ../art/examples { Example }
 import ../state/studio
+import ./icon_button { IconButton }
 
 pub view TopBar() {
   <header class="top-bar">
@@ -28,8 +29,4 @@ pub view TopBar() {
       }
     </menus.Menu>
   </header>
-}
-
-pub view IconButton(label: Str, children: view(), ...button) {
-  <button class="ghost icon" aria-label={label} data-tip={label} ...>children()</button>
 }

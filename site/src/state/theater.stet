@@ -1,0 +1,50 @@
+// The show that's being watched, and how far it has got.
+import ../rules/playhead { advance, end_time }
+import ../rules/show { Show }
+
+// After a longer gap than this, as when the tab was hidden, the show goes on from where it was.
+const longest_frame_ms = 250.0
+
+pub var show: Show? = none
+pub var time = 0.0
+pub var is_playing = false
+
+pub live start_time = -F64(@show?.settings.countdown.seconds else 0)
+pub live has_ended = @time >= end_time
+
+pub fn launch(take planned: Show) {
+  @show = planned
+  replay()
+}
+
+pub fn replay() {
+  @time = @start_time
+  @is_playing = true
+}
+
+pub fn play_or_pause() {
+  if @has_ended { replay() } else { @is_playing = not @is_playing }
+}
+
+pub fn seek(to: F64) {
+  @is_playing = false
+  @time = to.clamp(@start_time, end_time)
+}
+
+pub fn leave() {
+  @show = none
+  @is_playing = false
+}
+
+task run_clock {
+  run while @is_playing
+
+  var last_frame = await Window.next_frame()
+  while not @has_ended {
+    now = await Window.next_frame()
+    @time = advance(@time, (now - last_frame).clamp(0.0, longest_frame_ms) / 1000.0)
+    last_frame = now
+  }
+
+  @is_playing = false
+}

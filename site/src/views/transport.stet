@@ -1,0 +1,76 @@
+// The countdown, and the controls for a show that's being watched.
+import icons { Icon }
+import ../rules/playhead { count_at, end_time }
+import ../state/theater
+import ./icon_button { IconButton }
+
+pub view Count() {
+  <div class="count" role="timer" aria-live="polite">
+    if count_at(theater.time) is some(count) { <span key={count}>"{count}"</span> }
+  </div>
+}
+
+pub view Transport(children: view()) {
+  <footer class="dock" class.resting={theater.is_playing}>
+    <div class="panel transport">
+      <PlayButton/>
+      <Timeline/>
+      children()
+    </div>
+  </footer>
+}
+
+view PlayButton() {
+  live label = if theater.has_ended {
+    "Play again"
+  } else if theater.is_playing {
+    "Pause"
+  } else {
+    "Play"
+  }
+
+  <IconButton label={@label} autofocus on.click={theater.play_or_pause()}>
+    if theater.has_ended {
+      <Icon name={icons.rotate_ccw}/>
+    } else if theater.is_playing {
+      <Icon name={icons.pause}/>
+    } else {
+      <Icon name={icons.play}/>
+    }
+  </IconButton>
+}
+
+// The slider counts in hundredths of a second, so that it can stop exactly on zero.
+view Timeline() {
+  live hundredths = (theater.time * 100.0).round().to_int_clamped()
+  live zero_percent = 100.0 * theater.start_time / (theater.start_time - end_time)
+
+  <div class="timeline">
+    <input
+      type="range"
+      aria-label="Time"
+      aria-valuetext={seconds_text(theater.time)}
+      min={theater.start_time * 100.0}
+      max={end_time * 100.0}
+      step="5"
+      value={@hundredths}
+      on.input={theater.seek(F64(value) / 100.0)}
+    />
+    <div class="marks">
+      <button
+        class="plain"
+        aria-label="Go to zero"
+        style.left="{@zero_percent}%"
+        on.click={theater.seek(0.0)}
+      >
+        "zero"
+      </button>
+    </div>
+  </div>
+  <span class="clock">{seconds_text(theater.time)}</span>
+}
+
+pub fn seconds_text(time: F64) -> Text {
+  sign = if time < 0.0 { "−" } else if time > 0.0 { "+" } else { "" }
+  "{sign}{time.abs().to_fixed(2)} s"
+}

@@ -1,0 +1,76 @@
+import test_tabs { BrowserTab, css, role, wait }
+import ./page { color_at, drag_through, has_lines, is_lit, open_empty_sky }
+
+with test_tabs
+
+// A blue line with a dot at every 7 from -70 to 70, and a red one from 300 up to 370.
+fn launch_two_lines() -> BrowserTab {
+  tab = open_empty_sky()
+  tab.click("Blue")
+  drag_through(tab, [(-70, 500), (70, 500)])
+  tab.click("Red")
+  drag_through(tab, [(400, 300), (400, 370)])
+  tab.click("Launch")
+  tab
+}
+
+fn clock(tab: BrowserTab) -> Text { tab.texts(css(".clock"))[0] }
+
+test "an empty sky can't be launched" { expect open_empty_sky().is_disabled("Launch") }
+
+test "the count runs down in real seconds, and the show plays out and can be played again" {
+  set_time_limit(120s)
+  tab = launch_two_lines()
+  wait(600ms)
+  for count in reverse 1..=5 {
+    expect tab.texts(role(:timer)) == ["{count}"]
+    wait(1s)
+  }
+
+  expect tab.count(css(".count span")) == 0
+  wait(8s)
+  expect clock(tab) == "+6.50 s"
+  tab.click("Play again")
+  expect tab.texts(role(:timer)) == ["5"]
+}
+
+test "at zero there's a spark of the right color on every dot, and not before or after" {
+  set_time_limit(120s)
+  tab = launch_two_lines()
+  tab.click("Go to zero")
+  expect clock(tab) == "0.00 s" and is_lit(tab, 0, 500)
+  for x in -70..=70 by 7 { expect color_at(tab, x, 500).b == 255 }
+  for y in 300..=370 by 7 { expect color_at(tab, 400, y).r == 255 }
+  expect color_at(tab, 0, 502).b > color_at(tab, 0, 502).r + 50
+  expect color_at(tab, 402, 335).r > color_at(tab, 402, 335).b + 50
+  expect not is_lit(tab, 80, 500) and not is_lit(tab, 0, 480)
+  for hundredths in ["-300", "200", "650"] {
+    tab.type("Time", hundredths)
+    expect not is_lit(tab, -70, 500) and not is_lit(tab, 400, 370)
+  }
+}
+
+test "a show waits while it's paused, or its tab is hidden" {
+  tab = launch_two_lines()
+  wait(1500ms)
+  tab.click("Pause")
+  paused_at = clock(tab)
+  wait(10s)
+  expect clock(tab) == paused_at
+  tab.click("Play")
+  wait(100ms)
+  tab.hide()
+  wait(1m)
+  tab.show()
+  wait(100ms)
+  expect tab.texts(role(:timer)) == ["4"]
+}
+
+test "the sky can't be drawn on during a show, and the drawing is there afterward" {
+  tab = launch_two_lines()
+  drag_through(tab, [(-400, 600), (-300, 600)])
+  tab.click("Keep drawing")
+  expect has_lines(tab, 2) and is_lit(tab, 3, 500) and not is_lit(tab, -350, 600)
+  tab.click("Launch")
+  expect clock(tab) == "−5.00 s"
+}

@@ -24,6 +24,7 @@ html, body {
 }
 
 #sky.tool-pen { cursor: crosshair }
+#sky:is(.tool-words, .tool-stamp) { cursor: copy }
 #sky.tool-eraser { cursor: cell }
 #sky.watching { cursor: default }
 
@@ -99,6 +100,33 @@ html, body {
   background: currentColor content-box;
 
   &[aria-pressed="true"] { padding: 3px; border-color: currentColor; box-shadow: 0 0 14px -3px }
+}
+
+.hint {
+  margin: 0;
+  padding: 2px 12px;
+  border-radius: 12px;
+  font-size: 0.875rem;
+  text-align: center;
+  color: #d5d7ee;
+  background: rgb(8 8 24 / 0.6);
+}
+
+.tray {
+  gap: 10px;
+  margin: 0;
+  padding: 6px 8px;
+
+  #words { width: 230px; min-width: 0; font-size: 1rem }
+  [type="range"] { width: 130px; min-width: 50px }
+}
+
+.stamps {
+  display: flex;
+
+  button { width: 40px; height: 40px; padding: 0 }
+  svg { width: 28px; height: 28px; overflow: visible; fill: none }
+  polyline { stroke-width: 1.1px; stroke-linejoin: round; vector-effect: non-scaling-stroke }
 }
 
 .launch {

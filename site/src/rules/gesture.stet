@@ -1,12 +1,17 @@
 // What the pointer does between being pressed and being let go. The drawing itself isn't changed
 // until then, so a gesture that's interrupted leaves no trace.
+import ../art/figure { Figure }
+import ./camera { Frame }
 import ./drawing { Drawing, Ink, Spot, Stroke }
 import ./smoothing { simplify }
 
 const jitter = 1.5
 pub const eraser_radius = 14.0
 
-pub type Gesture = inking(line: Stroke) | erasing(at: Spot, spared: List<Stroke>)
+pub type Gesture =
+  | inking(line: Stroke)
+  | erasing(at: Spot, spared: List<Stroke>)
+  | placing(figure: Figure, frame: Frame, at: Spot)
 
 pub fn Gesture.pen(ink: Ink, spot: Spot) -> Gesture { :inking(Stroke { ink, spots: [spot] }) }
 
@@ -18,6 +23,7 @@ pub fn Gesture.moved_to(self, spot: Spot) -> Gesture {
   match self {
     :inking(line) => :inking(Stroke { ink: line.ink, spots: line.spots + [spot] })
     :erasing(at, spared) => :erasing(spot, untouched(spared, at, spot))
+    :placing(figure, frame, _) => :placing(figure, frame, spot)
   }
 }
 
@@ -26,6 +32,7 @@ pub fn Gesture.outcome(self, drawing: Drawing) -> List<Stroke> {
   match self {
     :inking(line) => drawing.strokes + [Stroke { ..line, spots: simplify(line.spots, jitter) }]
     :erasing(_, spared) => spared
+    :placing(figure, frame, at) => drawing.strokes + figure.placed(at.point(), frame)
   }
 }
 

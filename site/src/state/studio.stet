@@ -1,19 +1,19 @@
-// The picture that's being made, and the tools that change it.
+// The picture that's being made, and the gestures that change it.
 import extra/undo
 import widgets/toasts
 import ../art/examples { Example }
-import ../rules/drawing { Drawing, Ink, Spot, Stroke }
+import ../rules/drawing { Drawing, Spot, Stroke }
 import ../rules/gesture { Gesture }
 import ../rules/show { Settings, Show }
 import ./theater
+import ./toolbox
+import ./viewport
 
-pub type Tool = pen | eraser
+const middle_of_sky = Spot { x: 0, y: 460 }
 
 pub var drawing = Example.birthday.drawing()
 pub var settings = Settings {}
 pub var history = undo.History<Drawing>.new(max_steps: 200)
-pub var tool = Tool.pen
-pub var ink = Ink.gold
 pub var gesture: Gesture? = none
 
 // Where a mouse is resting over the sky.
@@ -22,6 +22,17 @@ pub var hover: Spot? = none
 // The lines to show, which include what a gesture has done so far.
 pub live strokes = @gesture?.outcome(@drawing) else @drawing.strokes
 
+live frame = viewport.camera_for(@drawing).frame()
+
+// A preview of the words or the stamp that's about to be placed.
+pub live ghost = preview()
+
+fn preview() -> List<Stroke> {
+  figure = toolbox.figure else return []
+  if @gesture is not none or (@hover is none and toolbox.has_just_placed) { return [] }
+  figure.placed((@hover else middle_of_sky).point(), @frame)
+}
+
 pub live show = Show(@drawing, @settings)
 
 pub fn launch() {
@@ -29,27 +40,26 @@ pub fn launch() {
   if not @drawing.is_empty() { theater.launch(@show) }
 }
 
-pub fn choose_tool(chosen: Tool) { @tool = chosen }
-
-// Someone who picks a color wants to draw with it, and not to go on erasing.
-pub fn choose_ink(chosen: Ink) {
-  @ink = chosen
-  if @tool == :eraser { @tool = :pen }
-}
-
 pub fn hover_over(spot: Spot?) { @hover = spot }
 
 pub fn press(spot: Spot) {
-  @gesture = match @tool {
-    :pen => Gesture.pen(@ink, spot)
+  @gesture = match toolbox.tool {
+    :pen => Gesture.pen(toolbox.ink, spot)
     :eraser => Gesture.eraser(@drawing, spot)
+    :words | :stamp => toolbox.figure.map(figure => Gesture.placing(figure, @frame, spot))
   }
 }
 
 pub fn drag(spot: Spot) { @gesture = @gesture?.moved_to(spot) }
 
 pub fn release() {
-  if @gesture is some(gesture) { redraw(gesture.outcome(@drawing)) }
+  finished = @gesture else return
+  if redraw(finished.outcome(@drawing)) and finished is :placing(..) { toolbox.note_placed() }
+}
+
+pub fn place_in_middle() {
+  press(middle_of_sky)
+  release()
 }
 
 pub fn cancel_gesture() { @gesture = none }
@@ -68,12 +78,14 @@ pub fn redo() {
   @history.redo(edit @drawing)
 }
 
-// Replaces the drawing, as one step that can be undone.
-fn redraw(take new_strokes: List<Stroke>) {
+// Replaces the drawing, as one step that can be undone. Returns false if there's too much to hold.
+fn redraw(take new_strokes: List<Stroke>) -> ignorable Bool {
   cancel_gesture()
-  if Drawing.of(new_strokes) is some(changed) {
-    @history.change(edit @drawing, it => it = changed)
-  } else {
+  changed = Drawing.of(new_strokes) else {
     toasts.show("The sky is full. Erase something to make room.", kind: :warning)
+    return false
   }
+
+  @history.change(edit @drawing, it => it = changed)
+  true
 }

@@ -1,8 +1,12 @@
 // The window's size, which the sky fills.
 import browser
+import ../rules/camera { Camera }
+import ../rules/drawing { Drawing }
 
-pub var size = Window.size()
+var size = Window.size()
 pub var pixel_ratio = sharpness()
+
+pub fn camera_for(drawing: Drawing) -> Camera { Camera(@size.0, @size.1, drawing) }
 
 task follow_window {
   loop {

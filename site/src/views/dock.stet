@@ -1,13 +1,18 @@
 // The controls that float on the water while a picture is being made.
 import icons { Icon }
 import ../rules/drawing { Ink }
-import ../state/studio { Tool }
+import ../state/studio
+import ../state/toolbox { Tool }
+import ./tray { Tray }
 
 pub view Dock() {
   <footer class="dock">
-    <div class="panel">
+    <Tray/>
+    <div class="panel main-panel">
       <div class="tools" role="group" aria-label="Tool">
         <ToolButton tool={:pen} label="Pen"><Icon name={icons.pencil}/></ToolButton>
+        <ToolButton tool={:words} label="Words"><Icon name={icons.type}/></ToolButton>
+        <ToolButton tool={:stamp} label="Stamps"><Icon name={icons.cake}/></ToolButton>
         <ToolButton tool={:eraser} label="Eraser"><Icon name={icons.eraser}/></ToolButton>
       </div>
       <div class="inks" role="group" aria-label="Color">
@@ -16,9 +21,9 @@ pub view Dock() {
             class="plain swatch"
             style.color={ink.color}
             aria-label={ink.label}
-            aria-pressed={studio.ink == ink}
+            aria-pressed={toolbox.ink == ink}
             data-tip={ink.label}
-            on.click={studio.choose_ink(ink)}
+            on.click={toolbox.choose_ink(ink)}
           ></button>
         }
       </div>
@@ -34,7 +39,7 @@ pub view Dock() {
 }
 
 view ToolButton(tool: Tool, label: Str, children: view()) {
-  <button class="ghost" aria-pressed={studio.tool == tool} on.click={studio.choose_tool(tool)}>
+  <button class="ghost" aria-pressed={toolbox.tool == tool} on.click={toolbox.choose_tool(tool)}>
     children()
     <span>{label}</span>
   </button>

@@ -3,14 +3,14 @@ import browser
 import ../paint/fireworks
 import ../paint/layers { Layers }
 import ../paint/sketch
-import ../rules/camera { Camera }
 import ../rules/drawing { Spot }
 import ../rules/vector { Vector }
 import ../state/studio
 import ../state/theater
+import ../state/toolbox
 import ../state/viewport
 
-live camera = Camera(viewport.size.0, viewport.size.1, studio.drawing)
+live camera = viewport.camera_for(studio.drawing)
 
 live is_watching = theater.show is not none
 
@@ -29,7 +29,7 @@ pub view Sky() {
   }
 
   task repaint {
-    restart on studio.strokes, studio.hover, studio.tool, @is_watching
+    restart on studio.strokes, studio.ghost, studio.hover, toolbox.tool, @is_watching
 
     _ = await Window.next_frame()
     paint()
@@ -45,7 +45,7 @@ pub view Sky() {
 
   <canvas
     id="sky"
-    class="tool-{studio.tool.name}"
+    class="tool-{toolbox.tool.name}"
     class.watching={@is_watching}
     role="img"
     aria-label="The night sky, with {studio.drawing.strokes.size.with_noun("line", "lines")}"
@@ -85,7 +85,8 @@ fn paint() {
 
 fn paint_studio(target: Layers) {
   target.paint(0.0, pen => sketch.paint_lines(pen, studio.strokes, 1.0))
-  if studio.tool == :eraser and studio.hover is some(spot) {
+  sketch.paint_lines(target.overlay(), studio.ghost, 0.6)
+  if toolbox.tool == :eraser and studio.hover is some(spot) {
     sketch.paint_eraser(target.overlay(), spot)
   }
 }

@@ -1,0 +1,68 @@
+import test_tabs { css }
+import ./page { drag_through, has_lines, is_lit, open_empty_sky, point_at, color_at }
+
+with test_tabs
+
+test "words are centered where the pointer lets go, and are one step to undo" {
+  tab = open_empty_sky()
+  tab.click("Words")
+  expect tab.is_focused("Words to write")
+  tab.type("Words to write", "h")
+  drag_through(tab, [(0, 300), (-300, 600)])
+
+  // An H is 63 wide and 90 tall.
+  expect has_lines(tab, 3) and is_lit(tab, -331, 640) and is_lit(tab, -269, 560)
+  expect not is_lit(tab, -300, 640) and not is_lit(tab, -31, 340)
+  expect tab.value("Words to write") == ""
+  tab.click("Undo")
+  expect has_lines(tab, 0)
+}
+
+test "words can be sized and placed from the keyboard" {
+  tab = open_empty_sky()
+  tab.click("Words")
+  tab.type("Size", "200")
+  tab.type("Words to write", "I")
+  tab.press("enter")
+  expect has_lines(tab, 1) and is_lit(tab, 0, 548) and not is_lit(tab, 0, 560)
+}
+
+test "blank words place nothing, and words that can't be written get advice" {
+  tab = open_empty_sky()
+  tab.click("Words")
+  tab.type("Words to write", " ")
+  drag_through(tab, [(0, 400)])
+  expect has_lines(tab, 0) and tab.texts(css(".hint")) == ["Type a name or a wish."]
+  tab.type("Words to write", "美")
+  expect tab.is_disabled("Place")
+  expect tab.texts(css(".hint")) == ["Some of that has no firework letters. Use the pen for it."]
+}
+
+test "a stamp is previewed under the pointer, and can be placed again and again" {
+  tab = open_empty_sky()
+  tab.click("Stamps")
+  tab.click("Star")
+  point_at(tab, -300, 500)
+
+  // The star is 199 tall, so its tip is 99 above its middle.
+  expect not is_lit(tab, -300, 599) and color_at(tab, -300, 599).r > 120 and has_lines(tab, 0)
+  drag_through(tab, [(-300, 500)])
+  drag_through(tab, [(300, 500)])
+  expect has_lines(tab, 2) and is_lit(tab, -300, 599) and is_lit(tab, 300, 599)
+}
+
+test "a sky that's full says so, and keeps what it has" {
+  set_time_limit(120s)
+  tab = open_empty_sky()
+  tab.click("Stamps")
+  tab.click("Durian")
+  warning = "The sky is full. Erase something to make room."
+  var placed = 0
+  while placed < 30 and not tab.is_visible(warning) {
+    tab.click("Place")
+    placed += 1
+  }
+
+  // A durian has 36 lines.
+  expect tab.is_visible(warning) and has_lines(tab, 36 * (placed - 1))
+}

@@ -1,0 +1,49 @@
+// The tool that's in hand, and its options.
+import ../art/figure { Figure }
+import ../art/lettering
+import ../art/stamps { Stamp }
+import ../rules/drawing { Ink }
+
+const letter_height = 90.0
+
+pub type Tool = pen | words | stamp | eraser
+
+pub var tool = Tool.pen
+pub var ink = Ink.gold
+pub var words = ""
+pub var stamp = Stamp.heart
+pub var percent = 100
+
+// This is true from when a figure is placed until an option changes, so its preview can step aside.
+pub var has_just_placed = false
+
+// What a press on the sky would place.
+pub live figure: Figure? = chosen_figure()
+
+fn chosen_figure() -> Figure? {
+  chosen = match @tool {
+    :words => lettering.write(@words, @ink, letter_height)
+    :stamp => @stamp.figure(@ink)
+    :pen | :eraser => return none
+  }
+
+  if chosen.curves.is_empty() { return none }
+  chosen.transformed(scale: F64(@percent) / 100.0)
+}
+
+pub fn choose_tool(chosen: Tool) { (@tool, @has_just_placed) = (chosen, false) }
+pub fn choose_stamp(chosen: Stamp) { (@stamp, @has_just_placed) = (chosen, false) }
+pub fn set_words(typed: Str) { (@words, @has_just_placed) = (typed, false) }
+pub fn resize(chosen: Int) { (@percent, @has_just_placed) = (chosen, false) }
+
+// Someone who picks a color wants to draw with it, and not to go on erasing.
+pub fn choose_ink(chosen: Ink) {
+  @ink = chosen
+  choose_tool(if @tool == :eraser { :pen } else { @tool })
+}
+
+// People often want several stars, but seldom the same name twice.
+pub fn note_placed() {
+  @has_just_placed = true
+  if @tool == :words { @words = "" }
+}

@@ -118,6 +118,7 @@ html, body {
   padding: 6px 8px;
 
   #words { width: 230px; min-width: 0; font-size: 1rem }
+  > button { align-self: center; margin: 0 }
   [type="range"] { width: 130px; min-width: 50px }
 }
 
@@ -137,6 +138,42 @@ html, body {
 
   &:enabled { background: #ffc247; color: #221500; box-shadow: 0 0 24px -6px #ffc247 }
   &:enabled:hover { background: #ffd376 }
+}
+
+.plan-button { height: 50px }
+
+.totals {
+  display: grid;
+  min-width: 5.4em;
+  line-height: 1.25;
+  text-align: left;
+
+  small { color: var(--muted-foreground) }
+}
+
+/* The firing plan, which leaves the sky in view */
+
+dialog { background: #0e0f24; border-color: rgb(255 255 255 / 0.11) }
+
+main:has(dialog.plan) .dock { opacity: 0 }
+
+dialog.plan {
+  display: flex;
+  flex-direction: column;
+  gap: 14px;
+  padding: 16px 18px;
+
+  &::backdrop { background: none; backdrop-filter: none }
+  > :not(.rocket-table), header > * { margin: 0 }
+  header, .setting { display: flex; align-items: center; justify-content: space-between }
+  p { font-size: 0.875rem }
+  .setting { font-size: 0.875rem; font-weight: 500 }
+  .segmented button { min-width: 44px }
+  .rocket-table { flex: 0 1 auto; min-height: 190px; --row-background: #0e0f24 }
+  th, td { padding-inline: 8px }
+
+  @media (orientation: landscape) { width: 352px }
+  @media (orientation: portrait) { max-height: 34dvh }
 }
 
 /* Watching a show */

@@ -1,8 +1,10 @@
 import icons { Icon }
 import widgets/toasts
 import widgets/tooltips
+import ./state/inspector
 import ./state/theater
 import ./views/dock { Dock }
+import ./views/plan { Plan }
 import ./views/sky { Sky }
 import ./views/top_bar { TopBar }
 import ./views/transport { Count, Transport }
@@ -13,6 +15,7 @@ view Page() {
     if theater.show is none {
       <TopBar/>
       <Dock/>
+      if inspector.is_open { <Plan/> }
     } else {
       <Count/>
       <Transport>

@@ -61,7 +61,7 @@ fn icing(ink: Ink, radius: F64, top: F64, scallops: Int) -> Figure {
 fn durian() -> Figure {
   Figure.joined([
     spiked(:green, Vector { x: 190.0, y: 215.0 }, spikes: 27, depth: 0.18),
-    Figure.traced(:red, "-18 190, -18 252 22 286, 46 262, 16 240 18 190"),
+    Figure.traced(:gold, "-18 190, -18 252 22 286, 46 262, 16 240 18 190"),
     Figure { curves: List.filled_by(34, i => thorn(i)) },
   ])
 }
@@ -69,10 +69,10 @@ fn durian() -> Figure {
 // Thorns spiral out from the middle as a sunflower's seeds do, and each points outward.
 fn thorn(number: Int) -> Curve {
   degrees = 137.5 * F64(number)
-  root = on_ellipse(Vector { x: 120.0, y: 140.0 }, degrees) * ((F64(number) + 0.6) / 34.0).sqrt()
-  size = Vector { x: 16.0, y: 16.0 }
+  root = on_ellipse(Vector { x: 124.0, y: 146.0 }, degrees) * ((F64(number) + 0.6) / 34.0).sqrt()
+  size = Vector { x: 13.0, y: 13.0 }
   Curve {
-    ink: :gold,
+    ink: :green,
     points: [-125.0, 0.0, 125.0].map(turn => root + on_ellipse(size, degrees + turn)),
   }
 }

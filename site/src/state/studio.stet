@@ -4,7 +4,8 @@ import widgets/toasts
 import ../art/examples { Example }
 import ../rules/drawing { Drawing, Spot, Stroke }
 import ../rules/gesture { Gesture }
-import ../rules/show { Settings, Show }
+import ../rules/grouping { SparkLimit }
+import ../rules/show { Countdown, Settings, Show }
 import ./theater
 import ./toolbox
 import ./viewport
@@ -39,6 +40,9 @@ pub fn launch() {
   cancel_gesture()
   if not @drawing.is_empty() { theater.launch(@show) }
 }
+
+pub fn set_limit(limit: SparkLimit) { @settings.limit = limit }
+pub fn set_countdown(countdown: Countdown) { @settings.countdown = countdown }
 
 pub fn hover_over(spot: Spot?) { @hover = spot }
 

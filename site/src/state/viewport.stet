@@ -6,6 +6,8 @@ import ../rules/drawing { Drawing }
 var size = Window.size()
 pub var pixel_ratio = sharpness()
 
+pub live is_tall = @size.1 > @size.0
+
 pub fn camera_for(drawing: Drawing) -> Camera { Camera(@size.0, @size.1, drawing) }
 
 task follow_window {

@@ -3,6 +3,7 @@ import icons { Icon }
 import ../rules/drawing { Ink }
 import ../state/studio
 import ../state/toolbox { Tool }
+import ./plan { PlanButton }
 import ./tray { Tray }
 
 pub view Dock() {
@@ -27,6 +28,7 @@ pub view Dock() {
           ></button>
         }
       </div>
+      <PlanButton/>
       <button
         class="primary launch"
         disabled={studio.drawing.is_empty()}

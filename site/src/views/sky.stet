@@ -1,10 +1,12 @@
 // The canvas, which hears the pointer, and is painted again whenever something on it changes.
 import browser
+import ../paint/diagram
 import ../paint/fireworks
 import ../paint/layers { Layers }
 import ../paint/sketch
 import ../rules/drawing { Spot }
 import ../rules/vector { Vector }
+import ../state/inspector
 import ../state/studio
 import ../state/theater
 import ../state/toolbox
@@ -29,7 +31,14 @@ pub view Sky() {
   }
 
   task repaint {
-    restart on studio.strokes, studio.ghost, studio.hover, toolbox.tool, @is_watching
+    restart on studio.strokes,
+      studio.ghost,
+      studio.hover,
+      toolbox.tool,
+      @is_watching,
+      studio.settings,
+      inspector.is_open,
+      inspector.picked
 
     _ = await Window.next_frame()
     paint()
@@ -78,6 +87,10 @@ fn paint() {
   if theater.show is some(show) {
     target.paint(theater.time, pen => fireworks.paint(pen, show, theater.time))
     fireworks.paint_barges(target.overlay(), show)
+  } else if inspector.is_open {
+    target.paint(0.0, pen => sketch.paint_lines(pen, studio.strokes, 0.1))
+    diagram.paint(target.overlay(), studio.show, inspector.picked)
+    fireworks.paint_barges(target.overlay(), studio.show)
   } else {
     paint_studio(target)
   }

@@ -1,0 +1,65 @@
+import test_tabs { BrowserTab, css, role }
+import ./page { drag_through, is_lit, open_empty_sky }
+
+with test_tabs
+
+// A gold line of 41 dots, and a blue one of 11.
+fn open_plan_of_two_lines() -> BrowserTab {
+  tab = open_empty_sky()
+  drag_through(tab, [(-140, 600), (140, 600)])
+  tab.click("Blue")
+  drag_through(tab, [(-335, 400), (-265, 400)])
+  tab.click("Firing plan")
+  tab
+}
+
+fn column(tab: BrowserTab, number: Int) -> List<Text> {
+  tab.texts(css("tbody td:nth-child({number})"))
+}
+
+test "the plan lists each rocket, and its totals add up" {
+  tab = open_plan_of_two_lines()
+  expect tab.texts(css(".totals > *")) == ["2 rockets", "52 sparks"]
+  expect tab.has_text(css("dialog p"), "52 sparks in 2 rockets.")
+  expect column(tab, 1) == ["1", "2"] and column(tab, 4) == ["−2.40 s", "−0.80 s"]
+  tab.click("Sparks")
+  expect column(tab, 2) == ["Blue", "Gold"] and column(tab, 3) == ["11", "41"]
+}
+
+test "a lower limit divides the same sparks among more rockets" {
+  tab = open_plan_of_two_lines()
+  tab.type(css("#limit"), "20")
+  sparks = column(tab, 3).filter_map(cell => cell.to_int())
+  expect sparks.size == 4 and sparks.sum() == 52 and sparks.all(count => count <= 20)
+  expect tab.texts(css(".totals > *")) == ["4 rockets", "52 sparks"]
+}
+
+test "the chosen countdown is the one that's counted" {
+  tab = open_plan_of_two_lines()
+  tab.click("10 seconds")
+  expect column(tab, 4) == ["−3.40 s", "−0.90 s"]
+  tab.press("escape")
+  tab.click("Launch")
+  expect tab.texts(role(:timer)) == ["10"]
+}
+
+test "the sky marks each bursting point, and pointing at a row picks out its rocket" {
+  tab = open_plan_of_two_lines()
+
+  // The rockets burst 66 and 18 below their lines. This looks beside each one's number.
+  expect is_lit(tab, 9, 534) and is_lit(tab, -291, 382)
+  tab.hover(css("tbody tr", showing: "Blue"))
+  expect not is_lit(tab, 9, 534) and is_lit(tab, -291, 382)
+  expect not is_lit(tab, 140, 600) and is_lit(tab, -335, 400)
+}
+
+test "an empty sky has an empty plan" {
+  tab = open_empty_sky()
+  tab.click("Firing plan")
+  expect tab.is_visible("Draw something, and its rockets appear here.")
+}
+
+test "no column of the plan is cut off" {
+  tab = open_plan_of_two_lines()
+  expect not tab.overflows_horizontally(css(".rocket-table"))
+}

@@ -1,0 +1,119 @@
+// The firing plan, which has the show's settings and a row for each rocket.
+import fields
+import icons { Icon }
+import extra/data_table
+import widgets/dialog
+import ../rules/drawing { Ink }
+import ../rules/grouping { highest_limit, lowest_limit }
+import ../rules/rocket { Rocket }
+import ../rules/show { Countdown }
+import ../state/inspector
+import ../state/studio
+import ../state/viewport
+import ./icon_button { IconButton }
+import ./transport { seconds_text }
+
+data Row { number: Int, color: Text, sparks: Int, burst: F64 }
+Row is fields.Fields
+
+fn row_for(rocket: Rocket, number: Int) -> Row {
+  Row { number, color: rocket.ink.name, sparks: rocket.sparks.size, burst: rocket.cue.burst }
+}
+
+live rows = List.filled_by(studio.show.rockets.size, i => row_for(studio.show.rockets[i], i + 1))
+live sparks = studio.show.spark_count().with_noun("spark", "sparks")
+live rockets = studio.show.rockets.size.with_noun("rocket", "rockets")
+
+pub view PlanButton() {
+  <button class="ghost plan-button" aria-label="Firing plan" on.click={inspector.open()}>
+    <Icon name={icons.sliders_horizontal}/>
+    <span class="totals"><span>{@rockets}</span><small>{@sparks}</small></span>
+  </button>
+}
+
+pub view Plan() {
+  live side: dialog.Side = if viewport.is_tall { :bottom } else { :right }
+
+  <dialog.Sheet side={@side} class="plan" aria-labelledby="plan-title" on.close={inspector.close()}>
+    <header>
+      <h2 id="plan-title">"Firing plan"</h2>
+      <IconButton label="Close" on.click={inspector.close()}><Icon name={icons.x}/></IconButton>
+    </header>
+    <p class="muted">
+      "{@sparks} in {@rockets}. Each spark is aimed once, as its rocket bursts, "
+      "and then left to gravity and drag."
+    </p>
+    <SettingsFields/>
+    <RocketTable/>
+  </dialog.Sheet>
+}
+
+view SettingsFields() {
+  <label>
+    <span>"Up to {studio.settings.limit} sparks in a rocket"</span>
+    <input
+      id="limit"
+      type="range"
+      min={lowest_limit}
+      max={highest_limit}
+      step="10"
+      value={studio.settings.limit}
+      on.input={studio.set_limit(value)}
+    />
+  </label>
+  <div class="setting">
+    <span id="countdown-label">"Count down from"</span>
+    <div class="segmented" role="group" aria-labelledby="countdown-label">
+      for countdown in Countdown.all {
+        <button
+          aria-label="{countdown.seconds} seconds"
+          aria-pressed={studio.settings.countdown == countdown}
+          on.click={studio.set_countdown(countdown)}
+        >
+          "{countdown.seconds}"
+        </button>
+      }
+    </div>
+  </div>
+}
+
+view RocketTable() {
+  live columns = [
+    data_table.column("number", "No.", width: 56),
+    data_table.column("color", "Color", width: 66),
+    data_table.column("sparks", "Sparks", width: 84, numeric: true),
+    data_table.column("burst", "Bursts", width: 84, numeric: true),
+  ]
+
+  live table = data_table.table(@rows, row => "{row.number}", @columns, is_paged: false)
+
+  <data_table.Table
+    table={@table}
+    label="Rockets"
+    empty="Draw something, and its rockets appear here."
+    cards={false}
+    class="rocket-table"
+    on.pointerleave={if not event.touch { inspector.pick(none) }}
+  >
+    view row(index, row) {
+      <data_table.TableRow
+        table={@table}
+        index={index}
+        row={row}
+        cell={Cell}
+        on.pointerenter={inspector.pick(row.record.number)}
+      />
+    }
+  </data_table.Table>
+}
+
+view Cell(row: Row, field: Text) {
+  match field {
+    "number" => "{row.number}"
+    "sparks" => "{row.sparks}"
+    "burst" => "{seconds_text(row.burst)}"
+    else => if Ink.from_name(row.color) is some(ink) {
+      <span style.color={ink.color}>{ink.label}</span>
+    }
+  }
+}

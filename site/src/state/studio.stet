@@ -1,19 +1,24 @@
 // The picture that's being made, and the gestures that change it.
+import storage
 import extra/undo
 import widgets/toasts
 import ../art/examples { Example }
+import ../rules/card { Card, message_from }
 import ../rules/drawing { Drawing, Spot, Stroke }
 import ../rules/gesture { Gesture }
 import ../rules/grouping { SparkLimit }
-import ../rules/show { Countdown, Settings, Show }
+import ../rules/show { Countdown, Show }
 import ./theater
 import ./toolbox
 import ./viewport
 
 const middle_of_sky = Spot { x: 0, y: 460 }
 
-pub var drawing = Example.birthday.drawing()
-pub var settings = Settings {}
+live saved = storage.slot("card", "", on.outside_change: adopt_saved())
+
+pub var drawing = saved_card().drawing
+pub var settings = saved_card().settings
+pub var message = saved_card().message
 pub var history = undo.History<Drawing>.new(max_steps: 200)
 pub var gesture: Gesture? = none
 
@@ -36,13 +41,41 @@ fn preview() -> List<Stroke> {
 
 pub live show = Show(@drawing, @settings)
 
+pub live card = Card { drawing: @drawing, settings: @settings, message: @message }
+
+fn saved_card() -> Card {
+  Card.decode(@saved.value) else Card { drawing: Example.birthday.drawing() }
+}
+
+fn save() { @saved.set(@card.encode()) }
+
+// Another tab has changed the card. Undoing an older step here would now throw its work away.
+fn adopt_saved() {
+  latest = saved_card()
+  (@drawing, @settings, @message) = (latest.drawing, latest.settings, latest.message)
+  @history.clear()
+  cancel_gesture()
+}
+
 pub fn launch() {
   cancel_gesture()
   if not @drawing.is_empty() { theater.launch(@show) }
 }
 
-pub fn set_limit(limit: SparkLimit) { @settings.limit = limit }
-pub fn set_countdown(countdown: Countdown) { @settings.countdown = countdown }
+pub fn set_limit(limit: SparkLimit) {
+  @settings.limit = limit
+  save()
+}
+
+pub fn set_countdown(countdown: Countdown) {
+  @settings.countdown = countdown
+  save()
+}
+
+pub fn set_message(text: Str) {
+  @message = message_from(text)
+  save()
+}
 
 pub fn hover_over(spot: Spot?) { @hover = spot }
 
@@ -75,11 +108,13 @@ pub fn open_example(example: Example) { redraw(example.drawing().strokes) }
 pub fn undo() {
   if @gesture is none { @history.undo(edit @drawing) }
   cancel_gesture()
+  save()
 }
 
 pub fn redo() {
   cancel_gesture()
   @history.redo(edit @drawing)
+  save()
 }
 
 // Replaces the drawing, as one step that can be undone. Returns false if there's too much to hold.
@@ -91,5 +126,6 @@ fn redraw(take new_strokes: List<Stroke>) -> ignorable Bool {
   }
 
   @history.change(edit @drawing, it => it = changed)
+  save()
   true
 }

@@ -1,0 +1,40 @@
+import test_tabs { css }
+import ./page { drag_through, has_lines, is_lit, open_empty_sky, open_page }
+
+with test_tabs
+
+test "the picture and its settings are there after a reload" {
+  tab = open_empty_sky()
+  drag_through(tab, [(-140, 600), (140, 600)])
+  drag_through(tab, [(0, 300)])
+  tab.click("Undo")
+  tab.reload()
+  expect has_lines(tab, 1) and is_lit(tab, 100, 600)
+  tab.click("Firing plan")
+  tab.type(css("#limit"), "20")
+  tab.reload()
+  expect tab.texts(css(".totals > *")) == ["3 rockets", "41 sparks"]
+}
+
+test "two tabs share one picture, and Undo in one can't erase the other's work" {
+  first = open_empty_sky()
+  second = open_page()
+  drag_through(first, [(-140, 600), (140, 600)])
+  drag_through(second, [(-140, 400), (140, 400)])
+  expect is_lit(first, 0, 400) and has_lines(first, 2) and first.is_disabled("Undo")
+}
+
+test "drawing goes on when the browser won't save" {
+  tab = open_empty_sky()
+  tab.set_storage_full(true)
+  drag_through(tab, [(-140, 600), (140, 600)])
+  drag_through(tab, [(-140, 400), (140, 400)])
+  expect has_lines(tab, 2)
+}
+
+test "a saved picture that can't be read gives way to the cake" {
+  tab = open_page()
+  tab.store(:local, "card", "\"nonsense\"")
+  tab.reload()
+  expect has_lines(tab, 38)
+}

@@ -227,6 +227,40 @@ dialog.plan {
   color: var(--muted-foreground);
 }
 
+.message {
+  max-width: 46rem;
+  margin: 0 0 12px;
+  font: italic clamp(1.3rem, 4.4vmin, 2.3rem) / 1.2 var(--font-heading);
+  text-align: center;
+  overflow-wrap: anywhere;
+  color: #fff3dc;
+  text-shadow: 0 0 12px #04050f, 0 1px 3px #04050f;
+
+  span { display: block; animation: appear 1.6s ease-out }
+}
+
+@keyframes appear {
+  from { opacity: 0 }
+}
+
+/* Sending and receiving */
+
+.sending [role="status"] { min-height: 1.5em }
+
+.invitation {
+  position: fixed;
+  inset: 0 24px 22vh;
+  display: grid;
+  place-content: center;
+  justify-items: center;
+  gap: 18px;
+  text-align: center;
+
+  h1 { margin: 0; font-size: clamp(2.2rem, 7vmin, 4rem); font-weight: 500; line-height: 1.1 }
+  em { color: var(--primary-text) }
+  p { max-width: 26rem; margin: 0 0 10px; font-size: 1.1rem; color: #b9bcda }
+}
+
 @media (prefers-reduced-motion: reduce) {
-  .count span { animation: none }
+  .count span, .message span { animation: none }
 }

@@ -1,9 +1,11 @@
 import icons { Icon }
 import widgets/toasts
 import widgets/tooltips
+import ./state/gift
 import ./state/inspector
 import ./state/theater
 import ./views/dock { Dock }
+import ./views/invitation { Invitation }
 import ./views/plan { Plan }
 import ./views/sky { Sky }
 import ./views/top_bar { TopBar }
@@ -12,17 +14,25 @@ import ./views/transport { Count, Transport }
 view Page() {
   <main class="dark">
     <Sky/>
-    if theater.show is none {
+    if theater.show is not none {
+      <Count/>
+      <Transport><WayOut/></Transport>
+    } else if gift.is_open {
+      <Invitation/>
+    } else {
       <TopBar/>
       <Dock/>
       if inspector.is_open { <Plan/> }
-    } else {
-      <Count/>
-      <Transport>
-        <button on.click={theater.leave()}><Icon name={icons.pencil}/>"Keep drawing"</button>
-      </Transport>
     }
     <toasts.ToastList/>
     <tooltips.Tooltips/>
   </main>
+}
+
+view WayOut() {
+  if gift.is_open {
+    <button on.click={gift.close()}><Icon name={icons.pencil}/>"Make your own"</button>
+  } else {
+    <button on.click={theater.leave()}><Icon name={icons.pencil}/>"Keep drawing"</button>
+  }
 }

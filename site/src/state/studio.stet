@@ -59,7 +59,7 @@ fn adopt_saved() {
 
 pub fn launch() {
   cancel_gesture()
-  if not @drawing.is_empty() { theater.launch(@show) }
+  if not @drawing.is_empty() { theater.launch(@show, @message) }
 }
 
 pub fn set_limit(limit: SparkLimit) {

@@ -6,14 +6,15 @@ import ../rules/show { Show }
 const longest_frame_ms = 250.0
 
 pub var show: Show? = none
+pub var message = ""
 pub var time = 0.0
 pub var is_playing = false
 
 pub live start_time = -F64(@show?.settings.countdown.seconds else 0)
 pub live has_ended = @time >= end_time
 
-pub fn launch(take planned: Show) {
-  @show = planned
+pub fn launch(take planned: Show, greeting: Str) {
+  (@show, @message) = (planned, greeting)
   replay()
 }
 

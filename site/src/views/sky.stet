@@ -6,15 +6,23 @@ import ../paint/layers { Layers }
 import ../paint/sketch
 import ../rules/drawing { Spot }
 import ../rules/vector { Vector }
+import ../state/gift
 import ../state/inspector
 import ../state/studio
 import ../state/theater
 import ../state/toolbox
 import ../state/viewport
 
-live camera = viewport.camera_for(studio.drawing)
+live camera = viewport.camera_for(gift.card?.drawing else studio.drawing)
 
-live is_watching = theater.show is not none
+live has_show = theater.show is not none
+live is_watching = @has_show or gift.is_open
+
+live description = if @is_watching {
+  "The night sky over a harbor"
+} else {
+  "The night sky, with {studio.drawing.strokes.size.with_noun("line", "lines")}"
+}
 
 var layers: Layers? = none
 
@@ -47,7 +55,7 @@ pub view Sky() {
   // The clock only moves in a frame, so there's no need to wait for another.
   task animate {
     run while @is_watching
-    restart on theater.time
+    restart on theater.time, @has_show
 
     paint()
   }
@@ -57,7 +65,7 @@ pub view Sky() {
     class="tool-{toolbox.tool.name}"
     class.watching={@is_watching}
     role="img"
-    aria-label="The night sky, with {studio.drawing.strokes.size.with_noun("line", "lines")}"
+    aria-label={@description}
     on.pointerdown={press(event)}
     on.pointermove={move(event)}
     on.pointerup={if event.id == @holder { studio.release() }}
@@ -87,6 +95,8 @@ fn paint() {
   if theater.show is some(show) {
     target.paint(theater.time, pen => fireworks.paint(pen, show, theater.time))
     fireworks.paint_barges(target.overlay(), show)
+  } else if gift.is_open {
+    target.paint(0.0, _ => {})
   } else if inspector.is_open {
     target.paint(0.0, pen => sketch.paint_lines(pen, studio.strokes, 0.1))
     diagram.paint(target.overlay(), studio.show, inspector.picked)

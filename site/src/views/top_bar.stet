@@ -3,6 +3,7 @@ import widgets/menus
 import ../art/examples { Example }
 import ../state/studio
 import ./icon_button { IconButton }
+import ./sending { SendButton }
 
 pub view TopBar() {
   <header class="top-bar">
@@ -28,5 +29,6 @@ pub view TopBar() {
         <menus.MenuItem on.click={studio.open_example(example)}>{example.label}</menus.MenuItem>
       }
     </menus.Menu>
+    <SendButton/>
   </header>
 }

@@ -12,6 +12,9 @@ pub view Count() {
 
 pub view Transport(children: view()) {
   <footer class="dock" class.resting={theater.is_playing}>
+    <p class="message" role="status">
+      if theater.time >= 0.0 { <span>{theater.message}</span> }
+    </p>
     <div class="panel transport">
       <PlayButton/>
       <Timeline/>

@@ -1,0 +1,59 @@
+import test_tabs { BrowserTab, css, role }
+import ./page { drag_through, has_lines, is_lit, open_empty_sky, open_page }
+
+with test_tabs
+
+// Sends one line, with a countdown of three, and returns the link's address within the site.
+fn send_a_line() -> Text {
+  tab = open_empty_sky()
+  drag_through(tab, [(-570, 600), (-430, 600)])
+  tab.click("Firing plan")
+  tab.click("3 seconds")
+  tab.click("Close")
+  tab.click("Send")
+  tab.type(css("#message"), "Joyeux anniversaire, Zoë <3")
+  tab.click("Copy link")
+  expect tab.is_visible("Copied. Paste it in a message.")
+  expect tab.copied() == tab.value(css("#link"))
+  link = tab.copied() else ""
+  "/#{link.cut('#').1 else ""}"
+}
+
+fn message(tab: BrowserTab) -> Text { tab.texts(css(".message span")).join("") }
+
+test "a friend gets the same show, and the picture and the message are a surprise" {
+  tab = open_page(send_a_line(), browser: "friend")
+  expect tab.is_visible("Keep your eyes on the sky for 3 seconds.")
+  expect not is_lit(tab, -500, 600)
+  tab.click("Light the fuse")
+  expect tab.texts(role(:timer)) == ["3"] and message(tab) == ""
+  tab.click("Go to zero")
+  expect is_lit(tab, -500, 600) and message(tab) == "Joyeux anniversaire, Zoë <3"
+}
+
+test "opening a link leaves the friend's own picture alone" {
+  link = send_a_line()
+  tab = open_page(browser: "friend")
+  tab.click("Clear the sky")
+  drag_through(tab, [(0, 300), (100, 300)])
+  tab.visit(link)
+  drag_through(tab, [(-600, -50), (-500, 200)])
+  tab.click("Light the fuse")
+  tab.click("Make your own")
+  expect has_lines(tab, 1) and is_lit(tab, 50, 300)
+
+  // Going back in the middle of their own show returns to the gift.
+  tab.click("Launch")
+  tab.back()
+  expect tab.is_visible("Light the fuse") and tab.count(role(:timer)) == 0
+}
+
+test "a link that was cut short says so" {
+  link = send_a_line()
+  tab = open_page(link.first_bytes(link.size - 4), browser: "friend")
+  expect tab.is_visible("This one's a dud")
+  tab.click("Make your own")
+  expect tab.is_enabled("Launch")
+}
+
+test "an empty sky can't be sent" { expect open_empty_sky().is_disabled("Send") }

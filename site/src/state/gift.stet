@@ -1,0 +1,39 @@
+// A show that someone has sent. All of it is in the link's fragment, which reaches no server.
+import browser
+import router
+import ../rules/card { Card }
+import ../rules/show { Show }
+import ./theater
+
+const prefix = "show="
+
+live code: Text? = router.fragment().strip_prefix(prefix)
+
+pub live is_open = @code is not none
+
+// This is none if the link is damaged.
+pub live card = read_card()
+
+fn read_card() -> Card? {
+  sent = try Card.decode(try @code)
+  if sent.drawing.is_empty() { none } else { sent }
+}
+
+pub fn link_to(sent: Card) -> Text {
+  "{window.origin}{window.location.pathname}#{prefix}{sent.encode()}"
+}
+
+pub fn light_fuse() {
+  if @card is some(card) {
+    theater.launch(Show(card.drawing, card.settings), card.message)
+  }
+}
+
+pub fn close() { router.push("#") }
+
+// Back, or another link, mustn't leave the last address's show playing.
+task follow_address {
+  restart on @code
+
+  theater.leave()
+}

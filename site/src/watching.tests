@@ -74,3 +74,11 @@ test "the sky can't be drawn on during a show, and the drawing is there afterwar
   tab.click("Launch")
   expect clock(tab) == "−5.00 s"
 }
+
+test "muting is remembered" {
+  tab = launch_two_lines()
+  tab.click("Mute")
+  tab.reload()
+  tab.click("Launch")
+  expect tab.is_visible("Unmute")
+}

@@ -1,6 +1,8 @@
 // The show that's being watched, and how far it has got.
 import ../rules/playhead { advance, end_time }
+import ../rules/score { sounds_between }
 import ../rules/show { Show }
+import ./speaker
 
 // After a longer gap than this, as when the tab was hidden, the show goes on from where it was.
 const longest_frame_ms = 250.0
@@ -19,11 +21,13 @@ pub fn launch(take planned: Show, greeting: Str) {
 }
 
 pub fn replay() {
+  speaker.wake()
   @time = @start_time
   @is_playing = true
 }
 
 pub fn play_or_pause() {
+  speaker.wake()
   if @has_ended { replay() } else { @is_playing = not @is_playing }
 }
 
@@ -43,9 +47,17 @@ task run_clock {
   var last_frame = await Window.next_frame()
   while not @has_ended {
     now = await Window.next_frame()
-    @time = advance(@time, (now - last_frame).clamp(0.0, longest_frame_ms) / 1000.0)
+    play_for((now - last_frame).clamp(0.0, longest_frame_ms) / 1000.0)
     last_frame = now
   }
 
   @is_playing = false
+}
+
+fn play_for(seconds: F64) {
+  before = @time
+  @time = advance(before, seconds)
+  if @show is some(show) {
+    for sound in sounds_between(show, before, @time) { speaker.play(sound) }
+  }
 }

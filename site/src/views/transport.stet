@@ -1,6 +1,7 @@
 // The countdown, and the controls for a show that's being watched.
 import icons { Icon }
 import ../rules/playhead { count_at, end_time }
+import ../state/speaker
 import ../state/theater
 import ./icon_button { IconButton }
 
@@ -18,6 +19,7 @@ pub view Transport(children: view()) {
     <div class="panel transport">
       <PlayButton/>
       <Timeline/>
+      <MuteButton/>
       children()
     </div>
   </footer>
@@ -40,6 +42,15 @@ view PlayButton() {
     } else {
       <Icon name={icons.play}/>
     }
+  </IconButton>
+}
+
+view MuteButton() {
+  <IconButton
+    label={if speaker.is_muted { "Unmute" } else { "Mute" }}
+    on.click={speaker.toggle_mute()}
+  >
+    <Icon name={if speaker.is_muted { icons.volume_x } else { icons.volume_2 }}/>
   </IconButton>
 }
 

@@ -1,0 +1,29 @@
+// Says what's to be heard as a show plays.
+import ./show { Show }
+
+const crackle_from = 0.7
+const crackle_until = 5.0
+const crackles_a_second = 3.0
+
+// A burst's `pan` is -1 at the far left, and 1 at the far right.
+pub type Sound = tick | lift | burst(pan: F64) | chime | crackle(loudness: F64)
+
+// The sounds that begin at `from` or later, and before `to`. Of several lifts or bursts in one
+// frame, only one is heard, so that a huge show isn't deafening.
+pub fn sounds_between(show: Show, from: F64, to: F64) -> List<Sound> {
+  var sounds = List<Sound>()
+  beat = from.ceil()
+  if beat < to and beat < 0.0 { sounds.push(:tick) }
+  if show.rockets.any(rocket => from <= rocket.cue.lift < to) { sounds.push(:lift) }
+  if show.rockets.first_where(rocket => from <= rocket.cue.burst < to) is some(rocket) {
+    sounds.push(:burst((F64(rocket.burst_spot.x) / 600.0).clamp(-1.0, 1.0)))
+  }
+
+  if from <= 0.0 < to { sounds.push(:chime) }
+  crackle = (from * crackles_a_second).ceil() / crackles_a_second
+  if crackle < to and crackle_from <= crackle < crackle_until {
+    sounds.push(:crackle(1.0 - crackle / crackle_until))
+  }
+
+  sounds
+}

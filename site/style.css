@@ -176,6 +176,14 @@ dialog.plan {
   @media (orientation: portrait) { max-height: 34dvh }
 }
 
+.help {
+  header { display: flex; align-items: center; justify-content: space-between }
+  h2, h3 { margin: 0 }
+  h3 { margin-bottom: 8px; font-size: 0.875rem; color: var(--primary-text) }
+  .keys { columns: 2; column-gap: 32px; font-size: 0.875rem }
+  section { break-inside: avoid }
+}
+
 /* Watching a show */
 
 .count {

@@ -1,6 +1,7 @@
 import icons { Icon }
 import widgets/toasts
 import widgets/tooltips
+import ./state/commands
 import ./state/gift
 import ./state/inspector
 import ./state/theater
@@ -12,7 +13,7 @@ import ./views/top_bar { TopBar }
 import ./views/transport { Count, Transport }
 
 view Page() {
-  <main class="dark">
+  <main class="dark" on.keydown={commands.press(event)}>
     <Sky/>
     if theater.show is not none {
       <Count/>

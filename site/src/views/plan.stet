@@ -10,7 +10,7 @@ import ../rules/show { Countdown }
 import ../state/inspector
 import ../state/studio
 import ../state/viewport
-import ./icon_button { IconButton }
+import ./icon_button { CloseButton }
 import ./transport { seconds_text }
 
 data Row { number: Int, color: Text, sparks: Int, burst: F64 }
@@ -37,7 +37,7 @@ pub view Plan() {
   <dialog.Sheet side={@side} class="plan" aria-labelledby="plan-title" on.close={inspector.close()}>
     <header>
       <h2 id="plan-title">"Firing plan"</h2>
-      <IconButton label="Close" on.click={inspector.close()}><Icon name={icons.x}/></IconButton>
+      <CloseButton on.click={inspector.close()}/>
     </header>
     <p class="muted">
       "{@sparks} in {@rockets}. Each spark is aimed once, as its rocket bursts, "

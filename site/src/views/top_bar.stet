@@ -2,6 +2,7 @@ import icons { Icon }
 import widgets/menus
 import ../art/examples { Example }
 import ../state/studio
+import ./help { HelpButton }
 import ./icon_button { IconButton }
 import ./sending { SendButton }
 
@@ -29,6 +30,7 @@ pub view TopBar() {
         <menus.MenuItem on.click={studio.open_example(example)}>{example.label}</menus.MenuItem>
       }
     </menus.Menu>
+    <HelpButton/>
     <SendButton/>
   </header>
 }

@@ -1,0 +1,63 @@
+import test_tabs { css, role }
+import ./page { color_at, drag_through, has_lines, is_lit, open_empty_sky, open_page, point_at }
+
+with test_tabs
+
+test "keys choose tools and colors, and undo and redo" {
+  tab = open_empty_sky()
+  tab.press("5")
+  drag_through(tab, [(-100, 400), (100, 400)])
+  expect is_lit(tab, 0, 400) and color_at(tab, 0, 400).b > color_at(tab, 0, 400).r + 100
+  tab.press("e")
+  drag_through(tab, [(0, 400)])
+  expect has_lines(tab, 0)
+  tab.press("ctrl+z")
+  expect has_lines(tab, 1)
+  tab.press("ctrl+shift+z")
+  expect has_lines(tab, 0)
+}
+
+test "letters that are typed as words aren't shortcuts" {
+  tab = open_page()
+  tab.press("w")
+  for key in ["e", "l", "f"] { tab.press(key) }
+  expect tab.value("Words to write") == "elf"
+}
+
+test "Escape or Undo in the middle of a line drops just that line" {
+  tab = open_empty_sky()
+  drag_through(tab, [(-100, 600), (100, 600)])
+  point_at(tab, -100, 400)
+  tab.pointer_down()
+  point_at(tab, 0, 400)
+  tab.press(each("escape", "ctrl+z"))
+  point_at(tab, 100, 400)
+  tab.pointer_up()
+  expect has_lines(tab, 1) and is_lit(tab, 0, 600) and not is_lit(tab, -50, 400)
+}
+
+test "keys launch and run a show, and don't change the picture meanwhile" {
+  tab = open_empty_sky()
+  tab.press("l")
+  expect tab.count(role(:timer)) == 0
+  drag_through(tab, [(-100, 600), (100, 600)])
+  tab.press("l")
+  tab.press("space")
+  expect tab.is_visible("Play")
+  tab.press("0")
+  expect tab.texts(css(".clock")) == ["0.00 s"]
+  tab.press("r")
+  expect tab.texts(role(:timer)) == ["5"]
+  tab.press("ctrl+z")
+  tab.press("escape")
+  expect has_lines(tab, 1)
+}
+
+test "the help lists the keys, and keeps them from the page behind" {
+  tab = open_page()
+  tab.click("How it works")
+  expect tab.has_text(role(:dialog), "Go to zero")
+  tab.press("l")
+  tab.press("escape")
+  expect tab.count(role(:dialog)) == 0 and tab.is_visible("Launch")
+}

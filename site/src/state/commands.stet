@@ -1,0 +1,74 @@
+// What the keyboard can do.
+import widgets/shortcuts { Command }
+import ../rules/drawing { Ink }
+import ./gift
+import ./inspector
+import ./speaker
+import ./studio
+import ./theater
+import ./toolbox { Tool }
+
+pub type Action =
+  | use_tool(Tool)
+  | use_ink(Ink)
+  | undo
+  | redo
+  | drop_line
+  | open_plan
+  | launch
+  | go_to_zero
+  | replay
+  | mute
+  | leave
+
+pub const studio_commands: List<Command<Action>> = [
+  Command { id: :launch, label: "Launch", keys: "l" },
+  Command { id: :open_plan, label: "Firing plan", keys: "f" },
+  Command { id: :use_tool(:pen), label: "Pen", keys: "p" },
+  Command { id: :use_tool(:words), label: "Words", keys: "w" },
+  Command { id: :use_tool(:stamp), label: "Stamps", keys: "s" },
+  Command { id: :use_tool(:eraser), label: "Eraser", keys: "e" },
+  Command { id: :undo, label: "Undo", keys: "mod+z" },
+  Command { id: :redo, label: "Redo", keys: "mod+shift+z" },
+]
+
+pub const show_commands: List<Command<Action>> = [
+  Command { id: :go_to_zero, label: "Go to zero", keys: "0" },
+  Command { id: :replay, label: "Play again", keys: "r" },
+  Command { id: :mute, label: "Mute", keys: "m" },
+  Command { id: :leave, label: "Leave the show", keys: "escape" },
+]
+
+const other_commands: List<Command<Action>> = Ink.all.map(ink => {
+  Command { id: Action.use_ink(ink), label: ink.label, keys: "{Int(ink) + 1}" }
+}) + [Command { id: Action.drop_line, label: "Drop the line", keys: "escape" }]
+
+var listener = shortcuts.Listener()
+
+live available: List<Command<Action>> = if theater.show is not none {
+  show_commands
+} else if gift.is_open {
+  []
+} else {
+  studio_commands + other_commands
+}
+
+pub fn press(event: KeyEvent) {
+  if @listener.press(event, @available) is some(chosen) { run(chosen) }
+}
+
+fn run(chosen: Action) {
+  match chosen {
+    :use_tool(tool) => toolbox.choose_tool(tool)
+    :use_ink(ink) => toolbox.choose_ink(ink)
+    :undo => studio.undo()
+    :redo => studio.redo()
+    :drop_line => studio.cancel_gesture()
+    :open_plan => inspector.open()
+    :launch => studio.launch()
+    :go_to_zero => theater.seek(0.0)
+    :replay => theater.replay()
+    :mute => speaker.toggle_mute()
+    :leave => theater.leave()
+  }
+}

@@ -1,0 +1,43 @@
+import icons { Icon }
+import widgets/dialog
+import widgets/shortcuts
+import ../state/commands
+import ./icon_button { CloseButton, IconButton }
+
+pub view HelpButton() {
+  var is_open = false
+
+  <IconButton label="How it works" on.click={@is_open = true}>
+    <Icon name={icons.circle_question_mark}/>
+  </IconButton>
+  if @is_open { <Help on.close={@is_open = false}/> }
+}
+
+view Help(on.close) {
+  <dialog.Dialog class="help" aria-labelledby="help-title" on.close={on.close()}>
+    <header>
+      <h2 id="help-title">"How it works"</h2>
+      <CloseButton on.click={on.close()}/>
+    </header>
+    <p>
+      "Your lines are turned into dots, and dots of one color that are near each other share a "
+      "rocket. Then the page works backward through gravity and drag, to find how each spark has "
+      "to leave its burst in order to be on its dot at zero."
+    </p>
+    <p>
+      "Nothing steers a spark after that. The moment after zero is played in slow motion, and you "
+      "can drag the timeline to see any of it again."
+    </p>
+    <div class="keys wide-only">
+      <section>
+        <h3>"While drawing"</h3>
+        <shortcuts.Sheet commands={commands.studio_commands}/>
+      </section>
+      <section>
+        <h3>"During a show"</h3>
+        <shortcuts.Sheet commands={commands.show_commands}/>
+        <p class="muted">"While drawing, 1 to 7 choose a color."</p>
+      </section>
+    </div>
+  </dialog.Dialog>
+}

@@ -205,7 +205,8 @@ dialog.plan {
 
 .dock .panel { transition: opacity 0.5s }
 .dock.resting .panel:not(:hover, :has(input:focus-visible)) { opacity: 0.3 }
-.transport { width: 720px; gap: 6px }
+.transport { width: 760px; gap: 6px }
+.extras { display: flex; align-items: center; gap: 6px }
 
 .timeline {
   flex: 1;

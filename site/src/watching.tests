@@ -1,4 +1,4 @@
-import test_tabs { BrowserTab, css, role, wait }
+import test_tabs { BrowserTab, becomes_true, css, role, wait }
 import ./page { color_at, drag_through, has_lines, is_lit, open_empty_sky }
 
 with test_tabs
@@ -81,4 +81,16 @@ test "muting is remembered" {
   tab.reload()
   tab.click("Launch")
   expect tab.is_visible("Unmute")
+}
+
+test "the picture that's saved is the one at zero, whenever it's asked for" {
+  tab = launch_two_lines()
+  tab.click("Save the picture at zero")
+  expect becomes_true(5s, () => tab.downloads().size == 1)
+  expect clock(tab) == "0.00 s"
+  tab.click("Save the picture at zero")
+  expect becomes_true(5s, () => tab.downloads().size == 2)
+  [first, second] = tab.downloads() else panic("two were counted")
+  expect first.name == "fireworks.png" and first.body[1..4] == "PNG".bytes
+  expect first.body == second.body
 }

@@ -1,5 +1,7 @@
 // The countdown, and the controls for a show that's being watched.
+import browser
 import icons { Icon }
+import widgets/toasts
 import ../rules/playhead { count_at, end_time }
 import ../state/speaker
 import ../state/theater
@@ -19,8 +21,11 @@ pub view Transport(children: view()) {
     <div class="panel transport">
       <PlayButton/>
       <Timeline/>
-      <MuteButton/>
-      children()
+      <div class="extras">
+        <MuteButton/>
+        <SaveButton/>
+        children()
+      </div>
     </div>
   </footer>
 }
@@ -52,6 +57,22 @@ view MuteButton() {
   >
     <Icon name={if speaker.is_muted { icons.volume_x } else { icons.volume_2 }}/>
   </IconButton>
+}
+
+view SaveButton() {
+  <IconButton label="Save the picture at zero" on.click={await save_picture()}>
+    <Icon name={icons.camera}/>
+  </IconButton>
+}
+
+fn save_picture() {
+  theater.seek(0.0)
+  _ = await Window.next_frame()
+  if await document.element("canvas#sky").blob("image/png") is some(picture) {
+    Files.download(File([picture], "fireworks.png", type: "image/png"))
+  } else {
+    toasts.show("This browser wouldn't save the picture.", kind: :error)
+  }
 }
 
 // The slider counts in hundredths of a second, so that it can stop exactly on zero.

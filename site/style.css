@@ -57,6 +57,7 @@ html, body {
   position: fixed;
   inset: auto 10px max(14px, env(safe-area-inset-bottom));
   display: grid;
+  grid-template-columns: minmax(0, 1fr);
   justify-items: center;
   gap: 8px;
   pointer-events: none;
@@ -148,7 +149,7 @@ html, body {
   line-height: 1.25;
   text-align: left;
 
-  small { color: var(--muted-foreground) }
+  small { font-size: 0.92em; color: var(--muted-foreground) }
 }
 
 /* The firing plan, which leaves the sky in view */
@@ -173,7 +174,14 @@ dialog.plan {
   th, td { padding-inline: 8px }
 
   @media (orientation: landscape) { width: 352px }
-  @media (orientation: portrait) { max-height: 34dvh }
+
+  @media (orientation: portrait) {
+    max-height: 36dvh;
+    gap: 6px;
+    padding-top: 8px;
+
+    p { display: none }
+  }
 }
 
 .help {
@@ -272,4 +280,58 @@ dialog.plan {
 
 @media (prefers-reduced-motion: reduce) {
   .count span, .message span { animation: none }
+}
+
+/* A narrow window. The camera makes the water deeper at the same width. */
+
+@media (max-width: 820px) and (min-height: 501px) {
+  .main-panel {
+    display: grid;
+    grid-template: "inks inks plan" "tools launch launch" / auto 1fr auto;
+    gap: 4px 8px;
+    width: 420px;
+  }
+
+  .tools { grid-area: tools }
+  .tools button { width: min(52px, 13vw) }
+  .inks { grid-area: inks; gap: 0 }
+  .swatch { width: min(32px, 8vw); height: min(32px, 8vw) }
+  .plan-button { grid-area: plan; height: 40px; padding-inline: 6px; font-size: 0.8rem }
+  .main-panel .launch { grid-area: launch; padding-inline: 10px }
+}
+
+@media (max-width: 560px) {
+  .top-bar { gap: 0; padding: 0 10px 0 14px }
+  .top-bar h1 { font-size: 1.05rem }
+  .top-bar em { display: block }
+  .top-bar > button { width: min(40px, 11vw); min-width: 0; padding: 0 }
+  .hint { font-size: 0.78rem }
+  .tray { gap: 6px }
+  .stamps button { width: min(40px, 10vw); min-width: 0 }
+  .transport { flex-wrap: wrap }
+  .extras { width: 100% }
+  .extras > :last-child { margin-left: auto }
+}
+
+@media (max-width: 370px) {
+  .plan-button svg { display: none }
+}
+
+/* A phone on its side */
+
+@media (max-height: 500px) {
+  .dock { bottom: 6px; gap: 4px }
+  .panel { gap: 8px; padding: 4px 6px }
+  .tools button, .plan-button, .launch { height: 40px }
+  .tools button { width: 40px }
+  .swatch { width: 28px; height: 28px; padding: 4px }
+
+  .tools span, .totals, .hint {
+    position: absolute;
+    width: 1px;
+    min-width: 0;
+    overflow: hidden;
+    white-space: nowrap;
+    clip-path: inset(50%);
+  }
 }

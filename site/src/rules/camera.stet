@@ -26,7 +26,7 @@ pub fn Camera.new(window_width: Int, window_height: Int, drawing: Drawing) -> Ca
 
 // The controls float on the water, and take more rows in a narrow window.
 fn water_depth(width: F64, height: F64) -> F64 {
-  (height * (if width < 760.0 { 0.21 } else { 0.16 })).clamp(64.0, 180.0).round()
+  (height * (if width <= 820.0 { 0.21 } else { 0.16 })).clamp(64.0, 180.0).round()
 }
 
 pub fn Camera.to_screen(self, point: Vector) -> Vector {

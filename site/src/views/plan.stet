@@ -80,8 +80,8 @@ view SettingsFields() {
 view RocketTable() {
   live columns = [
     data_table.column("number", "No.", width: 56),
-    data_table.column("color", "Color", width: 66),
-    data_table.column("sparks", "Sparks", width: 84, numeric: true),
+    data_table.column("color", "Color", width: 80),
+    data_table.column("sparks", "Sparks", width: 88, numeric: true),
     data_table.column("burst", "Bursts", width: 84, numeric: true),
   ]
 

@@ -15,7 +15,7 @@ pub view Tray() {
 
 live hint: Str = match toolbox.tool {
   :pen if studio.drawing.is_empty() => "Draw anything in the sky: a cake, a name, a spiky durian."
-  :pen => "Draw in the sky, then launch. The sparks meet your lines at zero."
+  :pen => "Draw in the sky, and sparks will meet your lines at zero."
   :eraser => "Rub a line to remove it."
   :words if lettering.has_gaps(toolbox.words) =>
     "Some of that has no firework letters. Use the pen for it."

@@ -61,3 +61,24 @@ test "the help lists the keys, and keeps them from the page behind" {
   tab.press("escape")
   expect tab.count(role(:dialog)) == 0 and tab.is_visible("Launch")
 }
+
+test "opening the plan in the middle of a line doesn't leave the pen down" {
+  tab = open_empty_sky()
+  point_at(tab, -100, 400)
+  tab.pointer_down()
+  point_at(tab, 0, 400)
+  tab.press("f")
+  tab.pointer_up()
+  tab.click("Close")
+  point_at(tab, 0, 600)
+  expect has_lines(tab, 1) and is_lit(tab, -50, 400) and not is_lit(tab, 0, 500)
+}
+
+test "after one word is placed, typing begins the next" {
+  tab = open_empty_sky()
+  tab.press("w")
+  tab.press("i")
+  drag_through(tab, [(0, 600)])
+  for key in ["l", "e", "o"] { tab.press(key) }
+  expect has_lines(tab, 1) and tab.value("Words to write") == "leo"
+}

@@ -94,3 +94,15 @@ test "the picture that's saved is the one at zero, whenever it's asked for" {
   expect first.name == "fireworks.png" and first.body[1..4] == "PNG".bytes
   expect first.body == second.body
 }
+
+test "a rocket is seen to climb from its barge" {
+  tab = open_empty_sky()
+  drag_through(tab, [(0, 500)])
+  tab.click("Launch")
+
+  // It lifts at -4.7 s with a speed of 600, and by hand it's 375 up a second later.
+  tab.type("Time", "-370")
+  expect is_lit(tab, 0, 375) and not is_lit(tab, 0, 390) and not is_lit(tab, 0, 500)
+  tab.type("Time", "-235")
+  expect is_lit(tab, 0, 500) and not is_lit(tab, 0, 375)
+}

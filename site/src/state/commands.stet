@@ -54,7 +54,20 @@ live available: List<Command<Action>> = if theater.show is not none {
 }
 
 pub fn press(event: KeyEvent) {
-  if @listener.press(event, @available) is some(chosen) { run(chosen) }
+  if is_meant_for_words(event) {
+    event.prevent_default()
+    toolbox.set_words(toolbox.words + event.key)
+    Window.focus("words")
+  } else if @listener.press(event, @available) is some(chosen) {
+    run(chosen)
+  }
+}
+
+// Placing a word takes the focus from its field. The L of the next word mustn't launch the show.
+fn is_meant_for_words(event: KeyEvent) -> Bool {
+  is_writing = toolbox.tool == :words and theater.show is none and not gift.is_open
+  is_letter = event.key.char_count() == 1 and event.key != " " and not (event.ctrl or event.meta)
+  is_writing and is_letter and not event.in_text_field
 }
 
 fn run(chosen: Action) {

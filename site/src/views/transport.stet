@@ -39,7 +39,8 @@ view PlayButton() {
     "Play"
   }
 
-  <IconButton label={@label} autofocus on.click={theater.play_or_pause()}>
+  // It has the focus from the start, so a tooltip would hang over the whole show.
+  <button class="ghost icon" aria-label={@label} autofocus on.click={theater.play_or_pause()}>
     if theater.has_ended {
       <Icon name={icons.rotate_ccw}/>
     } else if theater.is_playing {
@@ -47,7 +48,7 @@ view PlayButton() {
     } else {
       <Icon name={icons.play}/>
     }
-  </IconButton>
+  </button>
 }
 
 view MuteButton() {

@@ -12,6 +12,12 @@ pub type SparkLimit = Int where lowest_limit <= it <= highest_limit
 pub const max_span = 360
 
 pub fn can_share_a_rocket(a: Dot, b: Dot) -> Bool {
+  // A rocket is never asked to mix colors, or to reach across the sky.
+  claim if result { a.ink == b.ink }
+  claim if result {
+    (a.spot.x - b.spot.x).abs() <= 360 and (a.spot.y - b.spot.y).abs() <= 360
+  }
+
   (across, up) = (Int(a.spot.x) - b.spot.x, Int(a.spot.y) - b.spot.y)
   a.ink == b.ink and across * across + up * up <= max_span * max_span
 }

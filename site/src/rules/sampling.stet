@@ -13,6 +13,11 @@ pub data Dot { spot: Spot, ink: Ink }
 
 // Where two lines put a dot on the same spot, the later line's color is kept.
 pub fn sample(drawing: Drawing) -> List<Dot> {
+  // No line is left out, however short it is.
+  claim every stroke in drawing.strokes {
+    any dot in result { dot.spot == stroke.spots[0] }
+  }
+
   claim every later in 0..result.size {
     every earlier in 0..later { result[earlier].spot != result[later].spot }
   }
@@ -32,6 +37,8 @@ fn spacing(drawing: Drawing) -> F64 {
 
 // Each end and each corner gets a dot of its own, which is what keeps a durian spiky.
 fn spots_along(stroke: Stroke, gap: F64) -> List<Spot> {
+  claim result.size > 0 and result[0] == stroke.spots[0]
+
   spots = stroke.spots
   var found: List<Spot> = [spots[0]]
   var start = 0

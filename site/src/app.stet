@@ -1,4 +1,5 @@
 import icons { Icon }
+import site
 import widgets/toasts
 import widgets/tooltips
 import ./state/commands
@@ -11,6 +12,9 @@ import ./views/plan { Plan }
 import ./views/sky { Sky }
 import ./views/top_bar { TopBar }
 import ./views/transport { Count, Transport }
+
+// The built page works in any folder of any site.
+const config = site.Config { base: "./" }
 
 view Page() {
   <main class="dark" on.keydown={commands.press(event)}>

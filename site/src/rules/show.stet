@@ -73,8 +73,11 @@ proof fn reordering_keeps_the_dots(a: [Group], b: [Group]) {
   prove every dot: Dot {
     a.flat_map(it => it.dots).count_of(dot) == b.flat_map(it => it.dots).count_of(dot)
   } by {
+    // On each side, a dot's count is the sum of its counts in the groups.
     counts_add_up(a, dot)
-    counts_add_up(b, dot)
+    counts_add_up(b, dot)  // The same goes for the other order.
+
+    // The order of a sum doesn't matter.
     permutation_sum(a, b, it => it.dots.count_of(dot))
   }
 }

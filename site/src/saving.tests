@@ -38,3 +38,22 @@ test "a saved picture that can't be read gives way to the cake" {
   tab.reload()
   expect has_lines(tab, 38)
 }
+
+test "Redo, the countdown and the message are each saved" {
+  tab = open_empty_sky()
+  drag_through(tab, [(-140, 600), (140, 600)])
+  tab.click("Undo")
+  tab.click("Redo")
+  tab.reload()
+  expect has_lines(tab, 1)
+  tab.click("Firing plan")
+  tab.click("10 seconds")
+  tab.reload()
+  tab.click("Send")
+  tab.type(css("#message"), "Hooray")
+  tab.reload()
+  tab.click("Launch")
+  expect tab.texts(css(".count")) == ["10"]
+  tab.click("Go to zero")
+  expect tab.texts(css(".message")) == ["Hooray"]
+}

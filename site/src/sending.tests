@@ -1,5 +1,5 @@
-import test_tabs { BrowserTab, css, role }
-import ./page { drag_through, has_lines, is_lit, open_empty_sky, open_page }
+import test_tabs { BrowserTab, css, role, wait }
+import ./page { drag_through, has_lines, is_lit, open_empty_sky, open_page, sky }
 
 with test_tabs
 
@@ -27,6 +27,8 @@ test "a friend gets the same show, and the picture and the message are a surpris
   expect not is_lit(tab, -500, 600)
   tab.click("Light the fuse")
   expect tab.texts(role(:timer)) == ["3"] and message(tab) == ""
+  tab.type("Time", "-5")
+  expect message(tab) == ""
   tab.click("Go to zero")
   expect is_lit(tab, -500, 600) and message(tab) == "Joyeux anniversaire, Zoë <3"
 }
@@ -57,3 +59,14 @@ test "a link that was cut short says so" {
 }
 
 test "an empty sky can't be sent" { expect open_empty_sky().is_disabled("Send") }
+
+test "a wide picture is all in view on a friend's phone" {
+  tab = open_page(send_a_line(), browser: "friend")
+  tab.resize(390, 800)
+  tab.click("Light the fuse")
+  tab.click("Go to zero")
+  wait(200ms)
+
+  // The line's far end, at -570, is brought to the margin of 12. That makes the scale 0.321.
+  expect tab.color_at(sky(), 12.0, 439.0).r > 200 and tab.color_at(sky(), 56.0, 439.0).r > 200
+}

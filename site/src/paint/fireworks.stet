@@ -13,7 +13,11 @@ const flash_seconds = 0.7
 const trail_pieces = 3
 const glitter_specks = 5
 
-pub fn paint(pen: CanvasRenderingContext2D, show: Show, time: F64) {
+// `scale` is the camera's, in pixels for each unit.
+pub fn paint(pen: CanvasRenderingContext2D, show: Show, time: F64, scale: F64) {
+  // On a small screen, sparks are enlarged so that they don't shrink below a pixel.
+  size = max(1.0, 0.55 / scale)
+
   // Hundreds of flashes at full size would white out the sky.
   reach = min(1.0, 24.0 / F64(show.rockets.size)).sqrt()
   for rocket in show.rockets {
@@ -26,7 +30,7 @@ pub fn paint(pen: CanvasRenderingContext2D, show: Show, time: F64) {
     if time < rocket.cue.burst { continue }
     paint_flash(pen, rocket, time - rocket.cue.burst, reach)
     paint_trails(pen, rocket, time)
-    paint_sparks(pen, rocket, time)
+    paint_sparks(pen, rocket, time, size)
     if time > 0.0 { paint_glitter(pen, rocket, time) }
   }
 }
@@ -113,10 +117,17 @@ fn paint_trails(pen: CanvasRenderingContext2D, rocket: Rocket, time: F64) {
 }
 
 // Sparks swell and turn white-hot at zero, and then shrink away.
-fn paint_sparks(pen: CanvasRenderingContext2D, rocket: Rocket, time: F64) {
+fn paint_sparks(pen: CanvasRenderingContext2D, rocket: Rocket, time: F64, size: F64) {
   heat = ramp(time, -0.25, 0.0) - ramp(time, 0.1, 1.0)
-  paint_discs(pen, rocket, time, rocket.ink.color, radius: 1.7 + 1.1 * heat, opacity: 1.0)
-  paint_discs(pen, rocket, time, "white", radius: 0.8 + 0.3 * heat, opacity: 0.3 + 0.4 * heat)
+  paint_discs(pen, rocket, time, rocket.ink.color, radius: size * (1.7 + 1.1 * heat), opacity: 1.0)
+  paint_discs(
+    pen,
+    rocket,
+    time,
+    "white",
+    radius: size * (0.8 + 0.3 * heat),
+    opacity: 0.3 + 0.4 * heat,
+  )
 }
 
 fn paint_discs(

@@ -93,7 +93,7 @@ fn spot_under(event: PointerEvent) -> Spot {
 fn paint() {
   target = @layers else return
   if theater.show is some(show) {
-    target.paint(theater.time, pen => fireworks.paint(pen, show, theater.time))
+    target.paint(theater.time, pen => fireworks.paint(pen, show, theater.time, @camera.scale))
     fireworks.paint_barges(target.overlay(), show)
   } else if gift.is_open {
     target.paint(0.0, _ => {})

@@ -1,5 +1,8 @@
 // Helpers for the page tests. They use a window in which one unit of the sky is one pixel.
 import test_tabs { BrowserTab, TestColor, css, open_blank_tab, wait }
+import ./rules/drawing { Spot }
+import ./rules/show { Show }
+import ./rules/vector { Vector }
 
 pub fn sky() -> Text { css("#sky") }
 
@@ -41,4 +44,26 @@ pub fn is_lit(tab: BrowserTab, x: Int, y: Int) -> Bool {
 
 pub fn has_lines(tab: BrowserTab, count: Int) -> Bool {
   tab.name_of(sky()) == "The night sky, with {count} {if count == 1 { "line" } else { "lines" }}"
+}
+
+// Stops the show at a moment that's given in hundredths of a second, and returns it in seconds.
+pub fn stop_at(tab: BrowserTab, hundredths: Int) -> F64 {
+  tab.type("Time", "{hundredths}")
+  wait(200ms)
+  F64(hundredths) / 100.0
+}
+
+// From 0 to 255. The night is under 100, and the middle of a spark is over 240.
+pub fn brightness_at(tab: BrowserTab, point: Vector) -> Int {
+  spot = Spot.nearest(point)
+  color = color_at(tab, spot.x, spot.y)
+  max(color.r, max(color.g, color.b))
+}
+
+// Stops the page's show, and looks for each of this one's sparks where its flight has carried it.
+pub fn expect_sparks_of(show: Show, tab: BrowserTab, hundredths: Int) {
+  time = stop_at(tab, hundredths)
+  sparks = show.rockets.filter(it => it.cue.burst < time).flat_map(it => it.sparks)
+  expect sparks.size > 0
+  for spark in sparks { expect brightness_at(tab, spark.flight.position(time)) > 240 }
 }

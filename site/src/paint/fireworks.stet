@@ -15,6 +15,13 @@ const glitter_specks = 5
 
 // `scale` is the camera's, in pixels for each unit.
 pub fn paint(pen: CanvasRenderingContext2D, show: Show, time: F64, scale: F64) {
+  require time.is_finite()
+
+  // Nothing is steered: a disc is only ever put where a flight has carried its rocket or its spark.
+  claim before add_disc(_, middle, _) {
+    any rocket in show.rockets { is_flying_at(rocket, middle, time) }
+  }
+
   // On a small screen, sparks are enlarged so that they don't shrink below a pixel.
   size = max(1.0, 0.55 / scale)
 
@@ -35,8 +42,21 @@ pub fn paint(pen: CanvasRenderingContext2D, show: Show, time: F64, scale: F64) {
   }
 }
 
+// Whether the rocket is at this point on its way up, or one of its sparks is after the burst.
+spec fn is_flying_at(rocket: Rocket, point: Vector, time: F64) -> Bool {
+  if time < rocket.cue.burst {
+    time >= rocket.cue.lift and identical(point, rocket.ascent.position(time))
+  } else {
+    any spark in rocket.sparks { identical(point, spark.flight.position(time)) }
+  }
+}
+
 // Rises from 0 to 1 as `time` goes from `from` to `to`.
-fn ramp(time: F64, from: F64, to: F64) -> F64 { ((time - from) / (to - from)).clamp(0.0, 1.0) }
+fn ramp(time: F64, from: F64, to: F64) -> F64 {
+  claim if -100.0 <= time <= from and from + 0.1 <= to <= 100.0 { result == 0.0 }
+
+  ((time - from) / (to - from)).clamp(0.0, 1.0)
+}
 
 // A number that changes so many times a second, to make things flicker.
 fn tick(time: F64, rate: F64) -> Int { (time * rate).floor().to_int_clamped() }
@@ -138,10 +158,15 @@ fn paint_discs(
   radius: F64,
   opacity: F64,
 ) {
+  // No spark goes out before it has reached its dot.
+  claim if -10.0 <= time <= 0.0 { add_disc.calls.size == rocket.sparks.size }
+
   pen.fill_style = color
   pen.global_alpha = opacity
   pen.begin_path()
-  for spark in rocket.sparks {
+  for at, spark in rocket.sparks {
+    invariant if -10.0 <= time <= 0.0 { add_disc.calls.size == at }
+
     left = 1.0 - ramp(time, 0.8, 0.75 * lifetime(spark))
     if left > 0.0 { add_disc(pen, spark.flight.position(time), radius * left) }
   }
@@ -166,7 +191,12 @@ fn paint_glitter(pen: CanvasRenderingContext2D, rocket: Rocket, time: F64) {
 }
 
 fn seed_of(spark: Spark) -> Int { (spark.target.spot.x * 2000 + spark.target.spot.y) * 8 }
-fn lifetime(spark: Spark) -> F64 { end_time - 3.0 * noise(seed_of(spark), salt: -2) }
+
+fn lifetime(spark: Spark) -> F64 {
+  claim 3.5 <= result <= end_time
+
+  end_time - 3.0 * noise(seed_of(spark), salt: -2)
+}
 
 pub fn paint_barges(pen: CanvasRenderingContext2D, show: Show) {
   pen.global_alpha = 1

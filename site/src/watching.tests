@@ -1,5 +1,5 @@
 import test_tabs { BrowserTab, becomes_true, css, role, wait }
-import ./page { color_at, drag_through, has_lines, is_lit, open_empty_sky }
+import ./page { color_at, drag_through, has_lines, is_lit, open_empty_sky, stop_at }
 
 with test_tabs
 
@@ -48,6 +48,30 @@ test "at zero there's a spark of the right color on every dot, and not before or
     tab.type("Time", hundredths)
     expect not is_lit(tab, -70, 500) and not is_lit(tab, 400, 370)
   }
+}
+
+test "at any frame rate, a frame shows the exact picture at zero, and then it hangs" {
+  set_time_limit(120s)
+  rate = each(2, 7, 15)
+  tab = launch_two_lines()
+  tab.set_frame_rate(rate)
+  _ = stop_at(tab, -35)
+  tab.click("Play")
+
+  // This looks twice in every frame.
+  var waited = 0ms
+  while clock(tab).starts_with("−") and waited < 2s {
+    wait(500ms / rate)
+    waited += 500ms / rate
+  }
+
+  expect clock(tab) == "0.00 s"
+  for x in -70..=70 by 7 { expect color_at(tab, x, 500).b == 255 }
+
+  // Half a second later, the clock has moved by less than a twentieth.
+  wait(500ms)
+  expect "+0.01 s" <= clock(tab) <= "+0.04 s"
+  expect color_at(tab, 0, 500).b == 255
 }
 
 test "a show waits while it's paused, or its tab is hidden" {

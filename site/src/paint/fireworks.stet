@@ -3,7 +3,7 @@
 import browser
 import math { tau }
 import ../rules/noise { noise }
-import ../rules/playhead { end_time }
+import ../rules/playhead { ShowTime, end_time }
 import ../rules/rocket { Rocket, Spark }
 import ../rules/show { Show }
 import ../rules/vector { Vector }
@@ -14,9 +14,7 @@ const trail_pieces = 3
 const glitter_specks = 5
 
 // `scale` is the camera's, in pixels for each unit.
-pub fn paint(pen: CanvasRenderingContext2D, show: Show, time: F64, scale: F64) {
-  require time.is_finite()
-
+pub fn paint(pen: CanvasRenderingContext2D, show: Show, time: ShowTime, scale: F64) {
   // Nothing is steered: a disc is only ever put where a flight has carried its rocket or its spark.
   claim before add_disc(_, middle, _) {
     any rocket in show.rockets { is_flying_at(rocket, middle, time) }

@@ -2,15 +2,38 @@
 
 pub const end_time = 6.5
 
+pub type ShowTime = F64 where -10.0 <= it <= end_time
+
+// Other files can't write the time. They can only jump to one, or advance by a frame.
+pub type Playhead { pub readonly time: ShowTime }
+
+pub fn Playhead.new() -> Playhead { Playhead { time: 0.0 } }
+
+pub fn Playhead.jump(edit self, to: ShowTime) { @time = to }
+
 // Moves the clock on by one frame. It always stops at zero on its way past, so that even a slow
 // screen shows the exact picture.
-pub fn advance(time: F64, seconds: F64) -> F64 {
-  require -10.0 <= time <= end_time, 0.0 <= seconds <= 1.0
-  claim time <= result <= end_time
-  claim if time < 0.0 { result == min(time + seconds, 0.0) }
+pub fn Playhead.advance(edit self, seconds: F64) {
+  require 0.0 <= seconds <= 1.0
+  spec before = old @time
 
-  if time < 0.0 { return min(time + seconds, 0.0) }
-  min(time + seconds * pace(time), end_time)
+  // It never runs backward or fast, and it counts down in real seconds as far as zero.
+  claim 0.0 <= @time - before <= seconds + 1e-9
+  claim if before < 0.0 { @time == min(before + seconds, 0.0) }
+
+  // The picture hangs, and then the show goes on, and is back at full speed within half a second.
+  claim if 0.0 <= before <= 0.1 {
+    0.03 * seconds - 1e-9 <= @time - before <= 0.25 * seconds + 1e-9
+  }
+
+  claim if 0.1 <= before <= 0.5 { @time - before >= 0.2 * seconds - 1e-9 }
+  claim if before >= 0.5 { @time == min(before + seconds, end_time) }
+
+  @time = if @time < 0.0 {
+    min(@time + seconds, 0.0)
+  } else {
+    min(@time + seconds * pace(@time), end_time)
+  }
 }
 
 // The first moment after zero is played in slow motion, to give people time to read the picture.

@@ -1,15 +1,16 @@
-import ./playhead { advance, end_time }
+import ./playhead { Playhead, end_time }
 import ./show { Settings }
 import ./sketches { drawing_of, line }
 
 test "each sound of a show is heard once, in order, at any frame rate" {
   show = Show(drawing_of([line(:red, [(-300, 400)])]), Settings { countdown: :three })
   frame = 1.0 / each(4.0, 30.0, 60.0, 144.0)
-  var heard = List<Sound>(), time = -3.0
-  while time < end_time {
-    next = advance(time, frame)
-    heard.append(sounds_between(show, time, next))
-    time = next
+  var heard = List<Sound>(), playhead = Playhead()
+  playhead.jump(-3.0)
+  while playhead.time < end_time {
+    before = playhead.time
+    playhead.advance(frame)
+    heard.append(sounds_between(show, before, playhead.time))
   }
 
   expected: List<Sound> = [:tick, :lift, :tick, :burst(-0.5), :tick, :chime]

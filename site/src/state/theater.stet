@@ -1,5 +1,5 @@
 // The show that's being watched, and how far it has got.
-import ../rules/playhead { advance, end_time }
+import ../rules/playhead { Playhead, end_time }
 import ../rules/score { sounds_between }
 import ../rules/show { Show }
 import ./speaker
@@ -9,9 +9,10 @@ const longest_frame_ms = 250.0
 
 pub var show: Show? = none
 pub var message = ""
-pub var time = 0.0
+var playhead = Playhead()
 pub var is_playing = false
 
+pub live time: F64 = @playhead.time
 pub live start_time = -F64(@show?.settings.countdown.seconds else 0)
 pub live has_ended = @time >= end_time
 
@@ -22,7 +23,7 @@ pub fn launch(take planned: Show, greeting: Str) {
 
 pub fn replay() {
   speaker.wake()
-  @time = @start_time
+  @playhead.jump(@start_time)
   @is_playing = true
 }
 
@@ -33,7 +34,7 @@ pub fn play_or_pause() {
 
 pub fn seek(to: F64) {
   @is_playing = false
-  @time = to.clamp(@start_time, end_time)
+  @playhead.jump(to.clamp(@start_time, end_time))
 }
 
 pub fn leave() {
@@ -44,19 +45,27 @@ pub fn leave() {
 task run_clock {
   run while @is_playing
 
+  await play_to_the_end()
+  @is_playing = false
+}
+
+fn play_to_the_end() {
+  // Playing never makes the clock jump, so what `advance` promises holds of the page's clock.
+  claim never uses Playhead.jump
+
   var last_frame = await Window.next_frame()
   while not @has_ended {
     now = await Window.next_frame()
     play_for((now - last_frame).clamp(0.0, longest_frame_ms) / 1000.0)
     last_frame = now
   }
-
-  @is_playing = false
 }
 
 fn play_for(seconds: F64) {
+  claim Playhead.advance.calls.size == 1
+
   before = @time
-  @time = advance(before, seconds)
+  @playhead.advance(seconds)
   if @show is some(show) {
     for sound in sounds_between(show, before, @time) { speaker.play(sound) }
   }

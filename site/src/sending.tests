@@ -1,5 +1,7 @@
 import test_tabs { BrowserTab, css, role, wait }
-import ./page { drag_through, has_lines, is_lit, open_empty_sky, open_page, sky }
+import ./page { drag_through, expect_sparks_of, has_lines, is_lit, open_empty_sky, open_page, sky }
+import ./rules/show { Settings, Show }
+import ./rules/sketches { drawing_of, line }
 
 with test_tabs
 
@@ -10,6 +12,10 @@ fn send_a_line() -> Text {
   tab.click("Firing plan")
   tab.click("3 seconds")
   tab.click("Close")
+  send(tab)
+}
+
+fn send(tab: BrowserTab) -> Text {
   tab.click("Send")
   tab.type(css("#message"), "Joyeux anniversaire, Zoë <3")
   tab.click("Copy link")
@@ -31,6 +37,29 @@ test "a friend gets the same show, and the picture and the message are a surpris
   expect message(tab) == ""
   tab.click("Go to zero")
   expect is_lit(tab, -500, 600) and message(tab) == "Joyeux anniversaire, Zoë <3"
+}
+
+test "the sender's show and the friend's both keep to the chosen limit" {
+  set_time_limit(120s)
+
+  // The line has 51 dots. The usual limit would put them all in one rocket.
+  (limit, rockets) = each((20, 3), (30, 2))
+  path = [(-175, 600), (175, 600)]
+  show = Show(drawing_of([line(:gold, path)]), Settings { limit })
+  expect show.rockets.size == rockets
+
+  sender = open_empty_sky()
+  drag_through(sender, path)
+  sender.click("Firing plan")
+  sender.type(css("#limit"), "{limit}")
+  sender.click("Close")
+  sender.click("Launch")
+  expect_sparks_of(show, sender, -50)
+  sender.click("Keep drawing")
+
+  friend = open_page(send(sender), browser: "friend")
+  friend.click("Light the fuse")
+  expect_sparks_of(show, friend, -50)
 }
 
 test "opening a link leaves the friend's own picture alone" {

@@ -2,6 +2,7 @@
 import browser
 import router
 import ../rules/card { Card }
+import ../rules/sampling { sample }
 import ../rules/show { Show }
 import ./theater
 
@@ -24,9 +25,20 @@ pub fn link_to(sent: Card) -> Text {
 }
 
 pub fn light_fuse() {
-  if @card is some(card) {
-    theater.launch(Show(card.drawing, card.settings), card.message)
+  claim never uses theater.launch except [put_on]
+
+  if @card is some(card) { put_on(card) }
+}
+
+fn put_on(sent: Card) {
+  // The friend sees the picture and the message that were sent, with the sender's settings.
+  claim before theater.launch(show, greeting) {
+    show.settings == sent.settings
+      and is_permutation(show.rockets.flat_map(rocket => rocket.targets()), sample(sent.drawing))
+      and greeting == sent.message
   }
+
+  theater.launch(Show(sent.drawing, sent.settings), sent.message)
 }
 
 pub fn close() { router.push("#") }

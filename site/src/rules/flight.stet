@@ -1,5 +1,6 @@
 // Free flight under gravity and drag, which is how both rockets and sparks move. Times are in
 // seconds, and the countdown ends at time 0.
+import ./exponential { exponential }
 import ./vector { Vector }
 
 pub const gravity = 56.0
@@ -21,7 +22,7 @@ pub fn Flight.position(self, time: F64) -> Vector {
 }
 
 // How far each unit of starting velocity has carried a body by now.
-fn glide(drag: Drag, elapsed: F64) -> F64 { (1.0 - (-drag * elapsed).exp()) / drag }
+fn glide(drag: Drag, elapsed: F64) -> F64 { (1.0 - 1.0 / exponential(drag * elapsed)) / drag }
 
 // How far a body that started at rest has fallen by now.
 fn fall(drag: Drag, elapsed: F64) -> F64 { gravity * (elapsed - glide(drag, elapsed)) / drag }
@@ -38,13 +39,11 @@ pub fn aim(origin: Vector, target: Vector, drag: Drag, start: F64, arrival: F64)
   require is_in_reach(origin), is_in_reach(target), 0.5 <= arrival - start <= 10.0
   claim identical(result.origin, origin) and identical(result.start, start)
   claim coincide(result.position(arrival), target)
+  claim never panics
 
   elapsed = arrival - start
   carried = glide(drag, elapsed)
-
-  // The prover can't see inside `exp`, so this range is checked. The `require` keeps it well
-  // inside.
-  if not (0.1 <= carried <= 3.0) { panic("exp gave an impossible answer") }
+  prove 0.04 <= carried <= 3.0
   velocity = Vector {
     x: (target.x - origin.x) / carried,
     y: (target.y - origin.y + fall(drag, elapsed)) / carried,

@@ -1,5 +1,6 @@
 // Builds the rocket that carries one group of dots.
 import ./drawing { Ink, Spot }
+import ./exponential { exponential }
 import ./flight { Drag, Flight, aim, coincide }
 import ./grouping { Group }
 import ./noise { noise }
@@ -8,6 +9,10 @@ import ./vector { Vector }
 
 const barge_spacing = 150
 const rocket_drag = 0.9
+
+// A spark's drag is from 1 to 6.5 times the lowest.
+const lowest_drag = 0.6
+const drag_range = 6.5.ln()
 
 pub type Spark { pub readonly target: Dot, pub readonly flight: Flight }
   // It's on its dot as the countdown ends.
@@ -35,7 +40,9 @@ pub type Rocket {
 pub fn Rocket.new(group: Group, cue: Cue) -> Rocket {
   claim result.targets() == group.dots
   claim identical(result.cue, cue)
+  claim never panics
 
+  prove -10.0 <= cue.lift <= -1.0 and -9.0 <= cue.burst
   burst_spot = bursting_point(group.dots)
   ascent = aim(barge_below(burst_spot), burst_spot.point(), rocket_drag, cue.lift, cue.burst)
   sparks = group.dots.map(target => {
@@ -78,4 +85,6 @@ fn barge_below(spot: Spot) -> Vector {
 
 // Light sparks dart out and stop, while heavy ones arc over. So a burst is a blur until they all
 // meet the lines at zero, and afterward they sink at different speeds, and the lines fray.
-fn spark_drag(spot: Spot) -> Drag { 0.6 * 6.5.pow(noise(spot.x, salt: spot.y)) }
+fn spark_drag(spot: Spot) -> Drag {
+  lowest_drag * exponential(drag_range * noise(spot.x, salt: spot.y))
+}

@@ -21,6 +21,8 @@ type Cluster = List<Member>
 // Returns the number of a cluster for each dot.
 pub fn suggest(dots: [Dot], limit: SparkLimit) -> List<Int> {
   claim result.size == dots.size
+  claim never panics
+  claim terminates
 
   everyone = List.filled_by(dots.size, index => {
     Member { index, dot: dots[index], point: dots[index].spot.point() }
@@ -29,7 +31,12 @@ pub fn suggest(dots: [Dot], limit: SparkLimit) -> List<Int> {
   var numbers = List.filled(dots.size, 0), count = 0
   for ink in Ink.all {
     var clusters = split_until_small(everyone.filter(member => member.dot.ink == ink), limit)
-    for _ in 0..settling_rounds { settle(edit clusters, limit) }
+    for _ in 0..settling_rounds {
+      invariant fit(clusters, dots.size)
+
+      settle(edit clusters, limit)
+    }
+
     for cluster in merge_neighbors(clusters, limit) {
       for member in cluster { numbers[member.index] = count }
       count += 1
@@ -39,9 +46,31 @@ pub fn suggest(dots: [Dot], limit: SparkLimit) -> List<Int> {
   numbers
 }
 
+// Whether every member's index is a position in a list of this size.
+spec fn fit(clusters: [Cluster], size: Int) -> Bool {
+  every cluster in clusters {
+    every member in cluster { 0 <= member.index < size }
+  }
+}
+
 fn split_until_small(take members: Cluster, limit: SparkLimit) -> List<Cluster> {
+  claim every size: Int {
+    if fit([members], size) { fit(result, size) }
+  }
+
+  claim never panics
+  claim terminates
+
+  spec everyone = members
   var small = List<Cluster>(), waiting: List<Cluster> = [members]
   while waiting.pop() is some(cluster) {
+    invariant every size: Int {
+      if fit([everyone], size) { fit(small, size) and fit(waiting, size) }
+    }
+
+    // This is how many more turns the loop would take if it cut everything down to single dots.
+    decreases waiting.sum(it => max(2 * it.size - 1, 1))
+
     if cluster.is_empty() { continue }
     if cluster.size <= limit and are_compatible(cluster, cluster) {
       small.push(cluster)
@@ -63,6 +92,12 @@ fn are_compatible(some_members: [Member], others: [Member]) -> Bool {
 data Cut { members: Cluster, at: Int, cost: F64 }
 
 fn best_cut(cluster: [Member], limit: SparkLimit) -> Cut {
+  require cluster.size >= 2
+  claim 1 <= result.at < cluster.size and result.members.size == cluster.size
+  claim every size: Int {
+    if fit([cluster], size) { fit([result.members], size) }
+  }
+
   var best = cut_across(cluster, 0.0, limit)
   for turn in 1..cut_directions {
     cut = cut_across(cluster, pi * F64(turn) / F64(cut_directions), limit)
@@ -73,6 +108,12 @@ fn best_cut(cluster: [Member], limit: SparkLimit) -> Cut {
 }
 
 fn cut_across(cluster: [Member], angle: F64, limit: SparkLimit) -> Cut {
+  require cluster.size >= 2
+  claim 1 <= result.at < cluster.size and result.members.size == cluster.size
+  claim every size: Int {
+    if fit([cluster], size) { fit([result.members], size) }
+  }
+
   direction = Vector { x: angle.cos(), y: angle.sin() }
   members = cluster.sorted_by(member => member.point.dot(direction).ordered_bits())
   total = sum_of(members)
@@ -100,6 +141,10 @@ fn sum_of(members: [Member]) -> Vector {
 
 // Straight cuts leave some dots nearer to another cluster's middle, so move those that can go.
 fn settle(edit clusters: List<Cluster>, limit: SparkLimit) {
+  claim every size: Int {
+    if fit(old clusters, size) { fit(clusters, size) }
+  }
+
   middles = clusters.map(cluster => sum_of(cluster) / F64(cluster.size))
   for home in 0..clusters.size {
     for i in reverse 0..clusters[home].size {
@@ -126,6 +171,10 @@ fn nearest_to(point: Vector, middles: [Vector]) -> Int {
 
 // Joins clusters that one rocket could carry together.
 fn merge_neighbors(take clusters: List<Cluster>, limit: SparkLimit) -> List<Cluster> {
+  claim every size: Int {
+    if fit(clusters, size) { fit(result, size) }
+  }
+
   var merged = List<Cluster>()
   for cluster in take clusters {
     partner = merged.find_where(other => {

@@ -35,6 +35,10 @@ pub fn Show.new(drawing: Drawing, settings: Settings) -> Show {
   claim is_permutation(result.rockets.flat_map(rocket => rocket.targets()), sample(drawing))
   claim result.settings == settings
 
+  // Every drawing gets a show.
+  claim never panics
+  claim terminates
+
   dots = sample(drawing)
   groups = deal(dots, clustering.suggest(dots, settings.limit), settings.limit)
   in_order = groups.sorted_by(firing_rank)
@@ -60,8 +64,10 @@ fn firing_rank(group: Group) -> u64 {
 fn cue_for(turn: Int, count: Int, countdown: Countdown) -> Cue {
   require 0 <= turn < count
   claim -F64(countdown.seconds) <= result.lift
+  claim never panics
 
-  delay = (countdown.first_burst - countdown.last_burst) * turn / max(count - 1, 1)
+  // The product is an i128, so that it fits however many rockets there are.
+  delay = Int(i128(countdown.first_burst - countdown.last_burst) * turn / max(count - 1, 1))
   burst = delay - countdown.first_burst
   Cue { lift: F64(burst - countdown.climb) / 1000.0, burst: F64(burst) / 1000.0 }
 }

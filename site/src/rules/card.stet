@@ -42,6 +42,10 @@ fn put_stroke(edit out: List<u8>, stroke: Stroke) {
 
 // This is none for text that isn't a whole card, such as a link that a chat app has cut short.
 pub fn Card.decode(text: Str) -> Card? {
+  // Anyone can write a link.
+  claim never panics
+  claim terminates
+
   bytes = try codec.from_base64_exact(text, codec.base64_url_safe)
   var input = cursor.new(bytes)
   card = read_card(edit input) catch cursor.Error(_) { return none }

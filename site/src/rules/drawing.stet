@@ -32,7 +32,12 @@ pub fn Spot.nearest(point: Vector) -> Spot {
   }
 }
 
-pub fn Spot.point(self) -> Vector { Vector { x: F64(@x), y: F64(@y) } }
+pub fn Spot.point(self) -> Vector {
+  // The claims that a spark reaches its spot all go through this.
+  claim result.x == F64(@x) and result.y == F64(@y)
+
+  Vector { x: F64(@x), y: F64(@y) }
+}
 
 // A line through some spots. With only one, it's a dot.
 pub data Stroke { ink: Ink, spots: List<Spot> } where spots.size > 0
@@ -53,7 +58,8 @@ pub fn Stroke.distance_to(self, point: Vector) -> F64 {
   nearest
 }
 
-fn spot_count(strokes: [Stroke]) -> Int { strokes.sum(stroke => stroke.spots.size) }
+// This is an i128, so that the sum fits whatever the strokes are.
+fn spot_count(strokes: [Stroke]) -> i128 { strokes.sum(stroke => i128(stroke.spots.size)) }
 
 pub type Drawing { pub readonly strokes: List<Stroke> }
   claim spot_count(@strokes) <= max_spots

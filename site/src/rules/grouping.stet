@@ -18,6 +18,11 @@ pub fn can_share_a_rocket(a: Dot, b: Dot) -> Bool {
     (a.spot.x - b.spot.x).abs() <= 360 and (a.spot.y - b.spot.y).abs() <= 360
   }
 
+  // The reach is the same in every direction, and any two dots of one color within it may share.
+  spec width = a.spot.x - b.spot.x
+  spec height = a.spot.y - b.spot.y
+  claim if a.ink == b.ink { result == (width * width + height * height <= 360 * 360) }
+
   (across, up) = (Int(a.spot.x) - b.spot.x, Int(a.spot.y) - b.spot.y)
   a.ink == b.ink and across * across + up * up <= max_span * max_span
 }

@@ -45,12 +45,21 @@ pub fn Rocket.new(group: Group, cue: Cue) -> Rocket {
   prove -10.0 <= cue.lift <= -1.0 and -9.0 <= cue.burst
   burst_spot = bursting_point(group.dots)
   ascent = aim(barge_below(burst_spot), burst_spot.point(), rocket_drag, cue.lift, cue.burst)
-  sparks = group.dots.map(target => {
-    drag = spark_drag(target.spot)
-    Spark { target, flight: aim(burst_spot.point(), target.spot.point(), drag, cue.burst, 0.0) }
-  })
+  var sparks = List<Spark>()
+  for target in group.dots { sparks.push(spark_for(target, burst_spot, cue.burst)) }
 
   Rocket { ink: group.dots[0].ink, cue, ascent, burst_spot, sparks }
+}
+
+fn spark_for(target: Dot, from: Spot, burst: F64) -> Spark {
+  require -10.0 <= burst <= -0.5
+  claim result.target == target
+  claim result.flight.origin == from.point() and result.flight.start == burst
+  claim never panics
+  claim terminates
+
+  drag = spark_drag(target.spot)
+  Spark { target, flight: aim(from.point(), target.spot.point(), drag, burst, 0.0) }
 }
 
 pub fn Rocket.targets(self) -> List<Dot> { @sparks.map(spark => spark.target) }

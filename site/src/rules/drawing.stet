@@ -42,13 +42,6 @@ pub fn Spot.point(self) -> Vector {
 // A line through some spots. With only one, it's a dot.
 pub data Stroke { ink: Ink, spots: List<Spot> } where spots.size > 0
 
-pub fn length_through(spots: [Spot]) -> F64 {
-  var total = 0.0
-  for i in 1..spots.size { total += spots[i - 1].point().distance_to(spots[i].point()) }
-
-  total
-}
-
 pub fn Stroke.distance_to(self, point: Vector) -> F64 {
   var nearest = point.distance_to(@spots[0].point())
   for i in 1..@spots.size {

@@ -42,7 +42,9 @@ test "no part of a line is far from a dot" (stroke: Stroke, percent: u8) {
   dots = sample(drawing)
   for i in 1..stroke.spots.size {
     point = stroke.spots[i - 1].point().toward(stroke.spots[i].point(), F64(percent % 101) / 100.0)
-    expect dots.any(dot => dot.spot.point().distance_to(point) <= 0.75 * spacing(drawing) + 0.71)
+    expect dots.any(
+      dot => dot.spot.point().distance_to(point) <= 0.75 * F64(spacing(drawing)) / F64(unit) + 0.71
+    )
   }
 }
 

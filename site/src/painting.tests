@@ -1,15 +1,17 @@
 // Looks at the pixels of a show, from the burst to the last of the glitter.
 import test_tabs { BrowserTab }
+import ./art/examples { Example }
 import ./page { brightness_at, color_at, expect_sparks_of, open_page, stop_at }
 import ./rules/card { Card }
 import ./rules/drawing { Stroke }
+import ./rules/grouping { SparkLimit }
 import ./rules/show { Settings, Show }
 import ./rules/sketches { drawing_of, line }
 
 with test_tabs
 
-fn watch(strokes: [Stroke]) -> (BrowserTab, Show) {
-  card = Card { drawing: drawing_of(strokes), settings: Settings { limit: 200 } }
+fn watch(strokes: [Stroke], limit: SparkLimit = 200) -> (BrowserTab, Show) {
+  card = Card { drawing: drawing_of(strokes), settings: Settings { limit } }
   tab = open_page("/#show={card.encode()}")
   tab.click("Light the fuse")
   (tab, Show(card.drawing, card.settings))
@@ -27,6 +29,13 @@ test "each spark is painted where its flight has carried it, before zero and aft
   for hundredths in [-220, -180, -120, -60, -20, 0, 50, 100] {
     expect_sparks_of(show, tab, hundredths)
   }
+}
+
+test "no spark is left out of a picture that has many rockets and colors" {
+  set_time_limit(120s)
+  (tab, show) = watch(Example.birthday.drawing().strokes, limit: 20)
+  expect show.rockets.size > 50
+  expect_sparks_of(show, tab, 0)
 }
 
 test "a spark's trail lies along its flight" {

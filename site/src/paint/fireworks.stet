@@ -20,6 +20,9 @@ pub fn paint(pen: CanvasRenderingContext2D, show: Show, time: ShowTime, scale: F
     any rocket in show.rockets { is_flying_at(rocket, middle, time) }
   }
 
+  // No rocket is left out of the picture.
+  claim if time == 0.0 { paint_sparks.calls.size == show.rockets.size }
+
   // On a small screen, sparks are enlarged so that they don't shrink below a pixel.
   size = max(1.0, 0.55 / scale)
 
@@ -156,8 +159,14 @@ fn paint_discs(
   radius: F64,
   opacity: F64,
 ) {
-  // No spark goes out before it has reached its dot.
+  // No spark goes out before it has reached its dot, and each gets a disc of its own.
   claim if -10.0 <= time <= 0.0 { add_disc.calls.size == rocket.sparks.size }
+  claim before add_disc(_, middle, _) {
+    if -10.0 <= time <= 0.0 {
+      rocket.sparks.get(add_disc.calls.size) is some(spark)
+        and identical(middle, spark.flight.position(time))
+    }
+  }
 
   pen.fill_style = color
   pen.global_alpha = opacity

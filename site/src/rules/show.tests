@@ -50,6 +50,17 @@ test "the picture hangs at zero, and then droops" (stroke: Stroke, settings: Set
   }
 }
 
+test "a spark that's thrown far upward is sinking too, before the first ones go out" {
+  // A lone dot shares the last rocket with a patch that's 350 below it. Its place sets its drag.
+  patch = List.filled_by(19, x => Dot { spot: Spot { x, y: 200 }, ink: :red })
+  lone = Dot { spot: Spot { x: each(0..40), y: 550 }, ink: :red }
+  [group] = deal(patch + [lone], List.filled(20, 0), 20) else panic("they fit in one rocket")
+  for spark in Rocket(group, cue_for(1, 2, :three)).sparks {
+    expect spark.flight.position(0.019).distance_to(spark.target.spot.point()) < 7.0
+    expect spark.flight.position(3.5).y < spark.flight.position(3.0).y - 5.0
+  }
+}
+
 test "the largest drawing makes a show" {
   set_time_limit(120s)
   show = Show(largest_scribble(), Settings { limit: each(20, 200) })

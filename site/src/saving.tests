@@ -1,5 +1,5 @@
-import test_tabs { css }
-import ./page { drag_through, has_lines, is_lit, open_empty_sky, open_page }
+import test_tabs { css, wait }
+import ./page { drag_through, has_lines, is_lit, open_empty_sky, open_page, sky }
 
 with test_tabs
 
@@ -22,6 +22,20 @@ test "two tabs share one picture, and Undo in one can't erase the other's work" 
   drag_through(first, [(-140, 600), (140, 600)])
   drag_through(second, [(-140, 400), (140, 400)])
   expect is_lit(first, 0, 400) and has_lines(first, 2) and first.is_disabled("Undo")
+}
+
+test "a show stays in view when another tab changes the picture" {
+  first = open_empty_sky()
+  drag_through(first, [(-570, 600), (-430, 600)])
+  second = open_page()
+  first.resize(390, 800)
+  first.click("Launch")
+  first.click("Go to zero")
+  second.click("Clear the sky")
+  wait(200ms)
+
+  // The line's far end, at -570, is at the margin of 12.
+  expect first.color_at(sky(), 12.0, 439.0).r > 200 and first.color_at(sky(), 56.0, 439.0).r > 200
 }
 
 test "drawing goes on when the browser won't save" {

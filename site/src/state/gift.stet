@@ -32,13 +32,13 @@ pub fn light_fuse() {
 
 fn put_on(sent: Card) {
   // The friend sees the picture and the message that were sent, with the sender's settings.
-  claim before theater.launch(show, greeting) {
+  claim before theater.launch(show, _, greeting) {
     show.settings == sent.settings
       and is_permutation(show.rockets.flat_map(rocket => rocket.targets()), sample(sent.drawing))
       and greeting == sent.message
   }
 
-  theater.launch(Show(sent.drawing, sent.settings), sent.message)
+  theater.launch(Show(sent.drawing, sent.settings), sent.drawing, sent.message)
 }
 
 pub fn close() { router.push("#") }

@@ -59,7 +59,7 @@ fn adopt_saved() {
 
 pub fn launch() {
   cancel_gesture()
-  if not @drawing.is_empty() { theater.launch(@show, @message) }
+  if not @drawing.is_empty() { theater.launch(@show, @drawing, @message) }
 }
 
 pub fn set_limit(limit: SparkLimit) {

@@ -1,4 +1,5 @@
 // The show that's being watched, and how far it has got.
+import ../rules/drawing { Drawing }
 import ../rules/playhead { Playhead, end_time }
 import ../rules/score { sounds_between }
 import ../rules/show { Show }
@@ -12,12 +13,15 @@ pub var message = ""
 var playhead = Playhead()
 pub var is_playing = false
 
+// What the show is a picture of. Another tab may change the studio's drawing while it plays.
+pub var picture: Drawing? = none
+
 pub live time: F64 = @playhead.time
 pub live start_time = -F64(@show?.settings.countdown.seconds else 0)
 pub live has_ended = @time >= end_time
 
-pub fn launch(take planned: Show, greeting: Str) {
-  (@show, @message) = (planned, greeting)
+pub fn launch(take planned: Show, take drawing: Drawing, greeting: Str) {
+  (@show, @picture, @message) = (planned, drawing, greeting)
   replay()
 }
 
@@ -38,7 +42,7 @@ pub fn seek(to: F64) {
 }
 
 pub fn leave() {
-  @show = none
+  (@show, @picture) = (none, none)
   @is_playing = false
 }
 

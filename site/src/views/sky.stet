@@ -13,7 +13,7 @@ import ../state/theater
 import ../state/toolbox
 import ../state/viewport
 
-live camera = viewport.camera_for(gift.card?.drawing else studio.drawing)
+live camera = viewport.camera_for(theater.picture else gift.card?.drawing else studio.drawing)
 
 live has_show = theater.show is not none
 live is_watching = @has_show or gift.is_open

@@ -43,6 +43,8 @@ pub fn aim(origin: Vector, target: Vector, drag: Drag, start: F64, arrival: F64)
 
   elapsed = arrival - start
   carried = glide(drag, elapsed)
+
+  // So the divisions below can't magnify a rounding by much.
   prove 0.04 <= carried <= 3.0
   velocity = Vector {
     x: (target.x - origin.x) / carried,

@@ -12,7 +12,7 @@ const rocket_drag = 0.9
 
 // A spark's drag is from 1 to 6.5 times the lowest.
 const lowest_drag = 0.6
-const drag_range = 6.5.ln()
+const drag_log_range = 6.5.ln()
 
 pub type Spark { pub readonly target: Dot, pub readonly flight: Flight }
   // It's on its dot as the countdown ends.
@@ -42,6 +42,7 @@ pub fn Rocket.new(group: Group, cue: Cue) -> Rocket {
   claim identical(result.cue, cue)
   claim never panics
 
+  // So both the climb and the sparks' flights are short enough to aim.
   prove -10.0 <= cue.lift <= -1.0 and -9.0 <= cue.burst
   burst_spot = bursting_point(group.dots)
   ascent = aim(barge_below(burst_spot), burst_spot.point(), rocket_drag, cue.lift, cue.burst)
@@ -95,5 +96,5 @@ fn barge_below(spot: Spot) -> Vector {
 // Light sparks dart out and stop, while heavy ones arc over. So a burst is a blur until they all
 // meet the lines at zero, and afterward they sink at different speeds, and the lines fray.
 fn spark_drag(spot: Spot) -> Drag {
-  lowest_drag * exponential(drag_range * noise(spot.x, salt: spot.y))
+  lowest_drag * exponential(drag_log_range * noise(spot.x, salt: spot.y))
 }

@@ -44,9 +44,6 @@ pub fn sample(drawing: Drawing) -> List<Dot> {
   for at, stroke in drawing.strokes {
     invariant every earlier in drawing.strokes[..at] { marks_landmarks(dots, earlier.spots) }
     invariant every earlier in drawing.strokes[..at] { covers(dots, earlier.spots, reach_for(gap)) }
-    invariant every dot in dots {
-      any it in drawing.strokes { dot.ink == it.ink and lies_on(dot.spot, it.spots) }
-    }
 
     dots.append(dots_along(stroke, gap))
   }
@@ -139,9 +136,6 @@ fn is_corner(before: Spot, spot: Spot, after: Spot) -> Bool {
   prove in_x * in_x >= 0 and in_y * in_y >= 0 and out_x * out_x >= 0 and out_y * out_y >= 0
   prove 0 <= inward <= 12_000_000 and 0 <= outward <= 12_000_000
   squares = inward * outward
-  prove squares >= 0
-  prove turns_sharply(before, spot, after)
-    == (product <= 0 or 1000 * (product * product) <= 587 * squares)
 
   // Both sides are squared, which keeps the numbers whole.
   product <= 0 or 100 * 100 * (product * product) <= corner_cosine * corner_cosine * squares
@@ -158,9 +152,8 @@ fn divide_evenly(line: [Spot], ink: Ink, gap: Int) -> List<Dot> {
   var found: List<Dot> = [Dot { spot: line[0], ink }]
   var ahead = step
   for i in 1..line.size {
-    invariant 0 <= ahead <= step
+    // The next dot is due `ahead` from here, so the last one is the rest of a step behind.
     invariant is_reached(found, point_of(line[i - 1]), step - ahead + unit / 2)
-    invariant every dot in found { dot.ink == ink and lies_on(dot.spot, line) }
     invariant every j in 1..i { covers_segment(found, segment_of(line, j), reach_for(gap)) }
 
     ahead = walk(edit found, Segment { from: line[i - 1], to: line[i] }, ink, ahead, step)
@@ -170,8 +163,10 @@ fn divide_evenly(line: [Spot], ink: Ink, gap: Int) -> List<Dot> {
   found
 }
 
+// A piece can be half as long again as the gap, and a dot is then moved to a whole spot.
 spec fn reach_for(gap: Int) -> Int { gap * 3 / 2 + unit }
 
+// This is at least 1, so that a line of no length can be walked too.
 fn piece_length(length: Int, gap: Int) -> Int {
   require 0 <= length <= 20_000_000 * unit, 7 * unit <= gap <= 6000 * unit
   claim 1 <= result <= gap * 3 / 2 + 1
@@ -188,6 +183,8 @@ fn walk(edit found: List<Dot>, segment: Segment, ink: Ink, first: Int, step: Int
   claim 0 <= result <= step
   claim is_reached(found, point_of(segment.to), step - result + unit / 2)
   claim covers_segment(found, segment, step + unit / 2)
+
+  // It only adds dots, and those are on the segment.
   claim every dot in old found { found.has(dot) }
   claim every dot in found {
     (old found).has(dot) or (dot.ink == ink and lies_on_segment(dot.spot, segment))
@@ -200,12 +197,10 @@ fn walk(edit found: List<Dot>, segment: Segment, ink: Ink, first: Int, step: Int
   proof reaches_onward(found, segment, 0, step - first + unit / 2)
   var ahead = first
   while ahead < length {
-    invariant 0 <= ahead <= length + step
+    // All of the segment before the next dot is within a step of one that's been placed.
     invariant every distance in 0..=min(ahead, length) {
       is_reached(found, segment.point_at(distance), step + unit / 2)
     }
-
-    invariant is_reached(found, point_of(segment.to), step + length - ahead + unit / 2)
 
     found.push(Dot { spot: segment.spot_at(ahead), ink })
     proof reaches_onward(found, segment, ahead, unit / 2)

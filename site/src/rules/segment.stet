@@ -1,5 +1,5 @@
-// A straight piece of a line. Distances here are whole numbers of grains, so that they add up
-// exactly, however long the line is.
+// A straight piece of a line. Distances here are whole numbers of grains, which are millionths
+// of a unit, so that they add up exactly however long the line is.
 import ./drawing { Spot }
 
 // There are this many grains in one unit of the sky.

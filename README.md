@@ -22,33 +22,53 @@ It's written in Stet, whose pages are experimental. It has only been tried in Ch
 
 ## The rules
 
-**Proved,** for every drawing and setting, of any show that's planned without a panic:
+**Proved of the plan,** for every drawing and setting:
 
-- Every sampled point gets exactly one spark, and there are no other sparks. No two points are in the
-  same place, and every line has a point at its start.
+- Planning always ends, and never panics. How long it takes isn't proved.
+- Every sampled point lies on a line of its own color, to within half a unit, and no two are in the
+  same place. Both ends of every line get a point, and so does each bend of 40 degrees or more.
+- No part of a line is further from a point, across or up, than one and a half spacings and a unit.
+  The spacing is 7 units, or a 3,000th of the lines' length if that's more. Of each straight piece's
+  length, it's only proved that it's between the longer of its width and height, and their sum.
+- Every sampled point gets exactly one spark, and there are no other sparks.
 - No rocket is empty, or carries more sparks than the limit.
 - A rocket's points all have its color, and no two are more than 360 units apart. The cake's plate is
   500 units wide.
 - Every rocket leaves the water and bursts while the countdown runs. It's at its bursting point when
   it bursts, and its sparks all start from there at that moment.
 - At zero, every spark is within a millionth of a unit of its point, across and up, with rounding
-  taken into account. The prover can't see inside `exp`, so one value that comes from it is checked
-  to be in range on every call.
-- The clock can't skip zero, however slow the frames are.
+  taken into account.
 
-**Sparks aren't steered.** A spark's position depends only on the time and its `Flight`, which is a
-starting place, time, velocity and drag, and has no target. That the formula is really gravity and
-drag is only tested, against a simulation that takes small steps.
+**Proved of the page,** which assumes that Stet's page runtime behaves as its model says:
+
+- Sparks aren't steered. A spark's `Flight` is a starting place, time, velocity and drag, and has no
+  target. The bright disc of a rocket or a spark is only ever placed where its flight has carried it.
+  The proof stops at `add_disc`, which calls the canvas, and doesn't cover trails or glitter.
+- While a show plays, no frame takes the clock past zero without stopping there, however slow the
+  frame is. The first tenth of a second after zero then runs at a quarter speed or less, and the clock
+  is at full speed from half a second on. Measuring each frame, and painting it, are only tested.
+- Reading a link always ends, and never panics. Lighting the fuse can only launch a show that's
+  planned from a card's own picture and settings, with its message. That this card is the one that
+  was sent is only tested.
 
 **Only tested:**
 
-- The sampled points lie on the lines, cover them evenly, and include their corners.
-- The groups are compact, and no two could have shared a rocket.
-- Planning finishes without a panic, even for the largest drawing.
-- The picture hangs, and then droops.
+- A flight's formula is really gravity and drag. It's compared with a simulation that takes small
+  steps, and the series that stands in for `exp` is compared with `exp`.
+- Lengths are measured correctly, and the points are evenly spaced and not too many. Where two lines
+  share a point, it takes the later one's color.
+- The groups are compact, and no two could have shared a rocket. The claims alone would allow a
+  rocket for every spark.
+- The picture hangs, and then droops into glitter that sinks and goes out. A spark that was thrown
+  far upward may go out while it's still above its point, though it's sinking by then.
+- The pixels: every spark shows at zero, and sparks and trails are on their flights before then, at
+  the limit that was chosen, for the sender and for a friend.
 - A link gives back the same picture, settings and message, and one that's cut short is refused.
-- The page itself: the tools, undo, saving, the plan's figures, and the pixels that are painted.
-  Tests check when each sound is due and that playing it doesn't fail, but nobody has listened.
+- The rest of the page: the tools, undo, saving, and the plan's figures. Tests check when each sound
+  is due and that playing it doesn't fail, but nobody has listened.
+
+No rule above rests on a check at run time. Outside planning and reading a link, the code's indexes
+and ranges are still guarded as it runs.
 
 ## Choices that the brief left open
 
@@ -67,10 +87,10 @@ All of it is in site/src. The page tests are at the top.
 
 | Folder | What it has |
 |-|-|
-| rules/ | Plain functions, and all the claims. Start at show.stet, which samples, groups and aims. clustering.stet only suggests groups, and grouping.stet enforces the rules on them. |
+| rules/ | Plain functions, and most of the claims. Start at show.stet, which samples, groups and aims. clustering.stet only suggests groups, and grouping.stet enforces the rules on them. coverage.stet defines the words that sampling's claims use. |
 | art/ | The alphabet, the stamps and the examples |
-| state/ | The page's vars: the studio, the theater, a gift from a link, the sound and the keys |
-| paint/ | What's drawn on the canvas |
+| state/ | The page's vars: the studio, the theater, a gift from a link, the sound and the keys. theater.stet and gift.stet have claims. |
+| paint/ | What's drawn on the canvas. fireworks.stet has claims. |
 | views/ | The controls |
 
 The controls use Stet's look, icons, dialogs, menus, toasts, tooltips, shortcuts, data table and undo.

@@ -16,6 +16,7 @@ pub fn Playhead.jump(edit self, to: ShowTime) { @time = to }
 pub fn Playhead.advance(edit self, seconds: F64) {
   require 0.0 <= seconds <= 1.0
   spec before = old @time
+  claim never panics
 
   // It never runs backward or fast, and it counts down in real seconds as far as zero.
   claim 0.0 <= @time - before <= seconds + 1e-9

@@ -71,3 +71,16 @@ test "Redo, the countdown and the message are each saved" {
   tab.click("Go to zero")
   expect tab.texts(css(".message")) == ["Hooray"]
 }
+
+test "Undo still brings a picture back after another tab has changed the countdown" {
+  first = open_empty_sky()
+  drag_through(first, [(-140, 600), (140, 600)])
+  first.click("Clear the sky")
+  second = open_page()
+  second.click("Firing plan")
+  second.click("3 seconds")
+  first.click("Undo")
+  expect has_lines(first, 1)
+  first.click("Launch")
+  expect first.texts(css(".count")) == ["3"]
+}

@@ -1,7 +1,14 @@
+import json
 import test_tabs { css, wait }
+import ./rules/card { Card }
+import ./rules/show { Settings }
+import ./rules/sketches { drawing_of, line }
 import ./page { drag_through, has_lines, is_lit, open_empty_sky, open_page, sky }
 
 with test_tabs
+
+// As a later version of the page might save it.
+const later_card = `"AigCAAA"`
 
 test "the picture and its settings are there after a reload" {
   tab = open_empty_sky()
@@ -83,4 +90,23 @@ test "Undo still brings a picture back after another tab has changed the countdo
   expect has_lines(first, 1)
   first.click("Launch")
   expect first.texts(css(".count")) == ["3"]
+}
+
+test "only another picture can take this tab's picture, or its Undo" {
+  set_time_limit(120s)
+  tab = open_empty_sky()
+  drag_through(tab, [(-140, 600), (140, 600)])
+  card = Card { drawing: drawing_of([line(:gold, [(-140, 600), (140, 600)])]) }
+  same_picture = [
+    Card { ..card, settings: Settings { limit: 20 } },
+    Card { ..card, settings: Settings { countdown: :ten } },
+    Card { ..card, message: "Hooray" },
+  ].map(it => some(json.encode(it.encode())))
+
+  no_picture: List<Text?> = [later_card, "\"nonsense\"", "not JSON", none]
+  tab.store(:local, "card", each(same_picture + no_picture))
+  wait(200ms)
+  expect has_lines(tab, 1)
+  tab.click("Undo")
+  expect has_lines(tab, 0)
 }

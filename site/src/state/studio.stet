@@ -49,10 +49,14 @@ fn saved_card() -> Card {
 
 fn save() { @saved.set(@card.encode()) }
 
-// Another tab has changed the card. Undoing an older step here would now throw its work away.
+// Another tab has changed the card.
 fn adopt_saved() {
-  latest = saved_card()
-  (@drawing, @settings, @message) = (latest.drawing, latest.settings, latest.message)
+  latest = Card.decode(@saved.value) else return
+  (@settings, @message) = (latest.settings, latest.message)
+  if latest.drawing == @drawing { return }
+
+  // Undoing an older step here would now throw the other tab's work away.
+  @drawing = latest.drawing
   @history.clear()
   cancel_gesture()
 }

@@ -60,6 +60,14 @@ test "a saved picture that can't be read gives way to the cake" {
   expect has_lines(tab, 38)
 }
 
+test "a saved picture that can't be read isn't destroyed by the next save" {
+  tab = open_page()
+  tab.store(:local, "card", later_card)
+  tab.reload()
+  tab.click("Clear the sky")
+  expect tab.stored(:local, "card.unread") == later_card
+}
+
 test "Redo, the countdown and the message are each saved" {
   tab = open_empty_sky()
   drag_through(tab, [(-140, 600), (140, 600)])

@@ -1,4 +1,5 @@
 // The picture that's being made, and the gestures that change it.
+import json
 import storage
 import extra/undo
 import widgets/toasts
@@ -14,7 +15,7 @@ import ./viewport
 
 const middle_of_sky = Spot { x: 0, y: 460 }
 
-live saved = storage.slot("card", "", on.outside_change: adopt_saved())
+live saved = storage.slot("card", "", from_text: card_text, on.outside_change: adopt_saved())
 
 pub var drawing = saved_card().drawing
 pub var settings = saved_card().settings
@@ -42,6 +43,12 @@ fn preview() -> List<Stroke> {
 pub live show = Show(@drawing, @settings)
 
 pub live card = Card { drawing: @drawing, settings: @settings, message: @message }
+
+// The slot sets aside a copy of what this refuses, such as a card from a later version of the page.
+fn card_text(stored: Str) -> Text? {
+  text = try json.try_decode<Text>(stored)
+  if Card.decode(text) is none { none } else { text }
+}
 
 fn saved_card() -> Card {
   Card.decode(@saved.value) else Card { drawing: Example.birthday.drawing() }

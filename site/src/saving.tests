@@ -23,6 +23,13 @@ test "the picture and its settings are there after a reload" {
   expect tab.texts(css(".totals > *")) == ["3 rockets", "41 sparks"]
 }
 
+test "the picture is kept where a browser that's killed can't lose it" {
+  tab = open_empty_sky()
+  drag_through(tab, [(-140, 600), (140, 600)])
+  card = Card { drawing: drawing_of([line(:gold, [(-140, 600), (140, 600)])]) }
+  expect tab.stored(:unsent, "card") == json.encode(card.encode())
+}
+
 test "two tabs share one picture, and Undo in one can't erase the other's work" {
   first = open_empty_sky()
   second = open_page()

@@ -30,6 +30,16 @@ test "the picture is kept where a browser that's killed can't lose it" {
   expect tab.stored(:unsent, "card") == json.encode(card.encode())
 }
 
+test "a picture that the first version saved is opened, until another has been saved" {
+  tab = open_page()
+  tab.store(:local, "card", `"ASgCAkhpAQQCCZADFAE"`)
+  tab.reload()
+  expect has_lines(tab, 1) and is_lit(tab, 0, 200)
+  tab.click("Clear the sky")
+  tab.reload()
+  expect has_lines(tab, 0)
+}
+
 test "two tabs share one picture, and Undo in one can't erase the other's work" {
   first = open_empty_sky()
   second = open_page()
@@ -62,17 +72,17 @@ test "drawing goes on when the browser won't save" {
 
 test "a saved picture that can't be read gives way to the cake" {
   tab = open_page()
-  tab.store(:local, "card", "\"nonsense\"")
+  tab.store(:unsent, "card", "\"nonsense\"")
   tab.reload()
   expect has_lines(tab, 38)
 }
 
 test "a saved picture that can't be read isn't destroyed by the next save" {
   tab = open_page()
-  tab.store(:local, "card", later_card)
+  tab.store(:unsent, "card", later_card)
   tab.reload()
   tab.click("Clear the sky")
-  expect tab.stored(:local, "card.unread") == later_card
+  expect tab.stored(:unsent, "card.unread") == later_card
 }
 
 test "Redo, the countdown and the message are each saved" {
@@ -119,7 +129,7 @@ test "only another picture can take this tab's picture, or its Undo" {
   ].map(it => some(json.encode(it.encode())))
 
   no_picture: List<Text?> = [later_card, "\"nonsense\"", "not JSON", none]
-  tab.store(:local, "card", each(same_picture + no_picture))
+  tab.store(:unsent, "card", each(same_picture + no_picture))
   wait(200ms)
   expect has_lines(tab, 1)
   tab.click("Undo")

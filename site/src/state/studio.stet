@@ -15,7 +15,12 @@ import ./viewport
 
 const middle_of_sky = Spot { x: 0, y: 460 }
 
-live saved = storage.slot("card", "", from_text: card_text, on.outside_change: adopt_saved())
+// This area outlasts a browser that's killed.
+live saved =
+  storage.slot("card", "", from_text: card_text, area: :unsent, on.outside_change: adopt_saved())
+
+// The first versions of the page kept the card here. It's only read.
+live saved_earlier = storage.slot("card", "")
 
 pub var drawing = saved_card().drawing
 pub var settings = saved_card().settings
@@ -51,7 +56,8 @@ fn card_text(stored: Str) -> Text? {
 }
 
 fn saved_card() -> Card {
-  Card.decode(@saved.value) else Card { drawing: Example.birthday.drawing() }
+  found = Card.decode(@saved.value) else Card.decode(@saved_earlier.value)
+  found else Card { drawing: Example.birthday.drawing() }
 }
 
 fn save() { @saved.set(@card.encode()) }

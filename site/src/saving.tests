@@ -40,6 +40,15 @@ test "a picture that the first version saved is opened, until another has been s
   expect has_lines(tab, 0)
 }
 
+test "looking at an example doesn't cost someone their own picture" {
+  tab = open_empty_sky()
+  drag_through(tab, [(-140, 600), (140, 600)])
+  tab.click("Examples")
+  tab.click("Spiky durian")
+  tab.reload()
+  expect has_lines(tab, 1)
+}
+
 test "two tabs share one picture, and Undo in one can't erase the other's work" {
   first = open_empty_sky()
   second = open_page()

@@ -1,5 +1,6 @@
 import json
 import test_tabs { css, wait }
+import ./art/examples { Example }
 import ./rules/card { Card }
 import ./rules/show { Settings }
 import ./rules/sketches { drawing_of, line }
@@ -9,6 +10,9 @@ with test_tabs
 
 // As a later version of the page might save it.
 const later_card = `"AigCAAA"`
+
+// `screen` writes a button as [Send], [Pen, on] or [Firing plan: 1 rocket].
+const label_end = ascii_set("],:")
 
 test "the picture and its settings are there after a reload" {
   tab = open_empty_sky()
@@ -47,6 +51,23 @@ test "looking at an example doesn't cost someone their own picture" {
   tab.click("Spiky durian")
   tab.reload()
   expect has_lines(tab, 1)
+}
+
+test "no button or menu item but Undo and the bin takes someone's picture without asking" {
+  set_time_limit(120s)
+  tab = open_empty_sky()
+  drag_through(tab, [(-140, 600), (140, 600)])
+  tab.reload()
+  buttons = tab.screen().split('[').list()[1..].map(rest => rest[..rest.find_in(label_end) else 0])
+  expect buttons.has("Send") and buttons.has("Launch")
+  items = Example.all.map(example => example.label)
+  for label in buttons + items {
+    if label is "Undo" | "Redo" | "Clear the sky" { continue }
+    if items.has(label) { tab.click("Examples") }
+    tab.click(label)
+    tab.reload()
+    expect has_lines(tab, 1)
+  }
 }
 
 test "two tabs share one picture, and Undo in one can't erase the other's work" {

@@ -1,5 +1,6 @@
 import icons { Icon }
 import site
+import widgets/dialog
 import widgets/toasts
 import widgets/tooltips
 import ./state/commands
@@ -29,6 +30,7 @@ view Page() {
       <Dock/>
       if inspector.is_open { <Plan/> }
     }
+    <dialog.ConfirmDialog/>
     <toasts.ToastList/>
     <tooltips.Tooltips/>
   </main>

@@ -1,5 +1,7 @@
 import test_tabs { wait }
-import ./page { color_at, drag_through, has_lines, is_lit, open_empty_sky, point_at, sky }
+import ./page {
+  color_at, drag_through, has_lines, is_lit, open_empty_sky, open_page, point_at, sky,
+}
 
 with test_tabs
 
@@ -68,9 +70,22 @@ test "an example replaces the picture, and Undo brings that back" {
   drag_through(tab, [(-600, 400), (-500, 400)])
   tab.click("Examples")
   tab.click("Spiky durian")
+  tab.click("Replace")
 
   // This is the tip of its topmost spike.
   expect is_lit(tab, 0, 599) and not is_lit(tab, -550, 400)
   tab.click("Undo")
   expect has_lines(tab, 1) and is_lit(tab, -550, 400)
+}
+
+test "an example asks only before it replaces someone's own work, and takes no for an answer" {
+  tab = open_page()
+  tab.click("Examples")
+  tab.click("Spiky durian")
+  expect has_lines(tab, 52)
+  drag_through(tab, [(-600, 400), (-500, 400)])
+  tab.click("Examples")
+  tab.click("Birthday cake")
+  tab.click("Cancel")
+  expect has_lines(tab, 53)
 }

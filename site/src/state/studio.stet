@@ -2,6 +2,7 @@
 import json
 import storage
 import extra/undo
+import widgets/dialog
 import widgets/toasts
 import ../art/examples { Example }
 import ../rules/card { Card, message_from }
@@ -119,7 +120,19 @@ pub fn place_in_middle() {
 pub fn cancel_gesture() { @gesture = none }
 
 pub fn clear() { redraw([]) }
-pub fn open_example(example: Example) { redraw(example.drawing().strokes) }
+
+pub action open_example(example: Example) {
+  skip if running
+
+  if await may_replace_picture() { redraw(example.drawing().strokes) }
+}
+
+// Undo isn't saved, so a picture that's replaced is gone once the page is closed.
+fn may_replace_picture() -> Bool {
+  if @drawing.is_empty() or Example.all.any(it => it.drawing() == @drawing) { return true }
+  detail = "Undo can bring yours back, but only until you close or reload this page."
+  await dialog.confirm("Replace your picture?", detail: detail, accept: "Replace")
+}
 
 // In the middle of a gesture, the thing to take back is that gesture.
 pub fn undo() {

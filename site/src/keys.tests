@@ -74,6 +74,18 @@ test "opening the plan in the middle of a line doesn't leave the pen down" {
   expect has_lines(tab, 1) and is_lit(tab, -50, 400) and not is_lit(tab, 0, 500)
 }
 
+test "launching in the middle of a line keeps the line" {
+  tab = open_empty_sky()
+  point_at(tab, -100, 400)
+  tab.pointer_down()
+  point_at(tab, 100, 400)
+  tab.press("l")
+  tab.pointer_up()
+  expect tab.count(role(:timer)) == 1
+  tab.click("Keep drawing")
+  expect has_lines(tab, 1) and is_lit(tab, 0, 400)
+}
+
 test "after one word is placed, typing begins the next" {
   tab = open_empty_sky()
   tab.press("w")

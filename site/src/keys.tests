@@ -1,4 +1,5 @@
 import test_tabs { css, role }
+import ./state/commands { studio_commands }
 import ./page { color_at, drag_through, has_lines, is_lit, open_empty_sky, open_page, point_at }
 
 with test_tabs
@@ -84,6 +85,21 @@ test "launching in the middle of a line keeps the line" {
   expect tab.count(role(:timer)) == 1
   tab.click("Keep drawing")
   expect has_lines(tab, 1) and is_lit(tab, 0, 400)
+}
+
+test "no shortcut but Escape and Undo drops a line that's under the pen" {
+  set_time_limit(120s)
+  command = each(studio_commands.filter(it => it.id != :undo))
+  tab = open_empty_sky()
+  point_at(tab, -300, 300)
+  tab.pointer_down()
+  point_at(tab, -100, 300)
+
+  // With Words in hand, the last two place a word.
+  for key in [command.keys.replace("mod", "ctrl")[..], "i", "enter"] { tab.press(key) }
+  tab.pointer_up()
+  tab.reload()
+  expect is_lit(tab, -200, 300)
 }
 
 test "after one word is placed, typing begins the next" {

@@ -76,7 +76,7 @@ fn adopt_saved() {
 }
 
 pub fn launch() {
-  cancel_gesture()
+  release()
   if not @drawing.is_empty() { theater.launch(@show, @drawing, @message) }
 }
 
@@ -98,6 +98,7 @@ pub fn set_message(text: Str) {
 pub fn hover_over(spot: Spot?) { @hover = spot }
 
 pub fn press(spot: Spot) {
+  release()
   @gesture = match toolbox.tool {
     :pen => Gesture.pen(toolbox.ink, spot)
     :eraser => Gesture.eraser(@drawing, spot)
@@ -107,6 +108,7 @@ pub fn press(spot: Spot) {
 
 pub fn drag(spot: Spot) { @gesture = @gesture?.moved_to(spot) }
 
+// Finishes the gesture, if there is one. Call this first to keep a line that's still under the pen.
 pub fn release() {
   finished = @gesture else return
   if redraw(finished.outcome(@drawing)) and finished is :placing(..) { toolbox.note_placed() }
@@ -119,11 +121,15 @@ pub fn place_in_middle() {
 
 pub fn cancel_gesture() { @gesture = none }
 
-pub fn clear() { redraw([]) }
+pub fn clear() {
+  release()
+  redraw([])
+}
 
 pub action open_example(example: Example) {
   skip if running
 
+  release()
   if await may_replace_picture() { redraw(example.drawing().strokes) }
 }
 
@@ -142,7 +148,7 @@ pub fn undo() {
 }
 
 pub fn redo() {
-  cancel_gesture()
+  if @gesture is not none { return }
   @history.redo(edit @drawing)
   save()
 }

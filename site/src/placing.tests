@@ -1,4 +1,8 @@
+import json
 import test_tabs { css }
+import ./rules/card { Card }
+import ./rules/drawing { max_spots }
+import ./rules/sketches { drawing_of, line }
 import ./page { drag_through, has_lines, is_lit, open_empty_sky, point_at, color_at }
 
 with test_tabs
@@ -65,4 +69,14 @@ test "a sky that's full says so, and keeps what it has" {
 
   // A durian has 36 lines.
   expect tab.is_visible(warning) and has_lines(tab, 36 * (placed - 1))
+}
+
+test "a line that fills the sky is kept as far as there was room" {
+  set_time_limit(120s)
+  nearly_full = drawing_of([line(:red, List.filled(max_spots - 3, (0, 700)))])
+  tab = open_empty_sky()
+  tab.store(:unsent, "card", json.encode(Card { drawing: nearly_full }.encode()))
+  drag_through(tab, [(-200, 300), (0, 300), (0, 500), (200, 500)])
+  expect tab.is_visible("The sky is full. Erase something to make room.")
+  expect is_lit(tab, -100, 300) and is_lit(tab, 0, 400) and not is_lit(tab, 100, 500)
 }

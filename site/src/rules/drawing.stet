@@ -68,4 +68,17 @@ pub fn Drawing.of(take strokes: List<Stroke>) -> Drawing? {
   Drawing { strokes }
 }
 
+// Adds a line, or as much of its beginning as there's room for.
+pub fn Drawing.with_line(self, line: Stroke) -> Drawing {
+  // Nothing that was drawn is lost while there's room for it.
+  claim spot_count(result.strokes) == min(spot_count(@strokes) + line.spots.size, max_spots)
+  claim @strokes.size <= result.strokes.size <= @strokes.size + 1
+  claim result.strokes[..@strokes.size] == @strokes
+  claim if result.strokes.get(@strokes.size) is some(added) {
+    added.ink == line.ink and added.spots == line.spots[..added.spots.size]
+  }
+
+  Drawing.of(@strokes + [line]) else self
+}
+
 pub fn Drawing.is_empty(self) -> Bool { @strokes.is_empty() }

@@ -27,14 +27,22 @@ pub fn Gesture.moved_to(self, spot: Spot) -> Gesture {
   }
 }
 
-// The strokes that the drawing would have if the gesture ended now.
+// The strokes that the drawing would have if the gesture ended now, and they all fitted.
 pub fn Gesture.outcome(self, drawing: Drawing) -> List<Stroke> {
   match self {
-    :inking(line) => drawing.strokes + [Stroke { ..line, spots: simplify(line.spots, jitter) }]
+    :inking(line) => drawing.strokes + [smoothed(line)]
     :erasing(_, spared) => spared
     :placing(figure, frame, at) => drawing.strokes + figure.placed(at.point(), frame)
   }
 }
+
+// A figure that doesn't fit is left out whole, since it's quick to place again.
+pub fn Gesture.applied_to(self, drawing: Drawing) -> Drawing {
+  if self is :inking(line) { return drawing.with_line(smoothed(line)) }
+  Drawing.of(@outcome(drawing)) else drawing
+}
+
+fn smoothed(line: Stroke) -> Stroke { Stroke { ..line, spots: simplify(line.spots, jitter) } }
 
 // A quick swipe jumps a long way between two events, so the whole of its path is rubbed.
 fn untouched(strokes: [Stroke], from: Spot, to: Spot) -> List<Stroke> {

@@ -111,7 +111,13 @@ pub fn drag(spot: Spot) { @gesture = @gesture?.moved_to(spot) }
 // Finishes the gesture, if there is one. Call this first to keep a line that's still under the pen.
 pub fn release() {
   finished = @gesture else return
-  if redraw(finished.outcome(@drawing)) and finished is :placing(..) { toolbox.note_placed() }
+  wanted = finished.outcome(@drawing)
+  redraw(finished.applied_to(@drawing))
+  if @drawing.strokes != wanted {
+    toasts.show("The sky is full. Erase something to make room.", kind: :warning)
+  } else if finished is :placing(..) {
+    toolbox.note_placed()
+  }
 }
 
 pub fn place_in_middle() {
@@ -123,14 +129,14 @@ pub fn cancel_gesture() { @gesture = none }
 
 pub fn clear() {
   release()
-  redraw([])
+  redraw(Drawing())
 }
 
 pub action open_example(example: Example) {
   skip if running
 
   release()
-  if await may_replace_picture() { redraw(example.drawing().strokes) }
+  if await may_replace_picture() { redraw(example.drawing()) }
 }
 
 // Undo isn't saved, so a picture that's replaced is gone once the page is closed.
@@ -153,15 +159,9 @@ pub fn redo() {
   save()
 }
 
-// Replaces the drawing, as one step that can be undone. Returns false if there's too much to hold.
-fn redraw(take new_strokes: List<Stroke>) -> ignorable Bool {
+// Replaces the drawing, as one step that can be undone.
+fn redraw(changed: Drawing) {
   cancel_gesture()
-  changed = Drawing.of(new_strokes) else {
-    toasts.show("The sky is full. Erase something to make room.", kind: :warning)
-    return false
-  }
-
-  @history.change(edit @drawing, it => it = changed)
+  @history.change(edit @drawing, it => it = copy changed)
   save()
-  true
 }

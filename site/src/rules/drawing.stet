@@ -78,7 +78,10 @@ pub fn Drawing.with_line(self, line: Stroke) -> Drawing {
     added.ink == line.ink and added.spots == line.spots[..added.spots.size]
   }
 
-  Drawing.of(@strokes + [line]) else self
+  room = Int(max_spots - spot_count(@strokes))
+  if room == 0 { return self }
+  kept = Stroke { ..line, spots: line.spots[..min(line.spots.size, room)] }
+  Drawing { strokes: @strokes + [kept] }
 }
 
 pub fn Drawing.is_empty(self) -> Bool { @strokes.is_empty() }

@@ -21,3 +21,10 @@ test "what can't be written is noticed" {
   expect not has_gaps("Zoë & José, I ❤️ Łódź’s façade: 1+2-3. åñàšāğżø'")
   expect has_gaps("Mei 美") and write("美", :gold, 10.0).curves.is_empty()
 }
+
+test "the tilde of Nguyễn goes above its circumflex" {
+  [_, _, circumflex, tilde] = write("ễ", :gold, 10.0).curves else panic("an E has two lines")
+  expect tilde.points.all(upper => circumflex.points.all(lower => upper.y > lower.y))
+}
+
+expect write("Anй", :gold, 10.0) == write("An", :gold, 10.0)

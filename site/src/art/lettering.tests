@@ -1,4 +1,5 @@
 import ../rules/vector { Vector }
+import ./figure { Curve }
 
 test "every letter and digit is written at the height that's asked for" {
   for character in "ABCDEFGHIJKLMNOPQRSTUVWXYZ0123456789!?&♥".chars {
@@ -28,3 +29,29 @@ test "the tilde of Nguyễn goes above its circumflex" {
 }
 
 expect write("Anй", :gold, 10.0) == write("An", :gold, 10.0)
+
+// These are all the combining marks that have a drawing.
+fn accents() -> List<Char> {
+  List
+    .filled_by(0x70, i => Char.of(0x300 + i))
+    .filter_map(it => it)
+    .filter(it => accent(it) is not none)
+}
+
+fn accents_on(text: Str) -> List<Curve> { write("I{text}", :gold, 10.0).curves[1..] }
+
+test "a second accent goes clear above the first, and a cedilla takes no room there" {
+  above = accents().filter(it => it != '\u{327}')
+  (first, second) = (each(above), each(above))
+  (lower, both) = (accents_on("{first}"), accents_on("{first}{second}"))
+  upper = Figure { curves: both[lower.size..] }
+  expect both[..lower.size] == lower
+    and upper.corners().0.y > Figure { curves: lower }.corners().1.y
+  expect accents_on("\u{327}{first}")[1..] == lower
+}
+
+test "an accent that has no letter under it is left out, and that's noticed" {
+  (before, base) = (each("", "Zoë", "A "), each("И", "ω", "美", " "))
+  text = "{before}{base}{each(accents())}B"
+  expect write(text, :gold, 10.0) == write("{before}{base}B", :gold, 10.0) and has_gaps(text)
+}

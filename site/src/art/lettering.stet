@@ -1,29 +1,37 @@
 // An alphabet of single lines, since a font's outlines would take twice the sparks and read worse.
 import unicode
 import ../rules/drawing { Ink }
+import ../rules/vector { Vector }
 import ./figure { Figure }
 
 // The paths below are in these units.
 const letter_height = 10.0
 const letter_gap = 2.8
 const word_gap = 4.2
+const accent_height = 2.8
 
 // Writes in capitals that are `height` tall, starting at the origin. A character that the alphabet
-// lacks is left out.
+// lacks is left out, along with its accents.
 pub fn write(text: Str, ink: Ink, height: F64) -> Figure {
-  var parts = List<Figure>(), left = 0.0, last_middle = 0.0
+  var parts = List<Figure>(), left = 0.0
+
+  // How far an accent has to be moved to sit on the latest character, if that was written.
+  var perch: Vector? = none
   for character in capitals(text).chars {
     if character == ' ' { left += word_gap }
     if accent(character) is some(path) {
-      parts.push(Figure.traced(ink, path).transformed(x: last_middle))
-    }
-
-    if letter(character) is some(path) {
+      at = perch else continue
+      shape = Figure.traced(ink, path)
+      parts.push(shape.transformed(x: at.x, y: at.y))
+      if shape.corners().0.y > letter_height { perch = at + Vector { y: accent_height } }
+    } else if letter(character) is some(path) {
       shape = Figure.traced(ink, path)
       (low, high) = shape.corners()
       parts.push(shape.transformed(x: left - low.x))
-      last_middle = left + (high.x - low.x) / 2.0
+      perch = Vector { x: left + (high.x - low.x) / 2.0 }
       left += high.x - low.x + letter_gap
+    } else {
+      perch = none
     }
   }
 
@@ -32,10 +40,12 @@ pub fn write(text: Str, ink: Ink, height: F64) -> Figure {
 
 // Whether `write` would leave any of the text out.
 pub fn has_gaps(text: Str) -> Bool {
+  var is_on_letter = false
   for character in capitals(text).chars {
     // A phone's keyboard puts an invisible U+FE0F after a heart.
     is_blank = character is ' ' | '\u{fe0f}'
-    if not is_blank and letter(character) is none and accent(character) is none { return true }
+    if accent(character) is none { is_on_letter = letter(character) is not none }
+    if not is_blank and not is_on_letter { return true }
   }
 
   false

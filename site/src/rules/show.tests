@@ -1,3 +1,4 @@
+import ./camera { Camera }
 import ./drawing { Spot, Stroke }
 import ./sketches { drawing_of, largest_scribble, line }
 import ./vector { Vector }
@@ -36,6 +37,14 @@ test "a square bursts from its middle, and a level line from below" {
   // Its 21 dots have a standard deviation of 42.4, and 0.8 of that is 34.
   level = line(:blue, [(-70, 400), (70, 400)])
   expect show_of([level]).rockets[0].burst_spot == Spot { x: 0, y: 366 }
+}
+
+test "an upright line at the window's edge bursts in view, and from beside the line" {
+  x = each(-688, 688)
+  upright = line(:blue, [(x, 300), (x, 640)])
+  burst = show_of([upright]).rockets[0].burst_spot
+  expect 0.0 < Camera(1400, 1033, drawing_of([upright])).to_screen(burst.point()).x < 1400.0
+  expect burst.x.abs() < 640
 }
 
 test "the picture hangs at zero, and then droops" (stroke: Stroke, settings: Settings) {

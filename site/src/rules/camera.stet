@@ -3,7 +3,7 @@ import ./drawing { Drawing, Spot, sky_bottom, sky_half_width, sky_top }
 import ./vector { Vector }
 
 // Every window shows at least this much of the sky.
-const core_half_width = 390
+pub const core_half_width = 390
 const core_top = 800
 
 // These are in pixels. Nothing can be drawn under the top bar, or right at the window's edge.

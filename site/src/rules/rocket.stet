@@ -1,4 +1,5 @@
 // Builds the rocket that carries one group of dots.
+import ./camera { core_half_width }
 import ./drawing { Ink, Spot }
 import ./exponential { exponential }
 import ./flight { Drag, Flight, aim, coincide }
@@ -31,6 +32,9 @@ pub type Rocket {
   // It leaves the water on cue, and is at its bursting point when it bursts.
   claim @ascent.origin.y == 0.0 and @ascent.start == @cue.lift
   claim coincide(@ascent.position(@cue.burst), @burst_spot.point())
+  // It doesn't burst off the side of any window that has its dots in view.
+  claim @burst_spot.x.abs() <= core_half_width
+    or any spark in @sparks { @burst_spot.x.abs() <= spark.target.spot.x.abs() }
   // Its sparks all start from there, at that moment, and have the color of their dots.
   claim every spark in @sparks {
     spark.flight.origin == @burst_spot.point() and spark.flight.start == @cue.burst

@@ -47,6 +47,15 @@ test "an upright line at the window's edge bursts in view, and from beside the l
   expect burst.x.abs() < 640
 }
 
+test "every rocket bursts in view" (stroke: Stroke, settings: Settings, is_tall: Bool) {
+  drawing = drawing_of([stroke])
+  camera = if is_tall { Camera(390, 800, drawing) } else { Camera(1280, 600, drawing) }
+  for rocket in Show(drawing, settings).rockets {
+    pixel = camera.to_screen(rocket.burst_spot.point())
+    expect 0.0 < pixel.x < camera.width and 0.0 < pixel.y < camera.shore
+  }
+}
+
 test "the picture hangs at zero, and then droops" (stroke: Stroke, settings: Settings) {
   for rocket in Show(drawing_of([stroke]), settings).rockets {
     for spark in rocket.sparks {

@@ -51,7 +51,11 @@ pub fn Rocket.new(group: Group, cue: Cue) -> Rocket {
   burst_spot = bursting_point(group.dots)
   ascent = aim(barge_below(burst_spot), burst_spot.point(), rocket_drag, cue.lift, cue.burst)
   var sparks = List<Spark>()
-  for target in group.dots { sparks.push(spark_for(target, burst_spot, cue.burst)) }
+  for at, target in group.dots {
+    invariant sparks.size == at and every i in 0..at { sparks[i].target == group.dots[i] }
+
+    sparks.push(spark_for(target, burst_spot, cue.burst))
+  }
 
   Rocket { ink: group.dots[0].ink, cue, ascent, burst_spot, sparks }
 }
@@ -72,6 +76,8 @@ pub fn Rocket.targets(self) -> List<Dot> { @sparks.map(spark => spark.target) }
 // A round group bursts from its middle. A thin one would then be a mere streak, so it bursts from
 // one side, and opens like a fan.
 fn bursting_point(dots: [Dot]) -> Spot {
+  claim result.x.abs() <= core_half_width or any dot in dots { result.x.abs() <= dot.spot.x.abs() }
+
   count = F64(dots.size)
   middle = Vector {
     x: dots.sum(dot => F64(dot.spot.x)) / count,
@@ -82,7 +88,13 @@ fn bursting_point(dots: [Dot]) -> Spot {
   angle = offsets.sum(it => 2.0 * it.x * it.y).atan2(offsets.sum(it => it.x * it.x - it.y * it.y))
   lengthwise = Vector { x: (angle / 2.0).cos(), y: (angle / 2.0).sin() }
   below = Vector { x: lengthwise.y, y: -lengthwise.x }
-  Spot.nearest(middle + below * (0.8 * (spread(offsets, lengthwise) - spread(offsets, below))))
+  var aside = below * (0.8 * (spread(offsets, lengthwise) - spread(offsets, below)))
+
+  // At the edge of the picture, the window may have no room on the outer side.
+  edge = max(core_half_width, dots.map(dot => Int(dot.spot.x).abs()).max() else 0)
+  if (middle.x + aside.x).abs() > F64(edge) { aside.x = -aside.x }
+  spot = Spot.nearest(middle + aside)
+  Spot { x: Int(spot.x).clamp(-edge, edge), y: spot.y }
 }
 
 // The standard deviation of the offsets in one direction.

@@ -1,5 +1,8 @@
-import test_tabs { BrowserTab, css, role }
-import ./page { drag_through, is_lit, open_empty_sky }
+import test_tabs { BoundingBox, BrowserTab, css, role, wait }
+import ./page { drag_through, is_lit, open_empty_sky, sky }
+import ./rules/camera { Camera }
+import ./rules/drawing { Stroke }
+import ./rules/sketches { drawing_of, line }
 
 with test_tabs
 
@@ -62,4 +65,25 @@ test "an empty sky has an empty plan" {
 test "no column of the plan is cut off" {
   tab = open_plan_of_two_lines()
   expect not tab.overflows_horizontally(css(".rocket-table"))
+}
+
+// Each of the line's spots has to be lit, at a pixel that the plan doesn't cover.
+fn expect_beside_plan(tab: BrowserTab, stroke: Stroke) {
+  wait(500ms)
+  canvas = tab.bounding_box(sky())
+  (width, height) = (canvas.width.to_int_clamped(), canvas.height.to_int_clamped())
+  camera = Camera(width, height, drawing_of([stroke]))
+  for spot in stroke.spots {
+    pixel = camera.to_screen(spot.point())
+    box = BoundingBox { x: pixel.x, y: pixel.y, width: 1.0, height: 1.0 }
+    expect tab.color_at(sky(), pixel.x, pixel.y).r > 100
+    expect not tab.bounding_box(role(:dialog)).overlaps(box)
+  }
+}
+
+test "the plan doesn't hide a line on the right of the sky" {
+  tab = open_empty_sky()
+  drag_through(tab, [(400, 600), (600, 600)])
+  tab.click("Firing plan")
+  expect_beside_plan(tab, line(:gold, [(400, 600), (600, 600)]))
 }

@@ -87,3 +87,17 @@ test "the plan doesn't hide a line on the right of the sky" {
   tab.click("Firing plan")
   expect_beside_plan(tab, line(:gold, [(400, 600), (600, 600)]))
 }
+
+test "in any window, the corners of the picture are in view beside the plan" {
+  set_time_limit(120s)
+  corners = [(-680, 130), (-680, 790), (680, 790), (680, 130)]
+  tab = open_empty_sky()
+  drag_through(tab, corners)
+  tab.click("Firing plan")
+  for (width, height) in [
+    (1920, 1080), (1024, 768), (667, 375), (700, 700), (768, 1024), (390, 664),
+  ] {
+    tab.resize(width, height)
+    expect_beside_plan(tab, line(:gold, corners))
+  }
+}

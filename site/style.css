@@ -158,6 +158,12 @@ dialog { background: #0e0f24; border-color: rgb(255 255 255 / 0.11) }
 
 main:has(dialog.plan) .dock { opacity: 0 }
 
+/* viewport.stet has the same sizes. */
+main:has(dialog.plan) #sky {
+  @media (orientation: landscape) { width: calc(100% - 352px) }
+  @media (orientation: portrait) { height: 64% }
+}
+
 dialog.plan {
   display: flex;
   flex-direction: column;
@@ -176,7 +182,7 @@ dialog.plan {
   @media (orientation: landscape) { width: 352px }
 
   @media (orientation: portrait) {
-    max-height: 36dvh;
+    height: 36dvh;
     gap: 6px;
     padding-top: 8px;
 

@@ -46,14 +46,17 @@ test "the chosen countdown is the one that's counted" {
   expect tab.texts(role(:timer)) == ["10"]
 }
 
+// The middle of the sky moves left by half of the plan's width.
+fn is_marked(tab: BrowserTab, x: Int, y: Int) -> Bool { is_lit(tab, x - 176, y) }
+
 test "the sky marks each bursting point, and pointing at a row picks out its rocket" {
   tab = open_plan_of_two_lines()
 
   // The rockets burst 66 and 18 below their lines. This looks beside each one's number.
-  expect is_lit(tab, 9, 534) and is_lit(tab, -291, 382)
+  expect is_marked(tab, 9, 534) and is_marked(tab, -291, 382)
   tab.hover(css("tbody tr", showing: "Blue"))
-  expect not is_lit(tab, 9, 534) and is_lit(tab, -291, 382)
-  expect not is_lit(tab, 140, 600) and is_lit(tab, -335, 400)
+  expect not is_marked(tab, 9, 534) and is_marked(tab, -291, 382)
+  expect not is_marked(tab, 140, 600) and is_marked(tab, -335, 400)
 }
 
 test "an empty sky has an empty plan" {

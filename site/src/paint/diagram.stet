@@ -8,21 +8,24 @@ import ../rules/show { Show }
 const path_steps = 8
 const most_numbered = 60
 
-pub fn paint(pen: CanvasRenderingContext2D, show: Show, picked: Int?) {
+// `scale` is the camera's, in pixels for each unit.
+pub fn paint(pen: CanvasRenderingContext2D, show: Show, picked: Int?, scale: F64) {
+  // In a small sky, dots and numbers are enlarged so that they can still be made out.
+  size = max(1.0, 0.5 / scale)
   for i, rocket in show.rockets {
     strength = if picked is none { 0.5 } else if picked == i + 1 { 1.0 } else { 0.12 }
-    paint_paths(pen, rocket, strength)
+    paint_paths(pen, rocket, strength, size)
   }
 
   // The numbers would hide a picture that has a great many rockets.
   for i, rocket in show.rockets {
     if picked == i + 1 or (picked is none and show.rockets.size <= most_numbered) {
-      paint_number(pen, rocket, i + 1)
+      paint_number(pen, rocket, i + 1, size)
     }
   }
 }
 
-fn paint_paths(pen: CanvasRenderingContext2D, rocket: Rocket, strength: F64) {
+fn paint_paths(pen: CanvasRenderingContext2D, rocket: Rocket, strength: F64, size: F64) {
   pen.stroke_style = rocket.ink.color
   pen.fill_style = rocket.ink.color
   pen.line_width = 1
@@ -41,7 +44,7 @@ fn paint_paths(pen: CanvasRenderingContext2D, rocket: Rocket, strength: F64) {
   pen.global_alpha = min(2.0 * strength, 1.0)
   for spark in rocket.sparks {
     pen.begin_path()
-    pen.arc(spark.target.spot.x, spark.target.spot.y, 2.2, 0, tau)
+    pen.arc(spark.target.spot.x, spark.target.spot.y, 2.2 * size, 0, tau)
     pen.fill()
   }
 }
@@ -54,12 +57,12 @@ fn add_path(pen: CanvasRenderingContext2D, flight: Flight, arrival: F64) {
   }
 }
 
-fn paint_number(pen: CanvasRenderingContext2D, rocket: Rocket, number: Int) {
+fn paint_number(pen: CanvasRenderingContext2D, rocket: Rocket, number: Int, size: F64) {
   pen.save()
   pen.translate(rocket.burst_spot.x, rocket.burst_spot.y)
 
   // The sky's y runs upward, which would turn the digits over.
-  pen.scale(1, -1)
+  pen.scale(size, -size)
   pen.global_alpha = 1
   pen.fill_style = rocket.ink.color
   pen.begin_path()

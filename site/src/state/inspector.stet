@@ -1,10 +1,16 @@
 // Whether the firing plan is open, and which of its rockets is being pointed at.
+import ./studio
 
 pub var is_open = false
 
 // Rockets are numbered from 1, in the order that they go up.
 pub var picked: Int? = none
 
-pub fn open() { (@is_open, @picked) = (true, none) }
+// The sky moves aside for the plan, which would bend a line that was still under the pen.
+pub fn open() {
+  studio.release()
+  (@is_open, @picked) = (true, none)
+}
+
 pub fn close() { @is_open = false }
 pub fn pick(number: Int?) { @picked = number }

@@ -3,12 +3,24 @@ import browser
 import ../rules/camera { Camera }
 import ../rules/drawing { Drawing }
 
+// The firing plan takes this much of a wide window, or of a tall one. style.css has the same sizes.
+const plan_width = 352
+const plan_height_percent = 36
+
 var size = Window.size()
 pub var pixel_ratio = sharpness()
 
-pub live is_tall = @size.1 > @size.0
+pub live is_tall = @size.1 >= @size.0
 
 pub fn camera_for(drawing: Drawing) -> Camera { Camera(@size.0, @size.1, drawing) }
+
+pub fn camera_beside_plan(drawing: Drawing) -> Camera {
+  if @is_tall {
+    Camera(@size.0, @size.1 * (100 - plan_height_percent) / 100, drawing)
+  } else {
+    Camera(@size.0 - plan_width, @size.1, drawing)
+  }
+}
 
 task follow_window {
   loop {

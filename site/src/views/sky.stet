@@ -13,7 +13,11 @@ import ../state/theater
 import ../state/toolbox
 import ../state/viewport
 
-live camera = viewport.camera_for(theater.picture else gift.card?.drawing else studio.drawing)
+live camera = if inspector.is_open and not @is_watching {
+  viewport.camera_beside_plan(studio.drawing)
+} else {
+  viewport.camera_for(theater.picture else gift.card?.drawing else studio.drawing)
+}
 
 live has_show = theater.show is not none
 live is_watching = @has_show or gift.is_open
@@ -99,7 +103,7 @@ fn paint() {
     target.paint(0.0, _ => {})
   } else if inspector.is_open {
     target.paint(0.0, pen => sketch.paint_lines(pen, studio.strokes, 0.1))
-    diagram.paint(target.overlay(), studio.show, inspector.picked)
+    diagram.paint(target.overlay(), studio.show, inspector.picked, @camera.scale)
     fireworks.paint_barges(target.overlay(), studio.show)
   } else {
     paint_studio(target)

@@ -59,6 +59,14 @@ test "the sky marks each bursting point, and pointing at a row picks out its roc
   expect not is_marked(tab, 140, 600) and is_marked(tab, -335, 400)
 }
 
+test "a rocket that was touched isn't still picked out once it's gone" {
+  tab = open_plan_of_two_lines()
+  tab.type(css("#limit"), "20")
+  tab.tap(css("tbody tr:nth-child(4)"))
+  tab.type(css("#limit"), "200")
+  expect is_marked(tab, 140, 600) and is_marked(tab, -335, 400)
+}
+
 test "an empty sky has an empty plan" {
   tab = open_empty_sky()
   tab.click("Firing plan")

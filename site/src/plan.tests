@@ -1,7 +1,10 @@
+import json
 import test_tabs { BoundingBox, BrowserTab, css, role, wait }
 import ./page { drag_through, is_lit, open_empty_sky, sky }
 import ./rules/camera { Camera }
+import ./rules/card { Card }
 import ./rules/drawing { Stroke }
+import ./rules/show { Settings }
 import ./rules/sketches { drawing_of, line }
 
 with test_tabs
@@ -65,6 +68,22 @@ test "a rocket that was touched isn't still picked out once it's gone" {
   tab.tap(css("tbody tr:nth-child(4)"))
   tab.type(css("#limit"), "200")
   expect is_marked(tab, 140, 600) and is_marked(tab, -335, 400)
+}
+
+test "whatever divides the picture afresh, every rocket is shown again" {
+  tab = open_plan_of_two_lines()
+  tab.type(css("#limit"), "30")
+  tab.tap(css("tbody tr", showing: "Blue"))
+  expect not is_marked(tab, 140, 600)
+  if each(some("20"), "200", none) is some(limit) {
+    tab.type(css("#limit"), limit)
+  } else {
+    lines = [line(:red, [(-140, 600), (140, 600)]), line(:green, [(-335, 400), (-265, 400)])]
+    card = Card { drawing: drawing_of(lines), settings: Settings { limit: 30 } }
+    tab.store(:unsent, "card", json.encode(card.encode()))
+  }
+
+  expect is_marked(tab, -140, 600) and is_marked(tab, 140, 600) and is_marked(tab, -335, 400)
 }
 
 test "an empty sky has an empty plan" {

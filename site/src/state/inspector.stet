@@ -14,3 +14,10 @@ pub fn open() {
 
 pub fn close() { @is_open = false }
 pub fn pick(number: Int?) { @picked = number }
+
+// Once the picture is divided afresh, the number would mean some other rocket, or none.
+task forget_pick {
+  restart on studio.drawing, studio.settings.limit
+
+  @picked = none
+}

@@ -1,4 +1,4 @@
-import test_tabs { css, role }
+import test_tabs { BrowserTab, css, role }
 import ./state/commands { studio_commands }
 import ./page { color_at, drag_through, has_lines, is_lit, open_empty_sky, open_page, point_at }
 
@@ -100,6 +100,26 @@ test "no shortcut but Escape and Undo drops a line that's under the pen" {
   tab.pointer_up()
   tab.reload()
   expect is_lit(tab, -200, 300)
+}
+
+// The sky comes first on the page.
+fn tab_to_sky(tab: BrowserTab) { tab.press_in("Undo", "shift+tab") }
+
+fn press_times(tab: BrowserTab, key: Str, times: Int) {
+  for _ in 0..times { tab.press(key) }
+}
+
+test "the keyboard alone can draw a line, and erase it" {
+  tab = open_empty_sky()
+  tab_to_sky(tab)
+  tab.press("space")
+  press_times(tab, "right", 8)
+  press_times(tab, "up", 4)
+  tab.press("space")
+  expect has_lines(tab, 1) and is_lit(tab, 40, 480) and not is_lit(tab, 40, 460)
+  tab.press("e")
+  tab.press("space")
+  expect has_lines(tab, 0)
 }
 
 test "after one word is placed, typing begins the next" {

@@ -62,6 +62,16 @@ test "the sky marks each bursting point, and pointing at a row picks out its roc
   expect not is_marked(tab, 140, 600) and is_marked(tab, -335, 400)
 }
 
+test "the keyboard can pick out a rocket too" {
+  tab = open_plan_of_two_lines()
+  tab.focus("Bursts")
+  for _ in 0..3 {
+    if is_marked(tab, 140, 600) { tab.press("tab") }
+  }
+
+  expect not is_marked(tab, 140, 600) and is_marked(tab, -335, 400)
+}
+
 test "a rocket that was touched isn't still picked out once it's gone" {
   tab = open_plan_of_two_lines()
   tab.type(css("#limit"), "20")

@@ -1,5 +1,6 @@
 import test_tabs { BrowserTab, css, role }
 import ./state/commands { studio_commands }
+import ./state/toolbox { Tool }
 import ./page { color_at, drag_through, has_lines, is_lit, open_empty_sky, open_page, point_at }
 
 with test_tabs
@@ -102,16 +103,15 @@ test "no shortcut but Escape and Undo drops a line that's under the pen" {
   expect is_lit(tab, -200, 300)
 }
 
-// The sky comes first on the page.
-fn tab_to_sky(tab: BrowserTab) { tab.press_in("Undo", "shift+tab") }
-
 fn press_times(tab: BrowserTab, key: Str, times: Int) {
   for _ in 0..times { tab.press(key) }
 }
 
 test "the keyboard alone can draw a line, and erase it" {
   tab = open_empty_sky()
-  tab_to_sky(tab)
+
+  // The sky comes before the first button.
+  tab.press_in("Undo", "shift+tab")
   tab.press("space")
   press_times(tab, "right", 8)
   press_times(tab, "up", 4)
@@ -120,6 +120,33 @@ test "the keyboard alone can draw a line, and erase it" {
   tab.press("e")
   tab.press("space")
   expect has_lines(tab, 0)
+}
+
+// Returns a page that has the cake, and this tool ready for use.
+fn take_up(tool: Tool, browser: Str) -> BrowserTab {
+  tab = open_page(browser: browser)
+  tab.click(css(".tools button:nth-child({Int(tool) + 1})"))
+  if tool == :words { tab.type("Words to write", "Al") }
+  tab
+}
+
+test "each tool does from the keyboard what it does with the mouse" {
+  set_time_limit(120s)
+  tool = each(Tool.all)
+  mouse = take_up(tool, "mouse")
+  drag_through(mouse, if tool == :pen { [(-60, 440), (-40, 442)][..] } else { [(-60, 440)][..] })
+
+  keys = take_up(tool, "keys")
+  keys.press_in("Clear the sky", "shift+tab")
+  press_times(keys, "left", 6)
+  press_times(keys, "down", 2)
+  if tool == :pen {
+    for key in ["space", "right", "right", "shift+up"] { keys.press(key) }
+  }
+
+  keys.press("enter")
+  expect mouse.stored(:unsent, "card") is not none
+  expect keys.stored(:unsent, "card") == mouse.stored(:unsent, "card")
 }
 
 test "after one word is placed, typing begins the next" {

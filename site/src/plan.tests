@@ -1,10 +1,11 @@
 import json
 import test_tabs { BoundingBox, BrowserTab, css, role, wait }
-import ./page { drag_through, is_lit, open_empty_sky, sky }
+import ./art/examples { Example }
+import ./page { drag_through, is_lit, open_empty_sky, open_page, sky }
 import ./rules/camera { Camera }
 import ./rules/card { Card }
 import ./rules/drawing { Stroke }
-import ./rules/show { Settings }
+import ./rules/show { Settings, Show }
 import ./rules/sketches { drawing_of, line }
 
 with test_tabs
@@ -70,6 +71,19 @@ test "the keyboard can pick out a rocket too" {
   }
 
   expect not is_marked(tab, 140, 600) and is_marked(tab, -335, 400)
+}
+
+test "Tab reaches every row of a long plan" {
+  set_time_limit(120s)
+  tab = open_page()
+  tab.click("Firing plan")
+  tab.type(css("#limit"), "20")
+  rockets = Show(Example.birthday.drawing(), Settings { limit: 20 }).rockets.size
+  tab.focus("Bursts")
+  for number in 1..=rockets {
+    tab.press("tab")
+    expect tab.texts(css("tr:focus td:first-child")) == ["{number}"]
+  }
 }
 
 test "a rocket that was touched isn't still picked out once it's gone" {

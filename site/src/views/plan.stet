@@ -101,7 +101,10 @@ view RocketTable() {
         index={index}
         row={row}
         cell={Cell}
+        tabindex="0"
         on.pointerenter={inspector.pick(row.record.number)}
+        on.focus={inspector.pick(row.record.number)}
+        on.blur={if inspector.picked == row.record.number { inspector.pick(none) }}
       />
     }
   </data_table.Table>

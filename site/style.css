@@ -14,6 +14,9 @@ html, body {
   width: 100%;
   height: 100%;
   touch-action: none;
+
+  /* The crosshair shows that it has the focus. */
+  outline: none;
 }
 
 :root {

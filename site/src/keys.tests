@@ -122,6 +122,36 @@ test "the keyboard alone can draw a line, and erase it" {
   expect has_lines(tab, 0)
 }
 
+test "the crosshair shows while the sky has the focus, and leaving finishes its line" {
+  tab = open_empty_sky()
+  drag_through(tab, [(300, 300)])
+  expect not is_lit(tab, 0, 470)
+  tab.press_in("Undo", "shift+tab")
+  expect is_lit(tab, 0, 470) and not is_lit(tab, 0, 460)
+  tab.press("space")
+  press_times(tab, "left", 6)
+
+  // A mouse that's nudged doesn't take the line with it.
+  point_at(tab, 300, 600)
+  if each(true, false) { tab.press("tab") } else { drag_through(tab, [(300, 300)]) }
+  expect not is_lit(tab, -60, 470)
+  tab.reload()
+  expect is_lit(tab, -30, 460) and not is_lit(tab, 150, 530)
+}
+
+test "the crosshair leaves alone a line that the mouse is drawing, and a show" {
+  tab = open_empty_sky()
+  point_at(tab, -100, 300)
+  tab.pointer_down()
+  for key in ["up", "space"] { tab.press(key) }
+  point_at(tab, 100, 300)
+  tab.pointer_up()
+  for key in ["up", "l"] { tab.press(key) }
+  drag_through(tab, [(0, 600)])
+  for key in ["up", "space", "up", "space", "escape"] { tab.press(key) }
+  expect has_lines(tab, 1) and is_lit(tab, 0, 300) and not is_lit(tab, 0, 480)
+}
+
 // Returns a page that has the cake, and this tool ready for use.
 fn take_up(tool: Tool, browser: Str) -> BrowserTab {
   tab = open_page(browser: browser)

@@ -27,3 +27,19 @@ pub fn paint_eraser(pen: CanvasRenderingContext2D, spot: Spot) {
   pen.arc(spot.x, spot.y, eraser_radius, 0, tau)
   pen.stroke()
 }
+
+// It's the same size in pixels whatever the camera's `scale`, and is open in the middle.
+pub fn paint_crosshair(pen: CanvasRenderingContext2D, spot: Spot, scale: F64) {
+  pen.translate(spot.x, spot.y)
+  pen.scale(1.0 / scale, 1.0 / scale)
+  pen.global_alpha = 1
+  pen.stroke_style = "white"
+  pen.line_width = 2
+  pen.begin_path()
+  for (x, y) in [(1, 0), (-1, 0), (0, 1), (0, -1)] {
+    pen.move_to(5 * x, 5 * y)
+    pen.line_to(14 * x, 14 * y)
+  }
+
+  pen.stroke()
+}

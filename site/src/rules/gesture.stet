@@ -10,6 +10,7 @@ pub const eraser_radius = 14.0
 
 pub type Gesture =
   | inking(line: Stroke)
+  | ruling(ink: Ink, from: Spot, to: Spot)
   | erasing(at: Spot, spared: List<Stroke>)
   | placing(figure: Figure, frame: Frame, at: Spot)
 
@@ -22,6 +23,7 @@ pub fn Gesture.eraser(drawing: Drawing, spot: Spot) -> Gesture {
 pub fn Gesture.moved_to(self, spot: Spot) -> Gesture {
   match self {
     :inking(line) => :inking(Stroke { ink: line.ink, spots: line.spots + [spot] })
+    :ruling(ink, from, _) => :ruling(ink, from, spot)
     :erasing(at, spared) => :erasing(spot, untouched(spared, at, spot))
     :placing(figure, frame, _) => :placing(figure, frame, spot)
   }
@@ -31,6 +33,7 @@ pub fn Gesture.moved_to(self, spot: Spot) -> Gesture {
 pub fn Gesture.outcome(self, drawing: Drawing) -> List<Stroke> {
   match self {
     :inking(line) => drawing.strokes + [smoothed(line)]
+    :ruling(ink, from, to) => drawing.strokes + [Stroke { ink, spots: [from, to] }]
     :erasing(_, spared) => spared
     :placing(figure, frame, at) => drawing.strokes + figure.placed(at.point(), frame)
   }

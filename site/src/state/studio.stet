@@ -14,7 +14,7 @@ import ./theater
 import ./toolbox
 import ./viewport
 
-const middle_of_sky = Spot { x: 0, y: 460 }
+pub const middle_of_sky = Spot { x: 0, y: 460 }
 
 // This area outlasts a browser that's killed.
 live saved =
@@ -29,13 +29,13 @@ pub var message = saved_card().message
 pub var history = undo.History<Drawing>.new(max_steps: 200)
 pub var gesture: Gesture? = none
 
-// Where a mouse is resting over the sky.
+// Where a mouse or the crosshair is resting over the sky.
 pub var hover: Spot? = none
 
 // The lines to show, which include what a gesture has done so far.
 pub live strokes = @gesture?.outcome(@drawing) else @drawing.strokes
 
-live frame = viewport.camera_for(@drawing).frame()
+pub live frame = viewport.camera_for(@drawing).frame()
 
 // A preview of the words or the stamp that's about to be placed.
 pub live ghost = preview()
@@ -117,6 +117,18 @@ pub fn release() {
     toasts.show("The sky is full. Erase something to make room.", kind: :warning)
   } else if finished is :placing(..) {
     toolbox.note_placed()
+  }
+}
+
+// A key can't be dragged, so the pen goes down at one tap, and rules a straight line to the next.
+pub fn tap(spot: Spot) {
+  if @gesture is not none {
+    release()
+  } else if toolbox.tool == :pen {
+    @gesture = Gesture.ruling(toolbox.ink, spot, spot)
+  } else {
+    press(spot)
+    release()
   }
 }
 

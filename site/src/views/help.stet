@@ -36,7 +36,10 @@ view Help(on.close) {
       <section>
         <h3>"During a show"</h3>
         <shortcuts.Sheet commands={commands.show_commands}/>
-        <p class="muted">"While drawing, 1 to 7 choose a color."</p>
+        <p class="muted">
+          "While drawing, 1 to 7 choose a color. Tab to the sky to draw with the arrow keys and "
+          "Space. Shift takes smaller steps."
+        </p>
       </section>
     </div>
   </dialog.Dialog>

@@ -6,6 +6,7 @@ import ../paint/layers { Layers }
 import ../paint/sketch
 import ../rules/drawing { Spot }
 import ../rules/vector { Vector }
+import ../state/crosshair
 import ../state/gift
 import ../state/inspector
 import ../state/studio
@@ -46,6 +47,7 @@ pub view Sky() {
     restart on studio.strokes,
       studio.ghost,
       studio.hover,
+      crosshair.is_shown,
       toolbox.tool,
       @is_watching,
       studio.settings,
@@ -70,6 +72,10 @@ pub view Sky() {
     class.watching={@is_watching}
     role="img"
     aria-label={@description}
+    tabindex={if @is_watching { none } else { some(0) }}
+    on.keydown={if not @is_watching { crosshair.press(event) }}
+    on.keyup={if not @is_watching { crosshair.show_after_tab(event) }}
+    on.blur={crosshair.hide()}
     on.pointerdown={press(event)}
     on.pointermove={move(event)}
     on.pointerup={if event.id == @holder { studio.release() }}
@@ -80,13 +86,14 @@ pub view Sky() {
 
 fn press(event: PointerEvent) {
   if @is_watching or event.button != 0 { return }
+  crosshair.hide()
   if studio.gesture is not none and event.id != @holder { return }
   @holder = event.id
   studio.press(spot_under(event))
 }
 
 fn move(event: PointerEvent) {
-  if event.id == @holder { studio.drag(spot_under(event)) }
+  if event.id == @holder and not crosshair.is_shown { studio.drag(spot_under(event)) }
   if not event.touch and not @is_watching { studio.hover_over(spot_under(event)) }
 }
 
@@ -116,4 +123,6 @@ fn paint_studio(target: Layers) {
   if toolbox.tool == :eraser and studio.hover is some(spot) {
     sketch.paint_eraser(target.overlay(), spot)
   }
+
+  if crosshair.is_shown { sketch.paint_crosshair(target.overlay(), crosshair.spot, @camera.scale) }
 }

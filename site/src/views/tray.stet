@@ -1,6 +1,7 @@
 // The row above the dock, which has the chosen tool's options, or a line of advice.
 import ../art/lettering
 import ../art/stamps { Stamp }
+import ../state/crosshair
 import ../state/studio
 import ../state/toolbox
 
@@ -14,12 +15,15 @@ pub view Tray() {
 }
 
 live hint: Str = match toolbox.tool {
+  :pen if crosshair.is_shown => "Arrow keys move the cross. Space starts a line, and ends it."
+  :eraser if crosshair.is_shown => "Arrow keys move the cross, and Space removes a line."
   :pen if studio.drawing.is_empty() => "Draw anything in the sky: a cake, a name, a spiky durian."
   :pen => "Draw in the sky, and sparks will meet your lines at zero."
   :eraser => "Rub a line to remove it."
   :words if lettering.has_gaps(toolbox.words) =>
     "Some of that has no firework letters. Use the pen for it."
   :words if toolbox.words.is_blank() => "Type a name or a wish."
+  :words | :stamp if crosshair.is_shown => "Arrow keys move it, and Space places it."
   :words => "Now press the sky where it should go."
   :stamp => "Press the sky where it should go."
 }

@@ -57,8 +57,14 @@ fn play_to_the_end() {
   // Playing never makes the clock jump, so what `advance` promises holds of the page's clock.
   claim never uses Playhead.jump
 
+  // The clock takes one step in each frame after the first, so the step that ends on zero is seen.
+  claim before play_for(_) { Window.next_frame.calls.size == play_for.calls.size + 2 }
+  claim never uses Playhead.advance except [play_for]
+
   var last_frame = await Window.next_frame()
   while not @has_ended {
+    invariant Window.next_frame.calls.size == play_for.calls.size + 1
+
     now = await Window.next_frame()
     play_for((now - last_frame).clamp(0.0, longest_frame_ms) / 1000.0)
     last_frame = now

@@ -124,5 +124,7 @@ fn paint_studio(target: Layers) {
     sketch.paint_eraser(target.overlay(), spot)
   }
 
-  if crosshair.is_shown { sketch.paint_crosshair(target.overlay(), crosshair.spot, @camera.scale) }
+  if crosshair.is_shown {
+    sketch.paint_crosshair(target.overlay(), crosshair.spot, @camera.scale)
+  }
 }

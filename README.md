@@ -5,7 +5,8 @@ that they all reach your lines as the countdown ends. The picture hangs for an i
 droops into glitter.
 
 - **Draw** with the pen, write a name with Words, or place a stamp. Examples has pictures to start
-  from, and the bin clears the sky. Your picture is kept in the browser.
+  from, and the bin clears the sky. Your picture is kept in the browser. Without a mouse, Tab to the
+  sky, and use the arrow keys and Space.
 - **Launch** plays the show, with sound. Drag the timeline to see any moment again, or save the
   picture at zero.
 - **The firing plan,** behind the count of rockets, shows each bursting point and each spark's path.
@@ -19,6 +20,18 @@ It's written in Stet, whose pages are experimental. It has only been tried in Ch
     stet prove          # proves the claims
     stet test           # runs the tests, some of them in Chromium
     stet release        # writes the site to site/dist
+
+## Questions for the owner
+
+- **Should Undo outlast a reload?** Only the current picture is saved. So one that was cleared or
+  replaced is gone once the page is closed, or another tab changes the picture. An example asks
+  first, and the bin doesn't. The alternative is to save earlier pictures too.
+- **May a stray spark overshoot?** A lone dot that shares a rocket with a patch far below it is still
+  rising at zero, and can go out 200 units above its point. None of the examples' sparks rises by
+  more than 40. A smaller span than 360, or earlier bursts, would lessen that, and change old links'
+  shows.
+- **Should a link have a checksum?** One that's cut short is refused, but one with a changed
+  character may open as another picture. A checksum needs a new version of the link.
 
 ## The rules
 
@@ -36,6 +49,8 @@ It's written in Stet, whose pages are experimental. It has only been tried in Ch
   500 units wide.
 - Every rocket leaves the water and bursts while the countdown runs. It's at its bursting point when
   it bursts, and its sparks all start from there at that moment.
+- No rocket bursts further to the side than its outermost point, except within 390 units of the
+  middle. That the camera then has every burst in view is only tested.
 - At zero, every spark is within a millionth of a unit of its point, across and up, with rounding
   taken into account.
 
@@ -44,9 +59,12 @@ It's written in Stet, whose pages are experimental. It has only been tried in Ch
 - Sparks aren't steered. A spark's `Flight` is a starting place, time, velocity and drag, and has no
   target. The bright disc of a rocket or a spark is only ever placed where its flight has carried it.
   The proof stops at `add_disc`, which calls the canvas, and doesn't cover trails or glitter.
-- While a show plays, no frame takes the clock past zero without stopping there, however slow the
-  frame is. The first tenth of a second after zero then runs at a quarter speed or less, and the clock
-  is at full speed from half a second on. Measuring each frame, and painting it, are only tested.
+- While a show plays, the clock takes at most one step in a frame, and no step takes it past zero
+  without stopping there. The first tenth of a second after zero then runs at a quarter speed or less,
+  and the clock is at full speed from half a second on. That a step is at most a second long is
+  checked on every call. Measuring each frame, and painting it, are only tested.
+- Adding a line to a drawing keeps the earlier lines, and as much of the new one as there's room for.
+  That the pen's line is added this way is only tested.
 - Reading a link always ends, and never panics. Lighting the fuse can only launch a show that's
   planned from a card's own picture and settings, with its message. That this card is the one that
   was sent is only tested.
@@ -64,16 +82,21 @@ It's written in Stet, whose pages are experimental. It has only been tried in Ch
 - The pixels: every spark shows at zero, and sparks and trails are on their flights before then, at
   the limit that was chosen, for the sender and for a friend.
 - A link gives back the same picture, settings and message, and one that's cut short is refused.
-- The rest of the page: the tools, undo, saving, and the plan's figures. Tests check when each sound
-  is due and that playing it doesn't fail, but nobody has listened.
+- The rest of the page: the tools, by mouse and by keyboard, undo, saving, and the plan's figures.
+  Tests check when each sound is due and that playing it doesn't fail, but nobody has listened.
 
-No rule above rests on a check at run time. Outside planning and reading a link, the code's indexes
-and ranges are still guarded as it runs.
+Outside planning and reading a link, the code's indexes and ranges are still guarded as it runs.
 
 ## Choices that the brief left open
 
 - Points are about 7 units apart, and further once that would make more than 3,000. A drawing's lines
-  can have 4,000 bends and ends in all, and the page says when the sky is full.
+  can have 4,000 bends and ends in all, and the page says when the sky is full. A line is then kept
+  as far as it fits, and a word or a stamp is left out whole.
+- A line that's still under the pen is dropped by Escape, Undo, an interrupted touch or another tab's
+  new picture. Launching, or opening the plan, finishes it. From the keyboard, the pen rules straight
+  lines.
+- Tabs share one picture, which outlasts a browser's crash. A saved picture that can't be read gives
+  way to the cake, and is copied to the key `card.unread` before anything is saved over it.
 - Each spark has a drag of its own, which is why the lines fray as they fall.
 - The countdown is in real seconds, unless the page is hidden or gets under four frames a second.
   The first half second after zero is played in slow motion. That slows the clock, and not a spark.

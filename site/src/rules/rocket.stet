@@ -94,6 +94,8 @@ fn bursting_point(dots: [Dot]) -> Spot {
   edge = max(core_half_width, dots.map(dot => Int(dot.spot.x).abs()).max() else 0)
   if (middle.x + aside.x).abs() > F64(edge) { aside.x = -aside.x }
   spot = Spot.nearest(middle + aside)
+
+  // The prover can't follow the angles, so the bound is kept again in whole numbers.
   Spot { x: Int(spot.x).clamp(-edge, edge), y: spot.y }
 }
 

@@ -5,12 +5,16 @@ that they all reach your lines as the countdown ends. The picture hangs for an i
 droops into glitter.
 
 - **Draw** with the pen, write a name with Words, or place a stamp. Examples has pictures to start
-  from, and the bin clears the sky. Your picture is kept in the browser. Without a mouse, Tab to the
-  sky, and use the arrow keys and Space.
-- **Launch** plays the show, with sound. Drag the timeline to see any moment again, or save the
-  picture at zero.
-- **The firing plan,** behind the count of rockets, shows each bursting point and each spark's path.
-  It also sets the spark limit (20 to 200) and the countdown (3, 5 or 10 seconds).
+  from, and the bin clears the sky. Your pictures are kept in the browser. Without a mouse, Tab to
+  the sky, and use the arrow keys and Space.
+- **The strip** of thumbnails holds one to five pictures, which are fired in turn. Choose the one to
+  work on, and Add, Copy, Remove, or move it Earlier or Later. One Undo serves the whole show.
+- **Launch** plays the pictures that aren't empty, with sound. Each forms at a zero of its own, and
+  the message appears at the last. Drag the timeline to see any moment again, or save the picture at
+  the nearest zero.
+- **The firing plan,** behind the count of rockets, shows each bursting point and each spark's path
+  for the current picture. It also sets the whole show's spark limit (20 to 200), its countdown (3, 5
+  or 10 seconds) and the gap between its zeros (4, 6 or 8 seconds).
 - **Send** copies a link that holds the whole show and a message. Whoever opens it sees a dark sky
   until they light the fuse.
 
@@ -21,19 +25,15 @@ It's written in Stet, whose pages are experimental. It has only been tried in Ch
     stet test           # runs the tests, some of them in Chromium
     stet release        # writes the site to site/dist
 
-## Questions for the owner
-
-- **Should Undo outlast a reload?** Only the current picture is saved. So one that was cleared or
-  replaced is gone once the page is closed, or another tab changes the picture. An example asks
-  first, and the bin doesn't. The alternative is to save earlier pictures too.
-- **May a stray spark overshoot?** A lone dot that shares a rocket with a patch far below it is still
-  rising at zero, and can go out 200 units above its point. None of the examples' sparks rises by
-  more than 40. A smaller span than 360, or earlier bursts, would lessen that, and change old links'
-  shows.
-- **Should a link have a checksum?** One that's cut short is refused, but one with a changed
-  character may open as another picture. A checksum needs a new version of the link.
-
 ## The rules
+
+These must always hold:
+
+- Each picture has the sky to itself at its zero. All its sparks are on its lines, and no spark,
+  trail, glitter or climbing rocket of another picture shows.
+- Every picture has the points that it would have alone, one spark for each, no rocket over the
+  limit, and no steering.
+- Working on one picture never changes another, and a friend sees the same pictures in the same order.
 
 **Proved of the plan,** for every drawing and setting:
 
@@ -89,20 +89,39 @@ Outside planning and reading a link, the code's indexes and ranges are still gua
 
 ## Choices that the brief left open
 
-- Points are about 7 units apart, and further once that would make more than 3,000. A drawing's lines
+The owner has settled these three:
+
+- Undo needn't outlast a reload. So a picture that was cleared, replaced or removed is gone once the
+  page is closed, or another tab changes the pictures. An example asks first, and the bin and Remove
+  don't.
+- A stray spark may overshoot. A lone dot that shares a rocket with a patch far below it is still
+  rising at zero, and can go out 200 units above its point.
+- Links need no checksum. One that's cut short is refused, but one with a changed character may open
+  as another show.
+
+The rest are ours:
+
+- Points are about 7 units apart, and further once that would make more than 3,000. Each picture's lines
   can have 4,000 bends and ends in all, and the page says when the sky is full. A line is then kept
   as far as it fits, and a word or a stamp is left out whole.
 - A line that's still under the pen is dropped by Escape, Undo, an interrupted touch or another tab's
-  new picture. Launching, or opening the plan, finishes it. From the keyboard, the pen rules straight
-  lines.
-- Tabs share one picture, which outlasts a browser's crash. A saved picture that can't be read gives
-  way to the cake, and is copied to the key `card.unread` before anything is saved over it.
+  change to its picture. Launching, opening the plan, or using the strip finishes it. From the
+  keyboard, the pen rules straight lines.
+- Tabs share one show, which outlasts a browser's crash. A saved show that can't be read gives way to
+  the cake, and is copied to the key `card.unread` before anything is saved over it.
+- Each tab has its own current picture, which is the first after a reload. Undoing Add or Copy goes
+  back to the picture that was current before.
+- A later picture is fired as it would be alone with a count of 3, whatever the gap. With a gap of 4
+  or 6, the picture before it burns out in that time, in place of 6.5 seconds. Its sparks fall no
+  faster.
 - Each spark has a drag of its own, which is why the lines fray as they fall.
 - The countdown is in real seconds, unless the page is hidden or gets under four frames a second.
-  The first half second after zero is played in slow motion. That slows the clock, and not a spark.
+  The first half second after each zero is played in slow motion. That slows the clock, and not a spark.
 - The glitter is each spark's own trail, twinkling.
 - Words are written in Latin capitals, with digits and common accents. The page says when it can't
   write something. The message that goes with a link can be in any script.
+- Words are broken into lines at the size that was chosen. If one word is still too wide, or the
+  lines are too tall, they all shrink together, and keep their breaks.
 
 ## The code
 

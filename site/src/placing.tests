@@ -1,9 +1,11 @@
 import json
-import test_tabs { css }
+import test_tabs { BrowserTab, css, wait }
+import ./art/lettering
+import ./rules/camera { Camera }
 import ./rules/card { Card }
-import ./rules/drawing { max_spots }
+import ./rules/drawing { Drawing, Stroke, max_spots }
 import ./rules/sketches { drawing_of, line }
-import ./page { drag_through, has_lines, is_lit, open_empty_sky, point_at, color_at }
+import ./page { drag_through, has_lines, is_lit, open_empty_sky, point_at, color_at, sky }
 
 with test_tabs
 
@@ -29,6 +31,65 @@ test "words can be sized and placed from the keyboard" {
   tab.type("Words to write", "I")
   tab.press("enter")
   expect has_lines(tab, 1) and is_lit(tab, 0, 548) and not is_lit(tab, 0, 560)
+}
+
+fn type_on_a_phone(words: Str, percent: Int) -> BrowserTab {
+  tab = open_empty_sky()
+  tab.resize(390, 844)
+  tab.click("Words")
+  tab.type("Size", "{percent}")
+  tab.type("Words to write", words)
+  wait(200ms)
+  tab
+}
+
+fn saved_strokes(tab: BrowserTab) -> List<Stroke> {
+  text = json.decode<Text>(tab.stored(:unsent, "card") else panic("nothing is saved"))
+  (Card.decode(text) else panic("it isn't a card")).drawing.strokes
+}
+
+// The left, right, bottom and top of each word of "Happy birthday Alexandra".
+fn boxes_of_words(strokes: [Stroke]) -> List<(Int, Int, Int, Int)> {
+  var boxes = List<(Int, Int, Int, Int)>(), start = 0
+  for word in ["Happy", "birthday", "Alexandra"] {
+    end = start + lettering.write(word, :gold, 90.0).curves.size
+    spots = strokes[start..end].flat_map(stroke => stroke.spots)
+    (xs, ys) = (spots.map(it => Int(it.x)).sorted(), spots.map(it => Int(it.y)).sorted())
+    boxes.push((xs[0], xs[xs.size - 1], ys[0], ys[ys.size - 1]))
+    start = end
+  }
+
+  expect start == strokes.size
+  boxes
+}
+
+test "words that are too wide are previewed and placed as centered lines, in one step" {
+  set_time_limit(120s)
+  tab = type_on_a_phone("Happy birthday Alexandra", 100)
+  tab.click("Place")
+  strokes = saved_strokes(tab)
+
+  // By the alphabet's widths, the words are 416, 628 and 778 across.
+  expect boxes_of_words(strokes)
+    == [(-208, 208, 541, 631), (-314, 314, 415, 505), (-389, 389, 289, 379)]
+  tab.click("Undo")
+  expect has_lines(tab, 0)
+
+  tab.type("Words to write", "Happy birthday Alexandra")
+  wait(200ms)
+  for stroke in strokes {
+    pixel = Camera(390, 844, Drawing()).to_screen(stroke.spots[0].point())
+    expect [(-0.5, -0.5), (-0.5, 0.5), (0.5, -0.5), (0.5, 0.5)].any(((x, y)) => {
+      tab.color_at(sky(), pixel.x + x, pixel.y + y).r > 70
+    })
+  }
+}
+
+test "lines shrink together if a word is still too wide" {
+  tab = type_on_a_phone("Happy birthday Alexandra", 200)
+  tab.click("Place")
+  boxes = boxes_of_words(saved_strokes(tab))
+  expect boxes.map(box => box.3 - box.2) == [91, 90, 91] and boxes[2].1 == 390
 }
 
 test "blank words place nothing, and words that can't be written get advice" {

@@ -8,6 +8,7 @@ import ./figure { Figure }
 const letter_height = 10.0
 const letter_gap = 2.8
 const word_gap = 4.2
+const line_gap = 4.0
 const accent_height = 2.8
 
 // Writes in capitals that are `height` tall, starting at the origin. A character that the alphabet
@@ -37,6 +38,42 @@ pub fn write(text: Str, ink: Ink, height: F64) -> Figure {
 
   Figure.joined(parts).transformed(scale: height / letter_height)
 }
+
+// Writes in centered lines that are no wider than `room`, unless a single word is.
+pub fn write_lines(text: Str, ink: Ink, height: F64, room: F64) -> Figure {
+  lines = break_at_spaces(text, ink, height, room)
+  var parts: List<Figure> = [lines[0]], baseline = 0.0
+  for i in 1..lines.size {
+    // A tail that hangs down, or an accent that stands up, moves the lines further apart.
+    (tail, top) = (min(lines[i - 1].corners().0.y, 0.0), max(lines[i].corners().1.y, height))
+    baseline += tail - line_gap * height / letter_height - top
+    parts.push(lines[i].transformed(x: middle_of(lines[0]) - middle_of(lines[i]), y: baseline))
+  }
+
+  Figure.joined(parts)
+}
+
+// Each line takes as many words as fit. A word that has nothing to show never gets a line to
+// itself.
+fn break_at_spaces(text: Str, ink: Ink, height: F64, room: F64) -> List<Figure> {
+  var lines = List<Figure>(), line = ""
+  for word in text.split(' ') {
+    so_far = write(line, ink, height)
+    can_break = not so_far.curves.is_empty() and not write(word, ink, height).curves.is_empty()
+    if can_break and width_of(write("{line}{word}", ink, height)) > room {
+      lines.push(so_far)
+      line.clear()
+    }
+
+    line.add("{word} ")
+  }
+
+  lines.push(write(line, ink, height))
+  lines
+}
+
+fn width_of(line: Figure) -> F64 { line.corners().1.x - line.corners().0.x }
+fn middle_of(line: Figure) -> F64 { line.corners().0.x + width_of(line) / 2.0 }
 
 // Whether `write` would leave any of the text out.
 pub fn has_gaps(text: Str) -> Bool {

@@ -55,3 +55,33 @@ test "an accent that has no letter under it is left out, and that's noticed" {
   text = "{before}{base}{each(accents())}B"
   expect write(text, :gold, 10.0) == write("{before}{base}B", :gold, 10.0) and has_gaps(text)
 }
+
+fn lines_of(text: Str, room: F64) -> List<Figure> { break_at_spaces(text, :gold, 10.0, room) }
+fn written(lines: [Str]) -> List<Figure> { lines.map(line => write(line, :gold, 10.0)) }
+
+test "words that fit are written as one line, with all their spaces" {
+  text = each("", " ", "Al", " I  am 美 Zoë ")
+  expect write_lines(text, :gold, 90.0, 780.0) == write(text, :gold, 90.0)
+}
+
+test "each line is as full as fits" {
+  // An I has no width, so three that are a space apart are 14 wide.
+  expect lines_of("I I I I I", 14.1) == written(["I I I", "I I"])
+  expect lines_of("I I I I I", 13.9) == written(["I I", "I I", "I"])
+  expect lines_of("I Alexandra I I", 14.1) == written(["I", "Alexandra", "I I"])
+}
+
+test "spaces, and words that can't be written, make no empty line" {
+  lines = lines_of(each("  Sam   Sam  ", "美 Sam 美 Sam 美"), 5.0)
+  expect lines.map(line => line.curves.size) == [4, 4]
+}
+
+test "lines are centered, and don't touch, whatever hangs from them or stands on them" {
+  (first, second) = (each("Sam", "ç,Q", "--"), each("Alexandra", "ễễễ", ".."))
+  curves = write_lines("{first} {second}", :gold, 100.0, 10.0).curves
+  count = write(first, :gold, 100.0).curves.size
+  (upper, lower) = (Figure { curves: curves[..count] }, Figure { curves: curves[count..] })
+  expect upper.corners().0.y - lower.corners().1.y > 39.9
+  sides = [upper, lower].map(line => line.corners().0.x + line.corners().1.x)
+  expect sides[0].is_near(sides[1], 1e-9)
+}

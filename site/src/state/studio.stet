@@ -37,13 +37,15 @@ pub live strokes = @gesture?.outcome(@drawing) else @drawing.strokes
 
 pub live frame = viewport.camera_for(@drawing).frame()
 
+pub live figure = toolbox.figure_for(@frame)
+
 // A preview of the words or the stamp that's about to be placed.
 pub live ghost = preview()
 
 fn preview() -> List<Stroke> {
-  figure = toolbox.figure else return []
+  chosen = @figure else return []
   if @gesture is not none or (@hover is none and toolbox.has_just_placed) { return [] }
-  figure.placed((@hover else middle_of_sky).point(), @frame)
+  chosen.placed((@hover else middle_of_sky).point(), @frame)
 }
 
 pub live show = Show(@drawing, @settings)
@@ -102,7 +104,7 @@ pub fn press(spot: Spot) {
   @gesture = match toolbox.tool {
     :pen => Gesture.pen(toolbox.ink, spot)
     :eraser => Gesture.eraser(@drawing, spot)
-    :words | :stamp => toolbox.figure.map(figure => Gesture.placing(figure, @frame, spot))
+    :words | :stamp => @figure.map(chosen => Gesture.placing(chosen, @frame, spot))
   }
 }
 

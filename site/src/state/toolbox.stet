@@ -2,6 +2,7 @@
 import ../art/figure { Figure }
 import ../art/lettering
 import ../art/stamps { Stamp }
+import ../rules/camera { Frame }
 import ../rules/drawing { Ink }
 
 const letter_height = 90.0
@@ -18,17 +19,16 @@ pub var percent = 100
 pub var has_just_placed = false
 
 // What a press on the sky would place.
-pub live figure: Figure? = chosen_figure()
-
-fn chosen_figure() -> Figure? {
+pub fn figure_for(frame: Frame) -> Figure? {
+  scale = F64(@percent) / 100.0
   chosen = match @tool {
-    :words => lettering.write(@words, @ink, letter_height)
+    :words => lettering.write_lines(@words, @ink, letter_height, 2.0 * frame.half_width / scale)
     :stamp => @stamp.figure(@ink)
     :pen | :eraser => return none
   }
 
   if chosen.curves.is_empty() { return none }
-  chosen.transformed(scale: F64(@percent) / 100.0)
+  chosen.transformed(scale: scale)
 }
 
 pub fn choose_tool(chosen: Tool) { (@tool, @has_just_placed) = (chosen, false) }

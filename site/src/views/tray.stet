@@ -75,7 +75,7 @@ view Placing() {
     value={toolbox.percent}
     on.input={toolbox.resize(value)}
   />
-  <button disabled={toolbox.figure is none} data-tip="Place it in the middle">"Place"</button>
+  <button disabled={studio.figure is none} data-tip="Place it in the middle">"Place"</button>
 }
 
 view Thumbnail(stamp: Stamp) {

@@ -3,8 +3,8 @@
 import browser
 import math { tau }
 import ../rules/noise { noise }
-import ../rules/playhead { ShowTime, end_time }
 import ../rules/rocket { Rocket, Spark }
+import ../rules/schedule { full_burn }
 import ../rules/show { Show }
 import ../rules/vector { Vector }
 
@@ -12,6 +12,9 @@ const ember_color = "#ffc98a"
 const flash_seconds = 0.7
 const trail_pieces = 3
 const glitter_specks = 5
+
+// Seconds from a picture's own zero.
+type ShowTime = F64 where -10.0 <= it <= full_burn
 
 // `scale` is the camera's, in pixels for each unit.
 pub fn paint(pen: CanvasRenderingContext2D, show: Show, time: ShowTime, scale: F64) {
@@ -200,9 +203,9 @@ fn paint_glitter(pen: CanvasRenderingContext2D, rocket: Rocket, time: F64) {
 fn seed_of(spark: Spark) -> Int { (spark.target.spot.x * 2000 + spark.target.spot.y) * 8 }
 
 fn lifetime(spark: Spark) -> F64 {
-  claim 3.5 <= result <= end_time
+  claim 3.5 <= result <= full_burn
 
-  end_time - 3.0 * noise(seed_of(spark), salt: -2)
+  full_burn - 3.0 * noise(seed_of(spark), salt: -2)
 }
 
 pub fn paint_barges(pen: CanvasRenderingContext2D, show: Show) {

@@ -9,6 +9,9 @@ pub const sky_top = 1500
 // This keeps a drawing small enough to send in a link, and to animate.
 pub const max_spots = 4000
 
+// A show has up to this many drawings.
+pub const max_pictures = 5
+
 pub table Ink | label: Str | color: Literal {
   gold        | "Gold"     | "#ffc247"
   red         | "Red"      | "#ff5340"

@@ -14,6 +14,13 @@ pub table Countdown | seconds: Int | climb: Int | first_burst: Int | last_burst:
   ten               | 10           | 3200       | 3400             | 900
 }
 
+// The time from one picture's zero to the next.
+pub table Gap | seconds: Int {
+  four | 4
+  six | 6
+  eight | 8
+}
+
 pub data Settings { limit: SparkLimit = 90, countdown: Countdown = :five }
 
 pub type Show { pub readonly settings: Settings, pub readonly rockets: List<Rocket> }

@@ -79,7 +79,7 @@ fn run(chosen: Action) {
     :drop_line => studio.cancel_gesture()
     :open_plan => inspector.open()
     :launch => studio.launch()
-    :go_to_zero => theater.seek(0.0)
+    :go_to_zero => theater.go_to_nearest_zero()
     :replay => theater.replay()
     :mute => speaker.toggle_mute()
     :leave => theater.leave()

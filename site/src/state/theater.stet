@@ -1,6 +1,7 @@
 // The show that's being watched, and how far it has got.
 import ../rules/drawing { Drawing }
-import ../rules/playhead { Playhead, end_time }
+import ../rules/playhead { Playhead }
+import ../rules/schedule { Schedule }
 import ../rules/score { sounds_between }
 import ../rules/show { Show }
 import ./speaker
@@ -10,24 +11,25 @@ const longest_frame_ms = 250.0
 
 pub var show: Show? = none
 pub var message = ""
-var playhead = Playhead()
+var playhead = Playhead(Schedule {})
 pub var is_playing = false
 
 // What the show is a picture of. Another tab may change the studio's drawing while it plays.
 pub var picture: Drawing? = none
 
 pub live time: F64 = @playhead.time
-pub live start_time = -F64(@show?.settings.countdown.seconds else 0)
-pub live has_ended = @time >= end_time
+pub live schedule = @playhead.schedule
+pub live has_ended = @time >= @schedule.end()
 
 pub fn launch(take planned: Show, take drawing: Drawing, greeting: Str) {
+  @playhead = Playhead(Schedule { countdown: planned.settings.countdown })
   (@show, @picture, @message) = (planned, drawing, greeting)
   replay()
 }
 
 pub fn replay() {
   speaker.wake()
-  @playhead.jump(@start_time)
+  @playhead.jump(@schedule.start())
   @is_playing = true
 }
 
@@ -38,8 +40,10 @@ pub fn play_or_pause() {
 
 pub fn seek(to: F64) {
   @is_playing = false
-  @playhead.jump(to.clamp(@start_time, end_time))
+  @playhead.jump(to.clamp(@schedule.start(), @schedule.end()))
 }
+
+pub fn go_to_nearest_zero() { seek(@schedule.nearest_zero(@time)) }
 
 pub fn leave() {
   (@show, @picture) = (none, none)
@@ -57,7 +61,7 @@ fn play_to_the_end() {
   // Playing never makes the clock jump, so what `advance` promises holds of the page's clock.
   claim never uses Playhead.jump
 
-  // The clock takes one step in each frame after the first, so the step that ends on zero is seen.
+  // The clock takes one step in each frame after the first, so the step that ends on a zero is seen.
   claim before play_for(_) { Window.next_frame.calls.size == play_for.calls.size + 2 }
   claim never uses Playhead.advance except [play_for]
 

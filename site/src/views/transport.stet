@@ -2,21 +2,20 @@
 import browser
 import icons { Icon }
 import widgets/toasts
-import ../rules/playhead { count_at, end_time }
 import ../state/speaker
 import ../state/theater
 import ./icon_button { IconButton }
 
 pub view Count() {
   <div class="count" role="timer" aria-live="polite">
-    if count_at(theater.time) is some(count) { <span key={count}>"{count}"</span> }
+    if theater.schedule.count_at(theater.time) is some(count) { <span key={count}>"{count}"</span> }
   </div>
 }
 
 pub view Transport(children: view()) {
   <footer class="dock" class.resting={theater.is_playing}>
     <p class="message" role="status">
-      if theater.time >= 0.0 { <span>{theater.message}</span> }
+      if theater.time >= theater.schedule.last_zero() { <span>{theater.message}</span> }
     </p>
     <div class="panel transport">
       <PlayButton/>
@@ -67,7 +66,7 @@ view SaveButton() {
 }
 
 fn save_picture() {
-  theater.seek(0.0)
+  theater.go_to_nearest_zero()
   _ = await Window.next_frame()
   if await document.element("canvas#sky").blob("image/png") is some(picture) {
     Files.download(File([picture], "fireworks.png", type: "image/png"))
@@ -79,15 +78,15 @@ fn save_picture() {
 // The slider counts in hundredths of a second, so that it can stop exactly on zero.
 view Timeline() {
   live hundredths = (theater.time * 100.0).round().to_int_clamped()
-  live zero_percent = 100.0 * theater.start_time / (theater.start_time - end_time)
+  live zero_percent = 100.0 * theater.schedule.start() / (theater.schedule.start() - theater.schedule.end())
 
   <div class="timeline">
     <input
       type="range"
       aria-label="Time"
       aria-valuetext={seconds_text(theater.time)}
-      min={theater.start_time * 100.0}
-      max={end_time * 100.0}
+      min={theater.schedule.start() * 100.0}
+      max={theater.schedule.end() * 100.0}
       step="5"
       value={@hundredths}
       on.input={theater.seek(F64(value) / 100.0)}

@@ -11,10 +11,10 @@ import ./rules/sketches { drawing_of, line }
 with test_tabs
 
 fn watch(strokes: [Stroke], limit: SparkLimit = 200) -> (BrowserTab, Show) {
-  card = Card { drawing: drawing_of(strokes), settings: Settings { limit } }
+  card = Card { pictures: [drawing_of(strokes)], settings: Settings { limit } }
   tab = open_page("/#show={card.encode()}")
   tab.click("Light the fuse")
-  (tab, Show(card.drawing, card.settings))
+  (tab, Show(card.pictures[0], card.settings))
 }
 
 // One blue rocket carries the 120 sparks of this square. It bursts from the middle at -2.4 s.

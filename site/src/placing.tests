@@ -45,7 +45,7 @@ fn type_on_a_phone(words: Str, percent: Int) -> BrowserTab {
 
 fn saved_strokes(tab: BrowserTab) -> List<Stroke> {
   text = json.decode<Text>(tab.stored(:unsent, "card") else panic("nothing is saved"))
-  (Card.decode(text) else panic("it isn't a card")).drawing.strokes
+  (Card.decode(text) else panic("it isn't a card")).pictures[0].strokes
 }
 
 // The left, right, bottom and top of each word of "Happy birthday Alexandra".
@@ -136,7 +136,7 @@ test "a line that fills the sky is kept as far as there was room" {
   set_time_limit(120s)
   nearly_full = drawing_of([line(:red, List.filled(max_spots - 3, (0, 700)))])
   tab = open_empty_sky()
-  tab.store(:unsent, "card", json.encode(Card { drawing: nearly_full }.encode()))
+  tab.store(:unsent, "card", json.encode(Card { pictures: [nearly_full] }.encode()))
   drag_through(tab, [(-200, 300), (0, 300), (0, 500), (200, 500)])
   expect tab.is_visible("The sky is full. Erase something to make room.")
   expect is_lit(tab, -100, 300) and is_lit(tab, 0, 400) and not is_lit(tab, 100, 500)

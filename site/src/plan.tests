@@ -103,7 +103,7 @@ test "whatever divides the picture afresh, every rocket is shown again" {
     tab.type(css("#limit"), limit)
   } else {
     lines = [line(:red, [(-140, 600), (140, 600)]), line(:green, [(-335, 400), (-265, 400)])]
-    card = Card { drawing: drawing_of(lines), settings: Settings { limit: 30 } }
+    card = Card { pictures: [drawing_of(lines)], settings: Settings { limit: 30 } }
     tab.store(:unsent, "card", json.encode(card.encode()))
   }
 

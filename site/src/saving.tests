@@ -9,7 +9,7 @@ import ./page { drag_through, has_lines, is_lit, open_empty_sky, open_page, sky 
 with test_tabs
 
 // As a later version of the page might save it.
-const later_card = `"AigCAAA"`
+const later_card = `"AygCAAA"`
 
 // `screen` writes a button as [Send], [Pen, on] or [Firing plan: 1 rocket].
 const label_end = ascii_set("],:")
@@ -30,7 +30,7 @@ test "the picture and its settings are there after a reload" {
 test "the picture is kept where a browser that's killed can't lose it" {
   tab = open_empty_sky()
   drag_through(tab, [(-140, 600), (140, 600)])
-  card = Card { drawing: drawing_of([line(:gold, [(-140, 600), (140, 600)])]) }
+  card = Card { pictures: [drawing_of([line(:gold, [(-140, 600), (140, 600)])])] }
   expect tab.stored(:unsent, "card") == json.encode(card.encode())
 }
 
@@ -151,7 +151,7 @@ test "only another picture can take this tab's picture, or its Undo" {
   set_time_limit(120s)
   tab = open_empty_sky()
   drag_through(tab, [(-140, 600), (140, 600)])
-  card = Card { drawing: drawing_of([line(:gold, [(-140, 600), (140, 600)])]) }
+  card = Card { pictures: [drawing_of([line(:gold, [(-140, 600), (140, 600)])])] }
   same_picture = [
     Card { ..card, settings: Settings { limit: 20 } },
     Card { ..card, settings: Settings { countdown: :ten } },

@@ -3,28 +3,40 @@
 import codec
 import cursor { Cursor }
 import leb128
-import ./drawing { Across, Drawing, Height, Ink, Spot, Stroke }
+import ./drawing { Across, Drawing, Height, Ink, Pictures, Spot, Stroke }
 import ./grouping { SparkLimit }
-import ./show { Countdown, Settings }
+import ./show { Countdown, Gap, Settings }
 
-// Links outlive the page that made them, so a change to the layout needs a new version. Inks and
-// countdowns are written by position, so add new ones at the end of their tables.
-const version = 1
+// Links outlive the page that made them, so a change to the layout needs a new version. Inks,
+// countdowns and gaps are written by position, so add new ones at the end of their tables.
+const version = 2
+
+// This has one picture, and no gap. It's still written where it will do, so that a tab which has
+// the older page open can read it.
+const first_version = 1
 
 const max_message_bytes = 400
 
-// Some words to go under the picture.
+// Some words to go under the last picture.
 pub type Message = Text where it.size <= max_message_bytes
 
 pub fn message_from(text: Str) -> Message { text.first_bytes(max_message_bytes) }
 
-pub data Card { drawing: Drawing, settings: Settings = Settings {}, message: Message = "" }
+pub data Card { pictures: Pictures, settings: Settings = Settings {}, message: Message = "" }
 
 pub fn Card.encode(self) -> Text {
-  var out: List<u8> = [version, u8(@settings.limit), u8(Int(@settings.countdown))]
+  is_simple = @pictures.size == 1 and @settings.gap == Settings {}.gap
+  var out: List<u8> = [if is_simple { first_version } else { version }]
+  out.extend([u8(@settings.limit), u8(Int(@settings.countdown))])
+
+  // The count gives away a link that's cut between two pictures.
+  if not is_simple { out.extend([u8(Int(@settings.gap)), u8(@pictures.size)]) }
   cursor.put_length_prefixed(edit out, @message)
-  leb128.put(edit out, u64(@drawing.strokes.size))
-  for stroke in @drawing.strokes { put_stroke(edit out, stroke) }
+  for drawing in @pictures {
+    leb128.put(edit out, u64(drawing.strokes.size))
+    for stroke in drawing.strokes { put_stroke(edit out, stroke) }
+  }
+
   codec.base64_url(out)
 }
 
@@ -53,13 +65,26 @@ pub fn Card.decode(text: Str) -> Card? {
 }
 
 fn read_card(edit input: Cursor) -> Card? {
-  if input.u8() != version { return none }
+  written_as = input.u8()
+  if written_as != version and written_as != first_version { return none }
   limit = try SparkLimit.of(input.u8())
   countdown = try Countdown.all.get(input.u8())
+  var settings = Settings { limit, countdown }, count = 1
+  if written_as == version {
+    settings.gap = try Gap.all.get(input.u8())
+    count = input.u8()
+  }
+
   message = try Message.of(try input.length_prefixed().utf8())
+  var pictures = List<Drawing>()
+  for _ in 0..count { pictures.push(try read_drawing(edit input)) }
+  Card { pictures: try Pictures.of(pictures), settings, message }
+}
+
+fn read_drawing(edit input: Cursor) -> Drawing? {
   var strokes = List<Stroke>()
   for _ in 0..input.varint_size() { strokes.push(try read_stroke(edit input)) }
-  Card { drawing: try Drawing.of(strokes), settings: Settings { limit, countdown }, message }
+  Drawing.of(strokes)
 }
 
 fn read_stroke(edit input: Cursor) -> Stroke? {

@@ -1,37 +1,69 @@
 import ./sketches { drawing_of, largest_scribble, line }
 
-test "a card reads back as it was written" (strokes: List<Stroke>, settings: Settings, text: Text) {
-  card = Card { drawing: drawing_of(strokes), settings, message: message_from(text) }
+fn pictures_of(first: [Stroke], others: [List<Stroke>]) -> Pictures {
+  [drawing_of(first)] + others[..min(others.size, 4)].map(strokes => drawing_of(strokes))
+}
+
+test "a card reads back as it was written" (
+  first: List<Stroke>,
+  others: List<List<Stroke>>,
+  settings: Settings,
+  text: Text,
+) {
+  card = Card { pictures: pictures_of(first, others), settings, message: message_from(text) }
   expect Card.decode(card.encode()) == card
 }
 
 test "the largest card reads back" {
-  card = Card { drawing: largest_scribble(), message: message_from("é".repeat(300)) }
+  card = Card {
+    pictures: List.filled(5, largest_scribble()),
+    message: message_from("é".repeat(300)),
+  }
+
   expect card.message.size == 400 and Card.decode(card.encode()) == card
 }
 
 test "a link of the first version still opens" {
   expect Card.decode("ASgCAkhpAQQCCZADFAE") == Card {
-    drawing: drawing_of([line(:blue, [(-5, 200), (5, 199)])]),
+    pictures: [drawing_of([line(:blue, [(-5, 200), (5, 199)])])],
     settings: Settings { limit: 40, countdown: :ten },
     message: "Hi",
   }
 }
 
-test "a card that's cut short, or has more after it, is refused" (strokes: List<Stroke>) {
-  text = Card { drawing: drawing_of(strokes) }.encode()
+test "one picture with the usual gap is written as it always was" {
+  expect Card.decode("ASgCAkhpAQQCCZADFAE")?.encode() == "ASgCAkhpAQQCCZADFAE"
+}
+
+test "the second version has the gap, and counts its pictures, of which there are one to five" {
+  blue_dot: List<u8> = [1, 4, 1, 9, 0x90, 3]
+  expect Card.decode(codec.base64_url([2, 40, 2, 0, 2, 0, 0] + blue_dot)) == Card {
+    pictures: [Drawing(), drawing_of([line(:blue, [(-5, 200)])])],
+    settings: Settings { limit: 40, countdown: :ten, gap: :four },
+  }
+
+  (gap, count) = (each(0..=3), each(0..=6))
+  bytes = [2, 40, 2, u8(gap), u8(count), 0] + List.filled(count, u8(0))
+  expect (Card.decode(codec.base64_url(bytes)) is not none) == (gap < 3 and 1 <= count <= 5)
+}
+
+test "a card that's cut short, or has more after it, is refused" (
+  strokes: List<Stroke>,
+  others: List<Stroke>,
+) {
+  text = Card { pictures: pictures_of(strokes, others.map(stroke => [stroke])) }.encode()
   for size in 0..text.size { expect Card.decode(text.first_bytes(size)) is none }
   expect Card.decode("{text}AAAA") is none
 }
 
 test "a card that breaks a rule is refused" {
   (under_water, low_limit) = ("ASgCAAEEAQAA", "ARMCAAA")
-  (empty_stroke, later_version) = ("ASgCAAEEAA", "AigCAAA")
+  (empty_stroke, later_version) = ("ASgCAAEEAA", "AygCAAA")
   expect Card.decode(each(under_water, low_limit, empty_stroke, later_version, "?")) is none
 }
 
 test "a damaged card is read as some card, or not at all" (stroke: Stroke, at: u16, byte: u8) {
-  text = Card { drawing: drawing_of([stroke]) }.encode()
+  text = Card { pictures: List.filled(each(1, 2), drawing_of([stroke])) }.encode()
   var bytes = codec.from_base64_exact(text, codec.base64_url_safe) else panic("not base64")
   bytes[Int(at) % bytes.size] = byte
   if Card.decode(codec.base64_url(bytes)) is some(card) {

@@ -88,3 +88,6 @@ pub fn Drawing.with_line(self, line: Stroke) -> Drawing {
 }
 
 pub fn Drawing.is_empty(self) -> Bool { @strokes.is_empty() }
+
+// A show's drawings, in the order that they're fired. Any of them may be empty.
+pub type Pictures = List<Drawing> where 1 <= it.size <= max_pictures

@@ -21,7 +21,7 @@ pub table Gap | seconds: Int {
   eight | 8
 }
 
-pub data Settings { limit: SparkLimit = 90, countdown: Countdown = :five }
+pub data Settings { limit: SparkLimit = 90, countdown: Countdown = :five, gap: Gap = :six }
 
 pub type Show { pub readonly settings: Settings, pub readonly rockets: List<Rocket> }
   // No rocket is empty, or over its limit.

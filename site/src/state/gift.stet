@@ -17,7 +17,7 @@ pub live card = read_card()
 
 fn read_card() -> Card? {
   sent = try Card.decode(try @code)
-  if sent.drawing.is_empty() { none } else { sent }
+  if sent.pictures[0].is_empty() { none } else { sent }
 }
 
 pub fn link_to(sent: Card) -> Text {
@@ -34,11 +34,11 @@ fn put_on(sent: Card) {
   // The friend sees the picture and the message that were sent, with the sender's settings.
   claim before theater.launch(show, _, greeting) {
     show.settings == sent.settings
-      and is_permutation(show.rockets.flat_map(rocket => rocket.targets()), sample(sent.drawing))
+      and is_permutation(show.rockets.flat_map(rocket => rocket.targets()), sample(sent.pictures[0]))
       and greeting == sent.message
   }
 
-  theater.launch(Show(sent.drawing, sent.settings), sent.drawing, sent.message)
+  theater.launch(Show(sent.pictures[0], sent.settings), sent.pictures[0], sent.message)
 }
 
 pub fn close() { router.push("#") }

@@ -23,7 +23,7 @@ live saved =
 // The first versions of the page kept the card here. It's only read.
 live saved_earlier = storage.slot("card", "")
 
-pub var drawing = saved_card().drawing
+pub var drawing = saved_card().pictures[0]
 pub var settings = saved_card().settings
 pub var message = saved_card().message
 pub var history = undo.History<Drawing>.new(max_steps: 200)
@@ -50,7 +50,7 @@ fn preview() -> List<Stroke> {
 
 pub live show = Show(@drawing, @settings)
 
-pub live card = Card { drawing: @drawing, settings: @settings, message: @message }
+pub live card = Card { pictures: [@drawing], settings: @settings, message: @message }
 
 // The slot sets aside a copy of what this refuses, such as a card from a later version of the page.
 fn card_text(stored: Str) -> Text? {
@@ -60,7 +60,7 @@ fn card_text(stored: Str) -> Text? {
 
 fn saved_card() -> Card {
   found = Card.decode(@saved.value) else Card.decode(@saved_earlier.value)
-  found else Card { drawing: Example.birthday.drawing() }
+  found else Card { pictures: [Example.birthday.drawing()] }
 }
 
 fn save() { @saved.set(@card.encode()) }
@@ -69,10 +69,10 @@ fn save() { @saved.set(@card.encode()) }
 fn adopt_saved() {
   latest = Card.decode(@saved.value) else return
   (@settings, @message) = (latest.settings, latest.message)
-  if latest.drawing == @drawing { return }
+  if latest.pictures[0] == @drawing { return }
 
   // Undoing an older step here would now throw the other tab's work away.
-  @drawing = latest.drawing
+  @drawing = latest.pictures[0]
   @history.clear()
   cancel_gesture()
 }

@@ -17,7 +17,7 @@ import ../state/viewport
 live camera = if inspector.is_open and not @is_watching {
   viewport.camera_beside_plan(studio.drawing)
 } else {
-  viewport.camera_for(theater.picture else gift.card?.drawing else studio.drawing)
+  viewport.camera_for(theater.picture else gift.card.map(card => card.pictures[0]) else studio.drawing)
 }
 
 live has_show = theater.show is not none

@@ -1,4 +1,4 @@
-// Turns a drawing into a timed show.
+// Turns one drawing into timed rockets. program.stet fires several of these in turn.
 import ./clustering
 import ./drawing { Drawing }
 import ./grouping { Group, SparkLimit, can_share_a_rocket, deal }
@@ -36,6 +36,7 @@ pub type Show { pub readonly settings: Settings, pub readonly rockets: List<Rock
   claim every rocket in @rockets {
     -F64(@settings.countdown.seconds) <= rocket.cue.lift < rocket.cue.burst < 0.0
   }
+  claim every rocket in @rockets { -F64(@settings.countdown.first_burst) / 1000.0 <= rocket.cue.burst }
 
 pub fn Show.new(drawing: Drawing, settings: Settings) -> Show {
   // Each dot gets exactly one spark, and there are no other sparks.
@@ -71,6 +72,7 @@ fn firing_rank(group: Group) -> u64 {
 fn cue_for(turn: Int, count: Int, countdown: Countdown) -> Cue {
   require 0 <= turn < count
   claim -F64(countdown.seconds) <= result.lift
+  claim -F64(countdown.first_burst) / 1000.0 <= result.burst
   claim never panics
 
   // The product is an i128, so that it fits however many rockets there are.

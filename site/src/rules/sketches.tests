@@ -9,6 +9,11 @@ pub fn drawing_of(strokes: [Stroke]) -> Drawing {
   Drawing.of(strokes) else panic("the test's drawing is too large")
 }
 
+// The two lines have 41 sparks each.
+pub fn gold_line() -> Drawing { drawing_of([line(:gold, [(-140, 600), (140, 600)])]) }
+pub fn red_line() -> Drawing { drawing_of([line(:red, [(0, 300), (0, 580)])]) }
+pub fn blue_dot() -> Drawing { drawing_of([line(:blue, [(-200, 700)])]) }
+
 // As large a drawing as there can be, of long lines that cross the whole sky.
 pub fn largest_scribble() -> Drawing {
   drawing_of(List.filled_by(400, i => {

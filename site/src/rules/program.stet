@@ -1,0 +1,51 @@
+// A program is the whole show. It has the rockets for each picture that isn't empty, in turn.
+import ./drawing { Drawing, Pictures }
+import ./sampling { sample }
+import ./schedule { Schedule, later_countdown }
+import ./show { Settings, Show }
+
+// Each Show keeps time from its own zero.
+pub type Program { pub readonly schedule: Schedule, pub readonly shows: List<Show> }
+  claim @shows.size == @schedule.turns
+  claim @shows[0].settings.countdown == @schedule.countdown
+  claim every turn in 1..@shows.size { @shows[turn].settings.countdown == later_countdown }
+  // No rocket leaves until the picture before has formed, or bursts in the 2 seconds after that.
+  claim every turn in 1..@shows.size {
+    every rocket in @shows[turn].rockets {
+      -F64(@schedule.gap.seconds) < rocket.cue.lift
+        and 2.0 - F64(@schedule.gap.seconds) <= rocket.cue.burst
+    }
+  }
+
+// This is none if there's nothing to show.
+pub fn Program.of(pictures: Pictures, settings: Settings) -> Program? {
+  claim (result is none) == pictures.all(drawing => drawing.is_empty())
+  claim if result is some(program) { performs(program, pictures, settings) }
+  claim never panics
+  claim terminates
+
+  drawn = pictures.filter(drawing => not drawing.is_empty())
+  if drawn.is_empty() { return none }
+  var shows = List<Show>()
+  for turn, drawing in drawn { shows.push(Show(drawing, settings_for(turn, settings))) }
+  schedule = Schedule { countdown: settings.countdown, gap: settings.gap, turns: drawn.size }
+  Program { schedule, shows }
+}
+
+// The pictures that have lines come in their order, with the chosen settings. Each has one spark
+// for every point that it would have alone, and no other sparks.
+pub spec fn performs(program: Program, pictures: [Drawing], settings: Settings) -> Bool {
+  drawn = pictures.filter(drawing => not drawing.is_empty())
+  program.schedule.countdown == settings.countdown
+    and program.schedule.gap == settings.gap
+    and program.shows.size == drawn.size
+    and every turn, show in program.shows {
+      show.settings.limit == settings.limit
+        and is_permutation(show.rockets.flat_map(rocket => rocket.targets()), sample(drawn[turn]))
+    }
+}
+
+// The settings for a picture that has this many fired before it.
+pub fn settings_for(turn: Int, settings: Settings) -> Settings {
+  if turn == 0 { settings } else { Settings { ..settings, countdown: later_countdown } }
+}

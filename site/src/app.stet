@@ -20,7 +20,7 @@ const config = site.Config { base: "./" }
 view Page() {
   <main class="dark" on.keydown={commands.press(event)}>
     <Sky/>
-    if theater.show is not none {
+    if theater.program is not none {
       <Count/>
       <Transport><WayOut/></Transport>
     } else if gift.is_open {

@@ -1,5 +1,6 @@
 // Helpers for the page tests. They use a window in which one unit of the sky is one pixel.
 import test_tabs { BrowserTab, TestColor, css, open_blank_tab, wait }
+import ./rules/card { Card }
 import ./rules/drawing { Spot }
 import ./rules/show { Show }
 import ./rules/vector { Vector }
@@ -18,6 +19,19 @@ pub fn open_empty_sky() -> BrowserTab {
   tab = open_page()
   tab.click("Clear the sky")
   tab
+}
+
+pub fn light_fuse(card: Card) -> BrowserTab {
+  tab = open_page("/#show={card.encode()}", browser: "friend")
+  tab.click("Light the fuse")
+  tab
+}
+
+pub fn clock(tab: BrowserTab) -> Text { tab.texts(css(".clock"))[0] }
+
+// The first and the last moments of the timeline, in hundredths of a second.
+pub fn timeline(tab: BrowserTab) -> List<Text> {
+  ["min", "max"].filter_map(name => tab.attribute("Time", name))
 }
 
 pub fn point_at(tab: BrowserTab, x: Int, y: Int) { tab.point_at(sky(), F64(700 + x), F64(868 - y)) }

@@ -1,7 +1,7 @@
 // Looks at the pixels of a show, from the burst to the last of the glitter.
 import test_tabs { BrowserTab }
 import ./art/examples { Example }
-import ./page { brightness_at, color_at, expect_sparks_of, open_page, stop_at }
+import ./page { brightness_at, color_at, expect_sparks_of, light_fuse, stop_at }
 import ./rules/card { Card }
 import ./rules/drawing { Stroke }
 import ./rules/grouping { SparkLimit }
@@ -12,9 +12,7 @@ with test_tabs
 
 fn watch(strokes: [Stroke], limit: SparkLimit = 200) -> (BrowserTab, Show) {
   card = Card { pictures: [drawing_of(strokes)], settings: Settings { limit } }
-  tab = open_page("/#show={card.encode()}")
-  tab.click("Light the fuse")
-  (tab, Show(card.pictures[0], card.settings))
+  (light_fuse(card), Show(card.pictures[0], card.settings))
 }
 
 // One blue rocket carries the 120 sparks of this square. It bursts from the middle at -2.4 s.

@@ -78,7 +78,7 @@ test "words that are too wide are previewed and placed as centered lines, in one
   tab.type("Words to write", "Happy birthday Alexandra")
   wait(200ms)
   for stroke in strokes {
-    pixel = Camera(390, 844, Drawing()).to_screen(stroke.spots[0].point())
+    pixel = Camera(390, 844, [Drawing()]).to_screen(stroke.spots[0].point())
     expect [(-0.5, -0.5), (-0.5, 0.5), (0.5, -0.5), (0.5, 0.5)].any(((x, y)) => {
       tab.color_at(sky(), pixel.x + x, pixel.y + y).r > 70
     })

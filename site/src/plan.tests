@@ -126,7 +126,7 @@ fn expect_beside_plan(tab: BrowserTab, stroke: Stroke) {
   wait(500ms)
   canvas = tab.bounding_box(sky())
   (width, height) = (canvas.width.to_int_clamped(), canvas.height.to_int_clamped())
-  camera = Camera(width, height, drawing_of([stroke]))
+  camera = Camera(width, height, [drawing_of([stroke])])
   for spot in stroke.spots {
     pixel = camera.to_screen(spot.point())
     box = BoundingBox { x: pixel.x, y: pixel.y, width: 1.0, height: 1.0 }

@@ -1,5 +1,5 @@
 import test_tabs { BrowserTab, becomes_true, css, role, wait }
-import ./page { color_at, drag_through, has_lines, is_lit, open_empty_sky, stop_at }
+import ./page { clock, color_at, drag_through, has_lines, is_lit, open_empty_sky, stop_at }
 
 with test_tabs
 
@@ -13,8 +13,6 @@ fn launch_two_lines() -> BrowserTab {
   tab.click("Launch")
   tab
 }
-
-fn clock(tab: BrowserTab) -> Text { tab.texts(css(".clock"))[0] }
 
 test "an empty sky can't be launched" { expect open_empty_sky().is_disabled("Launch") }
 

@@ -3,7 +3,7 @@ import ../rules/show { Settings, Show }
 
 test "each example fits a phone, and makes a show of a modest size" {
   drawing = each(Example.all).drawing()
-  expect Camera(390, 800, drawing) == Camera(390, 800, Drawing())
-  expect Camera(1280, 800, drawing) == Camera(1280, 800, Drawing())
+  expect Camera(390, 800, [drawing]) == Camera(390, 800, [Drawing()])
+  expect Camera(1280, 800, [drawing]) == Camera(1280, 800, [Drawing()])
   expect 5 <= Show(drawing, Settings {}).rockets.size <= 30
 }

@@ -3,8 +3,9 @@
 import browser
 import math { tau }
 import ../rules/noise { noise }
+import ../rules/program { Program }
 import ../rules/rocket { Rocket, Spark }
-import ../rules/schedule { full_burn }
+import ../rules/schedule { Burn, full_burn }
 import ../rules/show { Show }
 import ../rules/vector { Vector }
 
@@ -16,8 +17,35 @@ const glitter_specks = 5
 // Seconds from a picture's own zero.
 type ShowTime = F64 where -10.0 <= it <= full_burn
 
-// `scale` is the camera's, in pixels for each unit.
-pub fn paint(pen: CanvasRenderingContext2D, show: Show, time: ShowTime, scale: F64) {
+// `time` is on the whole show's clock, and `scale` is the camera's, in pixels for each unit.
+pub fn paint_program(pen: CanvasRenderingContext2D, program: Program, time: F64, scale: F64) {
+  // At its zero, a picture is painted exactly as it forms, and nothing of any other is.
+  claim every turn in 0..program.shows.size {
+    if time == program.schedule.zero(turn) { paint.calls.size == 1 }
+  }
+
+  claim before paint(_, show, own_time, _, _) {
+    every turn in 0..program.shows.size {
+      if time == program.schedule.zero(turn) { identical(show, program.shows[turn]) and own_time == 0.0 }
+    }
+  }
+
+  // Every picture's flights keep to the one clock, even if it has to burn faster.
+  claim before paint(_, show, own_time, _, _) {
+    any turn in 0..program.shows.size {
+      identical(show, program.shows[turn]) and own_time == time - program.schedule.zero(turn)
+    }
+  }
+
+  for turn, show in program.shows {
+    (own_time, burn) = (time - program.schedule.zero(turn), program.schedule.burn(turn))
+    if -F64(show.settings.countdown.seconds) <= own_time < burn {
+      paint(pen, show, own_time, burn, scale)
+    }
+  }
+}
+
+fn paint(pen: CanvasRenderingContext2D, show: Show, time: ShowTime, burn: Burn, scale: F64) {
   // Nothing is steered: a disc is only ever put where a flight has carried its rocket or its spark.
   claim before add_disc(_, middle, _) {
     any rocket in show.rockets { is_flying_at(rocket, middle, time) }
@@ -40,9 +68,9 @@ pub fn paint(pen: CanvasRenderingContext2D, show: Show, time: ShowTime, scale: F
 
     if time < rocket.cue.burst { continue }
     paint_flash(pen, rocket, time - rocket.cue.burst, reach)
-    paint_trails(pen, rocket, time)
-    paint_sparks(pen, rocket, time, size)
-    if time > 0.0 { paint_glitter(pen, rocket, time) }
+    paint_trails(pen, rocket, time, burn)
+    paint_sparks(pen, rocket, time, burn, size)
+    if time > 0.0 { paint_glitter(pen, rocket, time, burn) }
   }
 }
 
@@ -119,12 +147,12 @@ fn paint_flash(pen: CanvasRenderingContext2D, rocket: Rocket, age: F64, reach: F
 }
 
 // Trails are long at the burst, and draw in toward zero so that the picture is sharp.
-fn paint_trails(pen: CanvasRenderingContext2D, rocket: Rocket, time: F64) {
+fn paint_trails(pen: CanvasRenderingContext2D, rocket: Rocket, time: F64, burn: Burn) {
   piece_seconds = 0.01 + 0.15 * ramp(-time, 0.0, 0.4) + 0.3 * ramp(time, 0.2, 2.0)
   pen.stroke_style = rocket.ink.color
   for piece in 0..trail_pieces {
     newer = time - F64(piece) * piece_seconds
-    opacity = 0.5 * 0.5.powi(piece) * (1.0 - ramp(time, 0.5, 4.0)).powi(2)
+    opacity = 0.5 * 0.5.powi(piece) * (1.0 - ramp(time, 0.5, 4.0 * (burn / full_burn))).powi(2)
     if newer <= rocket.cue.burst or opacity == 0.0 { return }
     pen.global_alpha = opacity
     pen.line_width = 2.0 - 0.4 * F64(piece)
@@ -141,13 +169,14 @@ fn paint_trails(pen: CanvasRenderingContext2D, rocket: Rocket, time: F64) {
 }
 
 // Sparks swell and turn white-hot at zero, and then shrink away.
-fn paint_sparks(pen: CanvasRenderingContext2D, rocket: Rocket, time: F64, size: F64) {
+fn paint_sparks(pen: CanvasRenderingContext2D, rocket: Rocket, time: F64, burn: Burn, size: F64) {
   heat = ramp(time, -0.25, 0.0) - ramp(time, 0.1, 1.0)
-  paint_discs(pen, rocket, time, rocket.ink.color, radius: size * (1.7 + 1.1 * heat), opacity: 1.0)
+  paint_discs(pen, rocket, time, burn, rocket.ink.color, radius: size * (1.7 + 1.1 * heat), opacity: 1.0)
   paint_discs(
     pen,
     rocket,
     time,
+    burn,
     "white",
     radius: size * (0.8 + 0.3 * heat),
     opacity: 0.3 + 0.4 * heat,
@@ -158,6 +187,7 @@ fn paint_discs(
   pen: CanvasRenderingContext2D,
   rocket: Rocket,
   time: F64,
+  burn: Burn,
   color: Str,
   radius: F64,
   opacity: F64,
@@ -177,7 +207,7 @@ fn paint_discs(
   for at, spark in rocket.sparks {
     invariant if -10.0 <= time <= 0.0 { add_disc.calls.size == at }
 
-    left = 1.0 - ramp(time, 0.8, 0.75 * lifetime(spark))
+    left = 1.0 - ramp(time, 0.8, 0.75 * lifetime(spark, burn))
     if left > 0.0 { add_disc(pen, spark.flight.position(time), radius * left) }
   }
 
@@ -185,13 +215,13 @@ fn paint_discs(
 }
 
 // As a spark dies, the path behind it twinkles.
-fn paint_glitter(pen: CanvasRenderingContext2D, rocket: Rocket, time: F64) {
+fn paint_glitter(pen: CanvasRenderingContext2D, rocket: Rocket, time: F64, burn: Burn) {
   for i in 0..glitter_specks {
     pen.fill_style = if i % 2 == 0 { ember_color } else { rocket.ink.color }
     lag = 0.33 * F64(i)
     for spark in rocket.sparks {
       seed = seed_of(spark) + i
-      strength = ramp(time - lag, 0.3, 1.1) * ramp(lifetime(spark) - time, 0.0, 2.0)
+      strength = ramp(time - lag, 0.3, 1.1) * ramp(lifetime(spark, burn) - time, 0.0, 2.0)
       twinkle = noise(seed, salt: tick(time + noise(seed), 9.0)).powi(4) * strength
       if twinkle < 0.06 { continue }
       scatter = Vector { x: 5.0 * (noise(seed, salt: -1) - 0.5) * time }
@@ -202,10 +232,11 @@ fn paint_glitter(pen: CanvasRenderingContext2D, rocket: Rocket, time: F64) {
 
 fn seed_of(spark: Spark) -> Int { (spark.target.spot.x * 2000 + spark.target.spot.y) * 8 }
 
-fn lifetime(spark: Spark) -> F64 {
-  claim 3.5 <= result <= full_burn
+fn lifetime(spark: Spark, burn: Burn) -> F64 {
+  claim 2.0 <= result <= burn
+  claim if burn == full_burn { 3.5 <= result }
 
-  full_burn - 3.0 * noise(seed_of(spark), salt: -2)
+  burn - 3.0 * (burn / full_burn) * noise(seed_of(spark), salt: -2)
 }
 
 pub fn paint_barges(pen: CanvasRenderingContext2D, show: Show) {

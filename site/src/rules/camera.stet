@@ -13,11 +13,11 @@ const side_margin = 12.0
 // `shore` is how far down the window the water starts, and `scale` is in pixels for each unit.
 pub data Camera { width: F64, height: F64, shore: F64, scale: F64 }
 
-// It steps back far enough to show all of a drawing, even one that was made in another window.
-pub fn Camera.new(window_width: Int, window_height: Int, drawing: Drawing) -> Camera {
+// It steps back far enough to show all of the pictures, even if they were made in another window.
+pub fn Camera.new(window_width: Int, window_height: Int, pictures: [Drawing]) -> Camera {
   (width, height) = (F64(max(window_width, 100)), F64(max(window_height, 200)))
   shore = height - water_depth(width, height)
-  spots = drawing.strokes.flat_map(stroke => stroke.spots)
+  spots = pictures.flat_map(drawing => drawing.strokes.flat_map(stroke => stroke.spots))
   half_width = max(core_half_width, spots.map(spot => Int(spot.x).abs()).max() else 0)
   top = max(core_top, spots.map(spot => Int(spot.y)).max() else 0)
   scale = min((width / 2.0 - side_margin) / F64(half_width), (shore - top_margin) / F64(top))

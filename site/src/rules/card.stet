@@ -24,6 +24,14 @@ pub fn message_from(text: Str) -> Message { text.first_bytes(max_message_bytes) 
 
 pub data Card { pictures: Pictures, settings: Settings = Settings {}, message: Message = "" }
 
+pub fn Card.is_empty(self) -> Bool { @pictures.all(drawing => drawing.is_empty()) }
+
+// A card has to have a picture, so one that's all empty is left as it is.
+pub fn Card.without_empty_pictures(self) -> Card {
+  drawn = Pictures.of(@pictures.filter(drawing => not drawing.is_empty())) else return self
+  Card { ..self, pictures: drawn }
+}
+
 pub fn Card.encode(self) -> Text {
   is_simple = @pictures.size == 1 and @settings.gap == Settings {}.gap
   var out: List<u8> = [if is_simple { first_version } else { version }]

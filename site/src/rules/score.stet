@@ -1,4 +1,6 @@
 // Says what's to be heard as a show plays.
+import ./program { Program }
+import ./schedule { Burn, full_burn }
 import ./show { Show }
 
 const crackle_from = 0.7
@@ -10,10 +12,21 @@ pub type Sound = tick | lift | burst(pan: F64) | chime | crackle(loudness: F64)
 
 // The sounds that begin at `from` or later, and before `to`. Of several lifts or bursts in one
 // frame, only one is heard, so that a huge show isn't deafening.
-pub fn sounds_between(show: Show, from: F64, to: F64) -> List<Sound> {
+pub fn sounds_between(program: Program, from: F64, to: F64) -> List<Sound> {
+  var sounds = List<Sound>()
+  for turn, show in program.shows {
+    zero = program.schedule.zero(turn)
+    sounds.append(sounds_of(show, program.schedule.burn(turn), from - zero, to - zero))
+  }
+
+  sounds
+}
+
+// These times are from the picture's own zero.
+fn sounds_of(show: Show, burn: Burn, from: F64, to: F64) -> List<Sound> {
   var sounds = List<Sound>()
   beat = from.ceil()
-  if beat < to and beat < 0.0 { sounds.push(:tick) }
+  if beat < to and -F64(show.settings.countdown.seconds) <= beat < 0.0 { sounds.push(:tick) }
   if show.rockets.any(rocket => from <= rocket.cue.lift < to) { sounds.push(:lift) }
   if show.rockets.first_where(rocket => from <= rocket.cue.burst < to) is some(rocket) {
     sounds.push(:burst((F64(rocket.burst_spot.x) / 600.0).clamp(-1.0, 1.0)))
@@ -21,8 +34,9 @@ pub fn sounds_between(show: Show, from: F64, to: F64) -> List<Sound> {
 
   if from <= 0.0 < to { sounds.push(:chime) }
   crackle = (from * crackles_a_second).ceil() / crackles_a_second
-  if crackle < to and crackle_from <= crackle < crackle_until {
-    sounds.push(:crackle(1.0 - crackle / crackle_until))
+  until = crackle_until * (burn / full_burn)
+  if crackle < to and crackle_from <= crackle < until {
+    sounds.push(:crackle(1.0 - crackle / until))
   }
 
   sounds

@@ -16,9 +16,9 @@ pub table Countdown | seconds: Int | climb: Int | first_burst: Int | last_burst:
 
 // The time from one picture's zero to the next.
 pub table Gap | seconds: Int {
-  four | 4
-  six | 6
-  eight | 8
+  four        | 4
+  six         | 6
+  eight       | 8
 }
 
 pub data Settings { limit: SparkLimit = 90, countdown: Countdown = :five, gap: Gap = :six }
@@ -36,7 +36,9 @@ pub type Show { pub readonly settings: Settings, pub readonly rockets: List<Rock
   claim every rocket in @rockets {
     -F64(@settings.countdown.seconds) <= rocket.cue.lift < rocket.cue.burst < 0.0
   }
-  claim every rocket in @rockets { -F64(@settings.countdown.first_burst) / 1000.0 <= rocket.cue.burst }
+  claim every rocket in @rockets {
+    -F64(@settings.countdown.first_burst) / 1000.0 <= rocket.cue.burst
+  }
 
 pub fn Show.new(drawing: Drawing, settings: Settings) -> Show {
   // Each dot gets exactly one spark, and there are no other sparks.

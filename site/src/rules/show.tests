@@ -43,13 +43,13 @@ test "an upright line at the window's edge bursts in view, and from beside the l
   x = each(-688, 688)
   upright = line(:blue, [(x, 300), (x, 640)])
   burst = show_of([upright]).rockets[0].burst_spot
-  expect 0.0 < Camera(1400, 1033, drawing_of([upright])).to_screen(burst.point()).x < 1400.0
+  expect 0.0 < Camera(1400, 1033, [drawing_of([upright])]).to_screen(burst.point()).x < 1400.0
   expect burst.x.abs() < 640
 }
 
 test "every rocket bursts in view" (stroke: Stroke, settings: Settings, is_tall: Bool) {
   drawing = drawing_of([stroke])
-  camera = if is_tall { Camera(390, 800, drawing) } else { Camera(1280, 600, drawing) }
+  camera = if is_tall { Camera(390, 800, [drawing]) } else { Camera(1280, 600, [drawing]) }
   for rocket in Show(drawing, settings).rockets {
     pixel = camera.to_screen(rocket.burst_spot.point())
     expect 0.0 < pixel.x < camera.width and 0.0 < pixel.y < camera.shore

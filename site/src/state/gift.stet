@@ -2,8 +2,7 @@
 import browser
 import router
 import ../rules/card { Card }
-import ../rules/sampling { sample }
-import ../rules/show { Show }
+import ../rules/program { Program, performs }
 import ./theater
 
 const prefix = "show="
@@ -17,11 +16,11 @@ pub live card = read_card()
 
 fn read_card() -> Card? {
   sent = try Card.decode(try @code)
-  if sent.pictures[0].is_empty() { none } else { sent }
+  if sent.is_empty() { none } else { sent }
 }
 
 pub fn link_to(sent: Card) -> Text {
-  "{window.origin}{window.location.pathname}#{prefix}{sent.encode()}"
+  "{window.origin}{window.location.pathname}#{prefix}{sent.without_empty_pictures().encode()}"
 }
 
 pub fn light_fuse() {
@@ -31,14 +30,13 @@ pub fn light_fuse() {
 }
 
 fn put_on(sent: Card) {
-  // The friend sees the picture and the message that were sent, with the sender's settings.
-  claim before theater.launch(show, _, greeting) {
-    show.settings == sent.settings
-      and is_permutation(show.rockets.flat_map(rocket => rocket.targets()), sample(sent.pictures[0]))
-      and greeting == sent.message
+  // The friend sees the pictures and the message that were sent, with the sender's settings.
+  claim before theater.launch(program, _, greeting) {
+    performs(program, sent.pictures, sent.settings) and greeting == sent.message
   }
 
-  theater.launch(Show(sent.pictures[0], sent.settings), sent.pictures[0], sent.message)
+  program = Program.of(sent.pictures, sent.settings) else return
+  theater.launch(program, sent.pictures, sent.message)
 }
 
 pub fn close() { router.push("#") }

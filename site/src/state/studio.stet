@@ -9,6 +9,7 @@ import ../rules/card { Card, message_from }
 import ../rules/drawing { Drawing, Spot, Stroke }
 import ../rules/gesture { Gesture }
 import ../rules/grouping { SparkLimit }
+import ../rules/program { Program }
 import ../rules/show { Countdown, Show }
 import ./theater
 import ./toolbox
@@ -35,7 +36,7 @@ pub var hover: Spot? = none
 // The lines to show, which include what a gesture has done so far.
 pub live strokes = @gesture?.outcome(@drawing) else @drawing.strokes
 
-pub live frame = viewport.camera_for(@drawing).frame()
+pub live frame = viewport.camera_for([@drawing]).frame()
 
 pub live figure = toolbox.figure_for(@frame)
 
@@ -79,7 +80,8 @@ fn adopt_saved() {
 
 pub fn launch() {
   release()
-  if not @drawing.is_empty() { theater.launch(@show, @drawing, @message) }
+  program = Program.of(@card.pictures, @settings) else return
+  theater.launch(program, @card.pictures, @message)
 }
 
 pub fn set_limit(limit: SparkLimit) {

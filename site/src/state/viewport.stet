@@ -12,13 +12,13 @@ pub var pixel_ratio = sharpness()
 
 pub live is_tall = @size.1 >= @size.0
 
-pub fn camera_for(drawing: Drawing) -> Camera { Camera(@size.0, @size.1, drawing) }
+pub fn camera_for(pictures: [Drawing]) -> Camera { Camera(@size.0, @size.1, pictures) }
 
 pub fn camera_beside_plan(drawing: Drawing) -> Camera {
   if @is_tall {
-    Camera(@size.0, @size.1 * (100 - plan_height_percent) / 100, drawing)
+    Camera(@size.0, @size.1 * (100 - plan_height_percent) / 100, [drawing])
   } else {
-    Camera(@size.0 - plan_width, @size.1, drawing)
+    Camera(@size.0 - plan_width, @size.1, [drawing])
   }
 }
 

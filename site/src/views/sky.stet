@@ -17,10 +17,10 @@ import ../state/viewport
 live camera = if inspector.is_open and not @is_watching {
   viewport.camera_beside_plan(studio.drawing)
 } else {
-  viewport.camera_for(theater.picture else gift.card.map(card => card.pictures[0]) else studio.drawing)
+  viewport.camera_for(theater.pictures else gift.card?.pictures else [studio.drawing])
 }
 
-live has_show = theater.show is not none
+live has_show = theater.program is not none
 live is_watching = @has_show or gift.is_open
 
 live description = if @is_watching {
@@ -103,9 +103,9 @@ fn spot_under(event: PointerEvent) -> Spot {
 
 fn paint() {
   target = @layers else return
-  if theater.show is some(show) {
-    target.paint(theater.time, pen => fireworks.paint(pen, show, theater.time, @camera.scale))
-    fireworks.paint_barges(target.overlay(), show)
+  if theater.program is some(program) {
+    target.paint(theater.time, pen => fireworks.paint_program(pen, program, theater.time, @camera.scale))
+    for show in program.shows { fireworks.paint_barges(target.overlay(), show) }
   } else if gift.is_open {
     target.paint(0.0, _ => {})
   } else if inspector.is_open {

@@ -2,6 +2,7 @@
 import browser
 import icons { Icon }
 import widgets/toasts
+import ../rules/schedule { Turn }
 import ../state/speaker
 import ../state/theater
 import ./icon_button { IconButton }
@@ -75,10 +76,9 @@ fn save_picture() {
   }
 }
 
-// The slider counts in hundredths of a second, so that it can stop exactly on zero.
+// The slider counts in hundredths of a second, so that it can stop exactly on a zero.
 view Timeline() {
   live hundredths = (theater.time * 100.0).round().to_int_clamped()
-  live zero_percent = 100.0 * theater.schedule.start() / (theater.schedule.start() - theater.schedule.end())
 
   <div class="timeline">
     <input
@@ -92,17 +92,25 @@ view Timeline() {
       on.input={theater.seek(F64(value) / 100.0)}
     />
     <div class="marks">
-      <button
-        class="plain"
-        aria-label="Go to zero"
-        style.left="{@zero_percent}%"
-        on.click={theater.seek(0.0)}
-      >
-        "zero"
-      </button>
+      for turn in 0..theater.schedule.turns { <Mark turn={turn}/> }
     </div>
   </div>
   <span class="clock">{seconds_text(theater.time)}</span>
+}
+
+view Mark(turn: Turn) {
+  schedule = theater.schedule
+  zero = schedule.zero(turn)
+  is_alone = schedule.turns == 1
+
+  <button
+    class="plain"
+    aria-label={if is_alone { "Go to zero" } else { "Go to zero {turn + 1}" }}
+    style.left="{100.0 * (zero - schedule.start()) / (schedule.end() - schedule.start())}%"
+    on.click={theater.seek(zero)}
+  >
+    if is_alone { "zero" } else { "{turn + 1}" }
+  </button>
 }
 
 pub fn seconds_text(time: F64) -> Text {

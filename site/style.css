@@ -44,6 +44,7 @@ html, body {
   user-select: none;
 
   h1 {
+    order: -2;
     margin: 0 auto 0 0;
     font-size: 1.35rem;
     font-weight: 500;
@@ -52,6 +53,50 @@ html, body {
   }
 
   em { color: var(--primary-text) }
+}
+
+/* The strip of pictures. Its width is fixed, so that its buttons stay put as pictures come and go. */
+
+.strip {
+  --tile: 46px;
+
+  order: -1;
+  flex: none;
+  display: flex;
+  justify-content: space-between;
+  width: calc(10 * var(--tile) + 8px);
+  margin-right: auto;
+
+  [role="tablist"], [role="tabpanel"] { display: flex; gap: 0; margin: 0; padding: 0; border: 0 }
+  [role="tablist"] { overflow: visible; background: none; box-shadow: none }
+  [role="tabpanel"] { width: calc(5 * var(--tile)) }
+
+  button {
+    position: relative;
+    flex: auto;
+    flex-direction: column;
+    gap: 2px;
+    min-width: 0;
+    height: 42px;
+    min-height: 0;
+    margin: 0;
+    padding: 0;
+    font-size: min(0.66rem, var(--tile) * 0.31);
+  }
+
+  [role="tab"] {
+    flex: none;
+    width: calc(var(--tile) - 3px);
+    margin-right: 3px;
+    border: 1px solid rgb(255 255 255 / 0.22);
+    border-radius: 8px;
+    background: var(--glass);
+
+    &[aria-selected="true"] { border-color: #ffc247; box-shadow: 0 0 0 1px #ffc247; color: #ffc247 }
+    svg { position: absolute; inset: 3px 3px 9px; width: calc(100% - 6px); height: 28px; overflow: visible }
+    path { fill: none; stroke-width: 1px; stroke-linecap: round; vector-effect: non-scaling-stroke }
+    small { position: absolute; bottom: 2px; left: 4px; font-size: 0.66rem; line-height: 1; color: inherit }
+  }
 }
 
 /* The dock, which lets the pointer through to the sky wherever it has no panel */
@@ -159,7 +204,7 @@ html, body {
 
 dialog { background: #0e0f24; border-color: rgb(255 255 255 / 0.11) }
 
-main:has(dialog.plan) .dock { opacity: 0 }
+main:has(dialog.plan) :is(.dock, .strip) { opacity: 0 }
 
 /* viewport.stet has the same sizes. */
 main:has(dialog.plan) #sky {
@@ -309,11 +354,38 @@ dialog.plan {
   .main-panel .launch { grid-area: launch; padding-inline: 10px }
 }
 
-@media (max-width: 560px) {
+/* The top bar makes room for the strip, until that needs a row of its own. */
+
+@media (max-width: 1120px) {
   .top-bar { gap: 0; padding: 0 10px 0 14px }
   .top-bar h1 { font-size: 1.05rem }
   .top-bar em { display: block }
-  .top-bar > button { width: min(40px, 11vw); min-width: 0; padding: 0 }
+  .strip { --tile: 40px }
+}
+
+@media (max-width: 900px) {
+  .top-bar > button { width: min(36px, 11vw); min-width: 0; padding: 0 }
+  .top-bar > button .wide-only { display: none }
+}
+
+@media (660px < width < 760px) {
+  .top-bar h1 { position: absolute; clip-path: inset(50%) }
+}
+
+/* viewport.stet has the same width, and keeps the drawing 40px lower. */
+@media (max-width: 660px) {
+  .top-bar > button { width: min(40px, 11vw) }
+
+  .strip {
+    --tile: min(46px, 10vw - 2.8px);
+
+    position: absolute;
+    inset: 56px 0 auto;
+    margin-inline: auto;
+  }
+}
+
+@media (max-width: 560px) {
   .hint { font-size: 0.78rem }
   .tray { gap: 6px }
   .stamps button { width: min(40px, 10vw); min-width: 0 }

@@ -1,4 +1,5 @@
 // Helpers for the page tests. They use a window in which one unit of the sky is one pixel.
+import json
 import test_tabs { BrowserTab, TestColor, css, open_blank_tab, wait }
 import ./rules/card { Card }
 import ./rules/drawing { Spot }
@@ -19,6 +20,18 @@ pub fn open_empty_sky() -> BrowserTab {
   tab = open_page()
   tab.click("Clear the sky")
   tab
+}
+
+pub fn open_with(card: Card) -> BrowserTab {
+  tab = open_page()
+  tab.store(:unsent, "card", json.encode(card.encode()))
+  tab.reload()
+  tab
+}
+
+pub fn saved_card(tab: BrowserTab) -> Card {
+  text = json.decode<Text>(tab.stored(:unsent, "card") else panic("nothing is saved"))
+  Card.decode(text) else panic("what's saved isn't a card")
 }
 
 pub fn light_fuse(card: Card) -> BrowserTab {

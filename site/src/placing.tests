@@ -5,7 +5,9 @@ import ./rules/camera { Camera }
 import ./rules/card { Card }
 import ./rules/drawing { Drawing, Stroke, max_spots }
 import ./rules/sketches { drawing_of, line }
-import ./page { drag_through, has_lines, is_lit, open_empty_sky, point_at, color_at, sky }
+import ./page {
+  drag_through, has_lines, is_lit, open_empty_sky, point_at, color_at, saved_card, sky,
+}
 
 with test_tabs
 
@@ -43,11 +45,6 @@ fn type_on_a_phone(words: Str, percent: Int) -> BrowserTab {
   tab
 }
 
-fn saved_strokes(tab: BrowserTab) -> List<Stroke> {
-  text = json.decode<Text>(tab.stored(:unsent, "card") else panic("nothing is saved"))
-  (Card.decode(text) else panic("it isn't a card")).pictures[0].strokes
-}
-
 // The left, right, bottom and top of each word of "Happy birthday Alexandra".
 fn boxes_of_words(strokes: [Stroke]) -> List<(Int, Int, Int, Int)> {
   var boxes = List<(Int, Int, Int, Int)>(), start = 0
@@ -67,7 +64,7 @@ test "words that are too wide are previewed and placed as centered lines, in one
   set_time_limit(120s)
   tab = type_on_a_phone("Happy birthday Alexandra", 100)
   tab.click("Place")
-  strokes = saved_strokes(tab)
+  strokes = saved_card(tab).pictures[0].strokes
 
   // By the alphabet's widths, the words are 416, 628 and 778 across.
   expect boxes_of_words(strokes)
@@ -88,7 +85,7 @@ test "words that are too wide are previewed and placed as centered lines, in one
 test "lines shrink together if a word is still too wide" {
   tab = type_on_a_phone("Happy birthday Alexandra", 200)
   tab.click("Place")
-  boxes = boxes_of_words(saved_strokes(tab))
+  boxes = boxes_of_words(saved_card(tab).pictures[0].strokes)
   expect boxes.map(box => box.3 - box.2) == [91, 90, 91] and boxes[2].1 == 390
 }
 

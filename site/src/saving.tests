@@ -3,8 +3,10 @@ import test_tabs { css, wait }
 import ./art/examples { Example }
 import ./rules/card { Card }
 import ./rules/show { Settings }
-import ./rules/sketches { drawing_of, line }
-import ./page { drag_through, has_lines, is_lit, open_empty_sky, open_page, sky }
+import ./rules/sketches { blue_dot, drawing_of, gold_line, line, red_line }
+import ./page {
+  drag_through, has_lines, is_lit, open_empty_sky, open_page, open_with, saved_card, sky,
+}
 
 with test_tabs
 
@@ -53,20 +55,22 @@ test "looking at an example doesn't cost someone their own picture" {
   expect has_lines(tab, 1)
 }
 
-test "no button or menu item but Undo and the bin takes someone's picture without asking" {
-  set_time_limit(120s)
-  tab = open_empty_sky()
-  drag_through(tab, [(-140, 600), (140, 600)])
-  tab.reload()
+test "no button or menu item but Undo, Remove and the bin takes someone's picture without asking" {
+  set_time_limit(240s)
+  card = Card { pictures: [red_line(), gold_line(), blue_dot()] }
+  tab = open_with(card)
+  tab.click("Picture 2")
   buttons = tab.screen().split('[').list()[1..].map(rest => rest[..rest.find_in(label_end) else 0])
   expect buttons.has("Send") and buttons.has("Launch")
   items = Example.all.map(example => example.label)
   for label in buttons + items {
-    if label is "Undo" | "Redo" | "Clear the sky" { continue }
+    if label is "Undo" | "Redo" | "Remove" | "Clear the sky" { continue }
     if items.has(label) { tab.click("Examples") }
     tab.click(label)
     tab.reload()
-    expect has_lines(tab, 1)
+    expect has_lines(tab, 1) and card.pictures.all(it => saved_card(tab).pictures.has(it))
+    tab.store(:unsent, "card", json.encode(card.encode()))
+    tab.click("Picture 2")
   }
 }
 

@@ -10,18 +10,26 @@ const core_top = 800
 const top_margin = 68.0
 const side_margin = 12.0
 
-// `shore` is how far down the window the water starts, and `scale` is in pixels for each unit.
-pub data Camera { width: F64, height: F64, shore: F64, scale: F64 }
+// `ceiling` is how far down the window the sky that can be drawn on starts, and `shore` is where the
+// water does. `scale` is in pixels for each unit.
+pub data Camera { width: F64, height: F64, ceiling: F64, shore: F64, scale: F64 }
 
 // It steps back far enough to show all of the pictures, even if they were made in another window.
-pub fn Camera.new(window_width: Int, window_height: Int, pictures: [Drawing]) -> Camera {
+// `covered` is the height of any controls that are under the top bar.
+pub fn Camera.new(window_width: Int, window_height: Int, pictures: [Drawing], covered: F64 = 0.0) -> Camera {
   (width, height) = (F64(max(window_width, 100)), F64(max(window_height, 200)))
-  shore = height - water_depth(width, height)
+  (ceiling, shore) = (top_margin + covered, height - water_depth(width, height))
+  room = room_for(pictures)
+  scale = min((width / 2.0 - side_margin) / room.half_width, (shore - ceiling) / room.top)
+  Camera { width, height, ceiling, shore, scale }
+}
+
+// The part of the sky that has to be in view.
+pub fn room_for(pictures: [Drawing]) -> Frame {
   spots = pictures.flat_map(drawing => drawing.strokes.flat_map(stroke => stroke.spots))
   half_width = max(core_half_width, spots.map(spot => Int(spot.x).abs()).max() else 0)
   top = max(core_top, spots.map(spot => Int(spot.y)).max() else 0)
-  scale = min((width / 2.0 - side_margin) / F64(half_width), (shore - top_margin) / F64(top))
-  Camera { width, height, shore, scale }
+  Frame { half_width: F64(half_width), bottom: F64(sky_bottom), top: F64(top) }
 }
 
 // The controls float on the water, and take more rows in a narrow window.
@@ -42,7 +50,7 @@ pub data Frame { half_width: F64, bottom: F64, top: F64 }
 
 // Whatever is drawn inside the frame is already in view, so the camera never jumps under the pen.
 pub fn Camera.frame(self) -> Frame {
-  corner = @to_sky(Vector { x: @width - side_margin, y: top_margin })
+  corner = @to_sky(Vector { x: @width - side_margin, y: @ceiling })
   Frame {
     half_width: min((corner.x + 1e-9).floor(), F64(sky_half_width)),
     bottom: F64(sky_bottom),

@@ -1,4 +1,4 @@
-// The picture that's being made, and the gestures that change it.
+// The pictures that are being made, and the gestures that change the current one.
 import json
 import storage
 import extra/undo
@@ -9,8 +9,9 @@ import ../rules/card { Card, message_from }
 import ../rules/drawing { Drawing, Spot, Stroke }
 import ../rules/gesture { Gesture }
 import ../rules/grouping { SparkLimit }
-import ../rules/program { Program }
+import ../rules/program { Program, settings_for }
 import ../rules/show { Countdown, Show }
+import ../rules/strip { Change, Strip }
 import ./theater
 import ./toolbox
 import ./viewport
@@ -24,19 +25,26 @@ live saved =
 // The first versions of the page kept the card here. It's only read.
 live saved_earlier = storage.slot("card", "")
 
-pub var drawing = saved_card().pictures[0]
+// The strip as a step has left it. Choosing a picture isn't a step, so this also keeps which one was
+// current before the step and after it, for Undo and Redo to go back to.
+pub data Version { strip: Strip, current_before: Int = 0, current_after: Int = 0 }
+
+var version = Version { strip: Strip(saved_card().pictures) }
 pub var settings = saved_card().settings
 pub var message = saved_card().message
-pub var history = undo.History<Drawing>.new(max_steps: 200)
+pub var history = undo.History<Version>.new(max_steps: 200)
 pub var gesture: Gesture? = none
 
 // Where a mouse or the crosshair is resting over the sky.
 pub var hover: Spot? = none
 
+pub live strip = @version.strip
+pub live drawing = @strip.drawing()
+
 // The lines to show, which include what a gesture has done so far.
 pub live strokes = @gesture?.outcome(@drawing) else @drawing.strokes
 
-pub live frame = viewport.camera_for([@drawing]).frame()
+pub live frame = viewport.camera_below_strip(@drawing).frame()
 
 pub live figure = toolbox.figure_for(@frame)
 
@@ -49,9 +57,12 @@ fn preview() -> List<Stroke> {
   chosen.placed((@hover else middle_of_sky).point(), @frame)
 }
 
-pub live show = Show(@drawing, @settings)
+// How many pictures are fired before the current one.
+pub live turn = @strip.pictures[..@strip.current].count(earlier => not earlier.is_empty())
 
-pub live card = Card { pictures: [@drawing], settings: @settings, message: @message }
+pub live show = Show(@drawing, settings_for(@turn, @settings))
+
+pub live card = Card { pictures: @strip.pictures, settings: @settings, message: @message }
 
 // The slot sets aside a copy of what this refuses, such as a card from a later version of the page.
 fn card_text(stored: Str) -> Text? {
@@ -70,12 +81,13 @@ fn save() { @saved.set(@card.encode()) }
 fn adopt_saved() {
   latest = Card.decode(@saved.value) else return
   (@settings, @message) = (latest.settings, latest.message)
-  if latest.pictures[0] == @drawing { return }
+  if latest.pictures == @strip.pictures { return }
+  adopted = @strip.adopting(latest.pictures)
+  if adopted.drawing() != @drawing { cancel_gesture() }
 
   // Undoing an older step here would now throw the other tab's work away.
-  @drawing = latest.pictures[0]
+  @version = Version { strip: adopted }
   @history.clear()
-  cancel_gesture()
 }
 
 pub fn launch() {
@@ -92,6 +104,16 @@ pub fn set_limit(limit: SparkLimit) {
 pub fn set_countdown(countdown: Countdown) {
   @settings.countdown = countdown
   save()
+}
+
+pub fn choose(index: Int) {
+  release()
+  @version.strip.choose(index)
+}
+
+pub fn rearrange(change: Change) {
+  release()
+  take_step(change)
 }
 
 pub fn set_message(text: Str) {
@@ -152,7 +174,15 @@ pub action open_example(example: Example) {
   skip if running
 
   release()
-  if await may_replace_picture() { redraw(example.drawing()) }
+  loop {
+    asked_about = copy @drawing
+    if not await may_replace_picture() { return }
+
+    // Another tab may have put some other picture in its place meanwhile.
+    if @drawing == asked_about { break }
+  }
+
+  redraw(example.drawing())
 }
 
 // Undo isn't saved, so a picture that's replaced is gone once the page is closed.
@@ -164,20 +194,30 @@ fn may_replace_picture() -> Bool {
 
 // In the middle of a gesture, the thing to take back is that gesture.
 pub fn undo() {
-  if @gesture is none { @history.undo(edit @drawing) }
+  affected = @version.current_before
+  if @gesture is none and @history.undo(edit @version) { @version.strip.choose(affected) }
   cancel_gesture()
   save()
 }
 
 pub fn redo() {
   if @gesture is not none { return }
-  @history.redo(edit @drawing)
+  if @history.redo(edit @version) { @version.strip.choose(@version.current_after) }
   save()
 }
 
-// Replaces the drawing, as one step that can be undone.
 fn redraw(changed: Drawing) {
   cancel_gesture()
-  @history.change(edit @drawing, it => it = copy changed)
+  take_step(:redraw(changed))
+}
+
+// Makes a change, as one step that can be undone.
+fn take_step(change: Change) {
+  if @strip.allows(change) {
+    changed = @strip.changed(change)
+    @history.record(@version)
+    @version = Version { strip: changed, current_before: @strip.current, current_after: changed.current }
+  }
+
   save()
 }

@@ -7,12 +7,20 @@ import ../rules/drawing { Drawing }
 const plan_width = 352
 const plan_height_percent = 36
 
+// In a window that's no wider than this, the strip has a row of its own. style.css has these too.
+const narrow_width = 660
+const strip_height = 40.0
+
 var size = Window.size()
 pub var pixel_ratio = sharpness()
 
 pub live is_tall = @size.1 >= @size.0
 
 pub fn camera_for(pictures: [Drawing]) -> Camera { Camera(@size.0, @size.1, pictures) }
+
+pub fn camera_below_strip(drawing: Drawing) -> Camera {
+  Camera(@size.0, @size.1, [drawing], covered: if @size.0 <= narrow_width { strip_height } else { 0.0 })
+}
 
 pub fn camera_beside_plan(drawing: Drawing) -> Camera {
   if @is_tall {

@@ -31,7 +31,7 @@ pub view Dock() {
       <PlanButton/>
       <button
         class="primary launch"
-        disabled={studio.drawing.is_empty()}
+        disabled={studio.card.is_empty()}
         on.click={studio.launch()}
       >
         <Icon name={icons.rocket}/>"Launch"

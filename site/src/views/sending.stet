@@ -8,7 +8,7 @@ import ../state/studio
 pub view SendButton() {
   var is_open = false
 
-  <button disabled={studio.drawing.is_empty()} aria-label="Send" on.click={@is_open = true}>
+  <button disabled={studio.card.is_empty()} aria-label="Send" on.click={@is_open = true}>
     <Icon name={icons.send}/><span class="wide-only">"Send"</span>
   </button>
   if @is_open { <SendDialog on.close={@is_open = false}/> }
@@ -17,6 +17,7 @@ pub view SendButton() {
 view SendDialog(on.close) {
   var link = ""
   var notice = ""
+  live has_several = studio.card.pictures.count(drawing => not drawing.is_empty()) > 1
 
   task write_link {
     restart on studio.card
@@ -39,7 +40,7 @@ view SendDialog(on.close) {
     <p class="muted">"Whoever opens the link sees a dark sky, and lights the fuse themselves."</p>
     <form on.submit={copy_link()}>
       <label>
-        "A message to appear at zero"
+        if @has_several { "A message to appear at the last zero" } else { "A message to appear at zero" }
         <input
           id="message"
           maxlength="100"

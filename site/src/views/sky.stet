@@ -14,10 +14,12 @@ import ../state/theater
 import ../state/toolbox
 import ../state/viewport
 
-live camera = if inspector.is_open and not @is_watching {
+live camera = if @is_watching {
+  viewport.camera_for(theater.pictures else gift.card?.pictures else [studio.drawing])
+} else if inspector.is_open {
   viewport.camera_beside_plan(studio.drawing)
 } else {
-  viewport.camera_for(theater.pictures else gift.card?.pictures else [studio.drawing])
+  viewport.camera_below_strip(studio.drawing)
 }
 
 live has_show = theater.program is not none
@@ -51,6 +53,7 @@ pub view Sky() {
       toolbox.tool,
       @is_watching,
       studio.settings,
+      studio.turn,
       inspector.is_open,
       inspector.picked
 

@@ -5,6 +5,7 @@ import ../state/studio
 import ./help { HelpButton }
 import ./icon_button { IconButton }
 import ./sending { SendButton }
+import ./strip { PictureStrip }
 
 pub view TopBar() {
   <header class="top-bar">
@@ -32,5 +33,6 @@ pub view TopBar() {
     </menus.Menu>
     <HelpButton/>
     <SendButton/>
+    <PictureStrip/>
   </header>
 }

@@ -1,12 +1,12 @@
 import json
 import test_tabs { BoundingBox, BrowserTab, css, role, wait }
 import ./art/examples { Example }
-import ./page { drag_through, is_lit, open_empty_sky, open_page, sky }
+import ./page { drag_through, is_lit, open_empty_sky, open_page, open_with, sky, timeline }
 import ./rules/camera { Camera }
 import ./rules/card { Card }
-import ./rules/drawing { Stroke }
+import ./rules/drawing { Drawing, Stroke }
 import ./rules/show { Settings, Show }
-import ./rules/sketches { drawing_of, line }
+import ./rules/sketches { drawing_of, gold_line, line, red_line }
 
 with test_tabs
 
@@ -48,6 +48,29 @@ test "the chosen countdown is the one that's counted" {
   tab.press("escape")
   tab.click("Launch")
   expect tab.texts(role(:timer)) == ["10"]
+}
+
+test "the plan is for the current picture, and is timed from its own zero" {
+  tab = open_with(Card { pictures: [Drawing(), gold_line(), red_line()] })
+  expect tab.texts(css(".totals > *")) == ["0 rockets", "0 sparks"]
+  tab.click("Picture 2")
+  tab.click("Firing plan")
+  expect tab.attribute("6 seconds", "aria-pressed") == "true"
+  tab.type(css("#limit"), "20")
+  tab.click("10 seconds")
+  tab.click("4 seconds")
+  expect column(tab, 2) == ["Gold", "Gold", "Gold"]
+  expect column(tab, 4) == ["−3.40 s", "−2.15 s", "−0.90 s"]
+  tab.click("Close")
+  tab.click("Picture 3")
+  tab.click("Firing plan")
+  expect tab.texts(css("#plan-title")) == ["Firing plan for picture 3"]
+  expect tab.texts(css(".totals > *")) == ["3 rockets", "41 sparks"]
+  expect column(tab, 2) == ["Red", "Red", "Red"]
+  expect column(tab, 4) == ["−1.60 s", "−1.20 s", "−0.80 s"]
+  tab.click("Close")
+  tab.click("Launch")
+  expect timeline(tab) == ["-1000", "1050"]
 }
 
 // The middle of the sky moves left by half of the plan's width.

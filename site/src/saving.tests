@@ -159,6 +159,7 @@ test "only another picture can take this tab's picture, or its Undo" {
   same_picture = [
     Card { ..card, settings: Settings { limit: 20 } },
     Card { ..card, settings: Settings { countdown: :ten } },
+    Card { ..card, settings: Settings { gap: :four } },
     Card { ..card, message: "Hooray" },
   ].map(it => some(json.encode(it.encode())))
 

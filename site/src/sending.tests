@@ -1,7 +1,12 @@
 import test_tabs { BrowserTab, css, role, wait }
-import ./page { drag_through, expect_sparks_of, has_lines, is_lit, open_empty_sky, open_page, sky }
+import ./page {
+  clock, drag_through, expect_sparks_of, has_lines, is_lit, open_empty_sky, open_page, open_with,
+  saved_card, sky, timeline,
+}
+import ./rules/card { Card }
+import ./rules/drawing { Drawing }
 import ./rules/show { Settings, Show }
-import ./rules/sketches { drawing_of, line }
+import ./rules/sketches { blue_dot, drawing_of, gold_line, largest_scribble, line }
 
 with test_tabs
 
@@ -60,6 +65,62 @@ test "the sender's show and the friend's both keep to the chosen limit" {
   friend = open_page(send(sender), browser: "friend")
   friend.click("Light the fuse")
   expect_sparks_of(show, friend, -50)
+}
+
+fn expect_line_and_then_dot(tab: BrowserTab) {
+  expect timeline(tab) == ["-300", "1450"]
+  tab.click("Go to zero 1")
+  expect clock(tab) == "0.00 s" and is_lit(tab, 140, 600) and not is_lit(tab, -200, 700)
+  tab.click("Go to zero 2")
+  expect clock(tab) == "+8.00 s" and is_lit(tab, -200, 700) and not is_lit(tab, 140, 600)
+}
+
+test "empty pictures and the gap outlast a reload, and the link has the rest, in order" {
+  set_time_limit(120s)
+  tab = open_with(Card { pictures: [Drawing(), gold_line(), Drawing(), blue_dot()] })
+  for step in ["Firing plan", "3 seconds", "8 seconds"] { tab.click(step) }
+  tab.reload()
+  tab.click("Firing plan")
+  expect tab.count(role(:tab)) == 4 and tab.attribute("8 seconds", "aria-pressed") == "true"
+  tab.click("Close")
+  tab.click("Launch")
+  expect_line_and_then_dot(tab)
+  tab.click("Keep drawing")
+
+  link = send(tab)
+  code = link.strip_prefix("/#show=") else panic("it isn't a show's link")
+  expect Card.decode(code)?.pictures == [gold_line(), blue_dot()]
+  for size in 0..code.size { expect Card.decode(code.first_bytes(size)) is none }
+  friend = open_page(link, browser: "friend")
+  friend.click("Light the fuse")
+  expect_line_and_then_dot(friend)
+}
+
+test "five full pictures each say so, and can be launched, reloaded and sent" {
+  set_time_limit(240s)
+  strokes = largest_scribble().strokes
+  card = Card { pictures: List.filled_by(5, i => drawing_of(strokes[i..] + strokes[..i])) }
+  tab = open_with(card)
+  tab.click("Stamps")
+  warning = "The sky is full. Erase something to make room."
+  for number in 1..=5 {
+    tab.click("Picture {number}")
+    expect not tab.is_visible(warning)
+    tab.click("Place")
+    expect tab.is_visible(warning)
+    wait(20s)
+  }
+
+  tab.click("Launch")
+  expect timeline(tab) == ["-500", "3050"]
+  tab.reload()
+  expect tab.count(role(:tab)) == 5 and saved_card(tab) == card
+
+  link = send(tab)
+  expect Card.decode(link.strip_prefix("/#show=") else "")?.pictures == card.pictures
+  friend = open_page(link, browser: "friend")
+  friend.click("Light the fuse")
+  expect timeline(friend) == ["-500", "3050"]
 }
 
 test "opening a link leaves the friend's own picture alone" {

@@ -10,7 +10,7 @@ import ../rules/drawing { Drawing, Spot, Stroke }
 import ../rules/gesture { Gesture }
 import ../rules/grouping { SparkLimit }
 import ../rules/program { Program, settings_for }
-import ../rules/show { Countdown, Show }
+import ../rules/show { Countdown, Gap, Show }
 import ../rules/strip { Change, Strip }
 import ./theater
 import ./toolbox
@@ -103,6 +103,11 @@ pub fn set_limit(limit: SparkLimit) {
 
 pub fn set_countdown(countdown: Countdown) {
   @settings.countdown = countdown
+  save()
+}
+
+pub fn set_gap(gap: Gap) {
+  @settings.gap = gap
   save()
 }
 

@@ -28,6 +28,10 @@ view Help(on.close) {
       "Nothing steers a spark after that. The moment after zero is played in slow motion, and you "
       "can drag the timeline to see any of it again."
     </p>
+    <p>
+      "A show can have up to five pictures, which are fired in turn, each with a zero of its own. "
+      "Add them with the strip at the top, and set the time between them in the firing plan."
+    </p>
     <div class="keys wide-only">
       <section>
         <h3>"While drawing"</h3>

@@ -1,4 +1,4 @@
-// The firing plan, which has the show's settings and a row for each rocket.
+// The firing plan, which has the show's settings and a row for each of the current picture's rockets.
 import fields
 import icons { Icon }
 import extra/data_table
@@ -6,7 +6,7 @@ import widgets/dialog
 import ../rules/drawing { Ink }
 import ../rules/grouping { highest_limit, lowest_limit }
 import ../rules/rocket { Rocket }
-import ../rules/show { Countdown }
+import ../rules/show { Countdown, Gap }
 import ../state/inspector
 import ../state/studio
 import ../state/viewport
@@ -36,7 +36,10 @@ pub view Plan() {
 
   <dialog.Sheet side={@side} class="plan" aria-labelledby="plan-title" on.close={inspector.close()}>
     <header>
-      <h2 id="plan-title">"Firing plan"</h2>
+      <h2 id="plan-title">
+        "Firing plan"
+        if studio.strip.pictures.size > 1 { <small class="muted">" for picture {studio.strip.current + 1}"</small> }
+      </h2>
       <CloseButton on.click={inspector.close()}/>
     </header>
     <p class="muted">
@@ -71,6 +74,20 @@ view SettingsFields() {
           on.click={studio.set_countdown(countdown)}
         >
           "{countdown.seconds}"
+        </button>
+      }
+    </div>
+  </div>
+  <div class="setting">
+    <span id="gap-label">"Gap between pictures"</span>
+    <div class="segmented" role="group" aria-labelledby="gap-label">
+      for gap in Gap.all {
+        <button
+          aria-label="{gap.seconds} seconds"
+          aria-pressed={studio.settings.gap == gap}
+          on.click={studio.set_gap(gap)}
+        >
+          "{gap.seconds}"
         </button>
       }
     </div>

@@ -282,7 +282,7 @@ dialog.plan {
   button {
     position: absolute;
     translate: -50%;
-    padding: 0 8px 6px;
+    padding: 0 6px 6px;
     font-size: 0.72rem;
     color: var(--primary-text);
   }

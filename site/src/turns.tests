@@ -170,3 +170,12 @@ test "an old link plays as it did" {
   wait(200ms)
   expect shows_every_dot(tab, gold_line()) and tab.texts(css(".message")) == ["Hi"]
 }
+
+test "five marks don't overlap on the narrowest timeline" {
+  settings = Settings { countdown: :ten, gap: :four }
+  tab = light_fuse(Card { pictures: List.filled(5, blue_dot()), settings })
+  tab.resize(320, 568)
+  marks = tab.bounding_boxes(css(".marks button"))
+  expect marks.size == 5
+  for i in 1..5 { expect not marks[i].overlaps(marks[i - 1]) }
+}

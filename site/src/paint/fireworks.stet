@@ -26,7 +26,9 @@ pub fn paint_program(pen: CanvasRenderingContext2D, program: Program, time: F64,
 
   claim before paint(_, show, own_time, _, _) {
     every turn in 0..program.shows.size {
-      if time == program.schedule.zero(turn) { identical(show, program.shows[turn]) and own_time == 0.0 }
+      if time == program.schedule.zero(turn) {
+        identical(show, program.shows[turn]) and own_time == 0.0
+      }
     }
   }
 
@@ -38,6 +40,12 @@ pub fn paint_program(pen: CanvasRenderingContext2D, program: Program, time: F64,
   }
 
   for turn, show in program.shows {
+    invariant every formed in 0..program.shows.size {
+      if time == program.schedule.zero(formed) {
+        paint.calls.size == (if formed < turn { 1 } else { 0 })
+      }
+    }
+
     (own_time, burn) = (time - program.schedule.zero(turn), program.schedule.burn(turn))
     if -F64(show.settings.countdown.seconds) <= own_time < burn {
       paint(pen, show, own_time, burn, scale)
@@ -171,7 +179,15 @@ fn paint_trails(pen: CanvasRenderingContext2D, rocket: Rocket, time: F64, burn: 
 // Sparks swell and turn white-hot at zero, and then shrink away.
 fn paint_sparks(pen: CanvasRenderingContext2D, rocket: Rocket, time: F64, burn: Burn, size: F64) {
   heat = ramp(time, -0.25, 0.0) - ramp(time, 0.1, 1.0)
-  paint_discs(pen, rocket, time, burn, rocket.ink.color, radius: size * (1.7 + 1.1 * heat), opacity: 1.0)
+  paint_discs(
+    pen,
+    rocket,
+    time,
+    burn,
+    rocket.ink.color,
+    radius: size * (1.7 + 1.1 * heat),
+    opacity: 1.0,
+  )
   paint_discs(
     pen,
     rocket,

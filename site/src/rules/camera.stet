@@ -10,13 +10,18 @@ const core_top = 800
 const top_margin = 68.0
 const side_margin = 12.0
 
-// `ceiling` is how far down the window the sky that can be drawn on starts, and `shore` is where the
-// water does. `scale` is in pixels for each unit.
+// `ceiling` is how far down the window the sky that can be drawn on starts, and `shore` is where
+// the water does. `scale` is in pixels for each unit.
 pub data Camera { width: F64, height: F64, ceiling: F64, shore: F64, scale: F64 }
 
 // It steps back far enough to show all of the pictures, even if they were made in another window.
 // `covered` is the height of any controls that are under the top bar.
-pub fn Camera.new(window_width: Int, window_height: Int, pictures: [Drawing], covered: F64 = 0.0) -> Camera {
+pub fn Camera.new(
+  window_width: Int,
+  window_height: Int,
+  pictures: [Drawing],
+  covered: F64 = 0.0,
+) -> Camera {
   (width, height) = (F64(max(window_width, 100)), F64(max(window_height, 200)))
   (ceiling, shore) = (top_margin + covered, height - water_depth(width, height))
   room = room_for(pictures)

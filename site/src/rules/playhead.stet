@@ -50,12 +50,46 @@ pub fn Playhead.advance(edit self, seconds: F64) {
   claim if before >= @schedule.last_zero() + 0.5 { @time == min(before + seconds, @schedule.end()) }
 
   stop = @schedule.next_zero(@time) else @schedule.end()
-  @time = if @time < 0.0 {
-    min(@time + seconds, stop)
-  } else {
-    min(@time + seconds * pace(@time - @schedule.zero(@schedule.turn_at(@time))), stop)
+  if @time < 0.0 {
+    @time = min(@time + seconds, stop)
+    return
   }
+
+  latest = @schedule.turn_at(@time)
+  zero = @schedule.zero(latest)
+
+  // The zeros are at least 4 seconds apart, so only the latest one's slow motion applies.
+  prove zero + 4.0 <= stop <= @schedule.end()
+  prove @schedule.start() <= 0.0 <= @time <= stop
+  prove every turn in 0..@schedule.turns {
+    if turn < latest { @schedule.zero(turn) + 4.0 <= zero }
+  }
+
+  prove every turn in 0..@schedule.turns {
+    if turn > latest { stop <= @schedule.zero(turn) and @time < stop }
+  }
+
+  prove every turn in 0..@schedule.turns {
+    if 0.0 <= @time - @schedule.zero(turn) <= 0.5 { turn == latest }
+  }
+
+  @time = min(played_on(@time, zero, seconds), stop)
 }
 
 // The first moment after a zero is played in slow motion, to give people time to read the picture.
-fn pace(since_zero: F64) -> F64 { min(0.04 + 2.0 * since_zero, 1.0) }
+fn played_on(time: F64, zero: F64, seconds: F64) -> F64 {
+  proved require 0.0 <= zero <= time <= 40.0, 0.0 <= seconds <= 1.0
+  claim time <= result <= 42.0
+  claim 0.0 <= result - time <= seconds + 1e-9
+  claim if time - zero <= 0.1 {
+    0.03 * seconds - 1e-9 <= result - time <= 0.25 * seconds + 1e-9
+  }
+
+  claim if 0.1 <= time - zero <= 0.5 {
+    result - time >= 0.2 * seconds - 1e-9 and result <= zero + 2.0
+  }
+
+  claim if zero + 0.5 <= time { result == time + seconds }
+
+  time + seconds * min(0.04 + 2.0 * (time - zero), 1.0)
+}

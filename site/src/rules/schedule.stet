@@ -28,6 +28,10 @@ pub fn Schedule.burn(self, turn: Turn) -> Burn {
 
 // The latest picture to have formed, or the first if none has.
 pub fn Schedule.turn_at(self, time: F64) -> Turn {
+  claim result < @turns
+  claim result == 0 or @zero(result) <= time
+  claim result == @turns - 1 or not (@zero(result + 1) <= time)
+
   var turn: Turn = 0
   while turn + 1 < @turns and @zero(turn + 1) <= time { turn += 1 }
   turn

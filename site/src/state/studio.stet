@@ -25,8 +25,8 @@ live saved =
 // The first versions of the page kept the card here. It's only read.
 live saved_earlier = storage.slot("card", "")
 
-// The strip as a step has left it. Choosing a picture isn't a step, so this also keeps which one was
-// current before the step and after it, for Undo and Redo to go back to.
+// The strip as a step has left it. Choosing a picture isn't a step, so this also keeps which one
+// was current before the step and after it, for Undo and Redo to go back to.
 pub data Version { strip: Strip, current_before: Int = 0, current_after: Int = 0 }
 
 var version = Version { strip: Strip(saved_card().pictures) }
@@ -221,7 +221,11 @@ fn take_step(change: Change) {
   if @strip.allows(change) {
     changed = @strip.changed(change)
     @history.record(@version)
-    @version = Version { strip: changed, current_before: @strip.current, current_after: changed.current }
+    @version = Version {
+      strip: changed,
+      current_before: @strip.current,
+      current_after: changed.current,
+    }
   }
 
   save()

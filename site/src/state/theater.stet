@@ -61,7 +61,8 @@ fn play_to_the_end() {
   // Playing never makes the clock jump, so what `advance` promises holds of the page's clock.
   claim never uses Playhead.jump
 
-  // The clock takes one step in each frame after the first, so the step that ends on a zero is seen.
+  // The clock takes one step in each frame after the first, so the step that ends on a zero is
+  // seen.
   claim before play_for(_) { Window.next_frame.calls.size == play_for.calls.size + 2 }
   claim never uses Playhead.advance except [play_for]
 

@@ -19,7 +19,12 @@ pub live is_tall = @size.1 >= @size.0
 pub fn camera_for(pictures: [Drawing]) -> Camera { Camera(@size.0, @size.1, pictures) }
 
 pub fn camera_below_strip(drawing: Drawing) -> Camera {
-  Camera(@size.0, @size.1, [drawing], covered: if @size.0 <= narrow_width { strip_height } else { 0.0 })
+  Camera(
+    @size.0,
+    @size.1,
+    [drawing],
+    covered: if @size.0 <= narrow_width { strip_height } else { 0.0 },
+  )
 }
 
 pub fn camera_beside_plan(drawing: Drawing) -> Camera {

@@ -29,11 +29,7 @@ pub view Dock() {
         }
       </div>
       <PlanButton/>
-      <button
-        class="primary launch"
-        disabled={studio.card.is_empty()}
-        on.click={studio.launch()}
-      >
+      <button class="primary launch" disabled={studio.card.is_empty()} on.click={studio.launch()}>
         <Icon name={icons.rocket}/>"Launch"
       </button>
     </div>

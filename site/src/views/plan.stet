@@ -1,4 +1,5 @@
-// The firing plan, which has the show's settings and a row for each of the current picture's rockets.
+// The firing plan, which has the show's settings and a row for each of the current picture's
+// rockets.
 import fields
 import icons { Icon }
 import extra/data_table
@@ -38,7 +39,9 @@ pub view Plan() {
     <header>
       <h2 id="plan-title">
         "Firing plan"
-        if studio.strip.pictures.size > 1 { <small class="muted">" for picture {studio.strip.current + 1}"</small> }
+        if studio.strip.pictures.size > 1 {
+          <small class="muted">" for picture {studio.strip.current + 1}"</small>
+        }
       </h2>
       <CloseButton on.click={inspector.close()}/>
     </header>

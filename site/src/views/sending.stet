@@ -40,7 +40,11 @@ view SendDialog(on.close) {
     <p class="muted">"Whoever opens the link sees a dark sky, and lights the fuse themselves."</p>
     <form on.submit={copy_link()}>
       <label>
-        if @has_several { "A message to appear at the last zero" } else { "A message to appear at zero" }
+        if @has_several {
+          "A message to appear at the last zero"
+        } else {
+          "A message to appear at zero"
+        }
         <input
           id="message"
           maxlength="100"

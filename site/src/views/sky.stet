@@ -107,7 +107,10 @@ fn spot_under(event: PointerEvent) -> Spot {
 fn paint() {
   target = @layers else return
   if theater.program is some(program) {
-    target.paint(theater.time, pen => fireworks.paint_program(pen, program, theater.time, @camera.scale))
+    target.paint(
+      theater.time,
+      pen => fireworks.paint_program(pen, program, theater.time, @camera.scale),
+    )
     for show in program.shows { fireworks.paint_barges(target.overlay(), show) }
   } else if gift.is_open {
     target.paint(0.0, _ => {})

@@ -31,7 +31,11 @@ pub view PictureStrip() {
 }
 
 view ChangeButton(change: Change, label: Str, children: view()) {
-  <button class="ghost" disabled={not studio.strip.allows(change)} on.click={studio.rearrange(change)}>
+  <button
+    class="ghost"
+    disabled={not studio.strip.allows(change)}
+    on.click={studio.rearrange(change)}
+  >
     children()
     <span>{label}</span>
   </button>
@@ -41,10 +45,15 @@ view ChangeButton(change: Change, label: Str, children: view()) {
 view Thumbnail(drawing: Drawing) {
   room = room_for([drawing])
 
-  <svg viewBox="{-room.half_width} {-room.top} {2.0 * room.half_width} {room.top - room.bottom}" aria-hidden="true">
+  <svg
+    viewBox="{-room.half_width} {-room.top} {2.0 * room.half_width} {room.top - room.bottom}"
+    aria-hidden="true"
+  >
     for ink in Ink.all {
       strokes = drawing.strokes.filter(stroke => stroke.ink == ink)
-      if not strokes.is_empty() { <path stroke={ink.color} d={strokes.map(path_of).join("")}/> }
+      if not strokes.is_empty() {
+        <path stroke={ink.color} d={strokes.map(path_of).join("")}/>
+      }
     }
   </svg>
 }

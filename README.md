@@ -35,8 +35,9 @@ These must always hold:
   limit, and no steering.
 - Working on one picture never changes another, and a friend sees the same pictures in the same order.
 
-**Proved of the plan,** for every drawing and setting:
+**Proved of the plan,** for every picture and setting:
 
+- The show has the pictures that aren't empty, in their order. The rest of this list holds for each.
 - Planning always ends, and never panics. How long it takes isn't proved.
 - Every sampled point lies on a line of its own color, to within half a unit, and no two are in the
   same place. Both ends of every line get a point, and so does each bend of 40 degrees or more.
@@ -47,27 +48,33 @@ These must always hold:
 - No rocket is empty, or carries more sparks than the limit.
 - A rocket's points all have its color, and no two are more than 360 units apart. The cake's plate is
   500 units wide.
-- Every rocket leaves the water and bursts while the countdown runs. It's at its bursting point when
-  it bursts, and its sparks all start from there at that moment.
+- Every rocket leaves the water and bursts while its picture's count runs. It's at its bursting point
+  when it bursts, and its sparks all start from there at that moment.
+- No rocket leaves until the picture before has formed, or bursts in the 2 seconds after that.
 - No rocket bursts further to the side than its outermost point, except within 390 units of the
   middle. That the camera then has every burst in view is only tested.
-- At zero, every spark is within a millionth of a unit of its point, across and up, with rounding
-  taken into account.
+- At its picture's zero, every spark is within a millionth of a unit of its point, across and up,
+  with rounding taken into account.
 
 **Proved of the page,** which assumes that Stet's page runtime behaves as its model says:
 
 - Sparks aren't steered. A spark's `Flight` is a starting place, time, velocity and drag, and has no
   target. The bright disc of a rocket or a spark is only ever placed where its flight has carried it.
   The proof stops at `add_disc`, which calls the canvas, and doesn't cover trails or glitter.
-- While a show plays, the clock takes at most one step in a frame, and no step takes it past zero
-  without stopping there. The first tenth of a second after zero then runs at a quarter speed or less,
-  and the clock is at full speed from half a second on. That a step is at most a second long is
+- At a picture's zero, its fireworks are painted, and no other picture's are. That the last frame has
+  been wiped first is only tested.
+- While a show plays, the clock takes at most one step in a frame, and no step takes it past a zero
+  without stopping there. The first tenth of a second after each zero then runs at a quarter speed or
+  less, and the clock is at full speed from half a second on. That a step is at most a second long is
   checked on every call. Measuring each frame, and painting it, are only tested.
+- Redrawing, adding, copying, removing or moving a picture leaves the others as they were, and in
+  order, and makes the right one current. That the tools and buttons go through this rule is only
+  tested, as are Undo and following another tab.
 - Adding a line to a drawing keeps the earlier lines, and as much of the new one as there's room for.
   That the pen's line is added this way is only tested.
 - Reading a link always ends, and never panics. Lighting the fuse can only launch a show that's
-  planned from a card's own picture and settings, with its message. That this card is the one that
-  was sent is only tested.
+  planned from a card's own pictures and settings, in order, with its message. That this card is the
+  one that was sent is only tested.
 
 **Only tested:**
 
@@ -77,13 +84,15 @@ These must always hold:
   share a point, it takes the later one's color.
 - The groups are compact, and no two could have shared a rocket. The claims alone would allow a
   rocket for every spark.
-- The picture hangs, and then droops into glitter that sinks and goes out. A spark that was thrown
-  far upward may go out while it's still above its point, though it's sinking by then.
+- The picture hangs, and then droops into glitter that sinks and goes out by the next zero. A spark
+  that was thrown far upward may go out while it's still above its point.
 - The pixels: every spark shows at zero, and sparks and trails are on their flights before then, at
   the limit that was chosen, for the sender and for a friend.
-- A link gives back the same picture, settings and message, and one that's cut short is refused.
-- The rest of the page: the tools, by mouse and by keyboard, undo, saving, and the plan's figures.
-  Tests check when each sound is due and that playing it doesn't fail, but nobody has listened.
+- A link gives back the same pictures, settings and message, and one that's cut short is refused.
+- The times of the zeros, the count, the message and the timeline's marks.
+- The rest of the page: the tools and the strip, breaking words into lines, undo, saving, and the
+  plan's figures. Tests check when each sound is due and that playing it doesn't fail, but nobody
+  has listened.
 
 Outside planning and reading a link, the code's indexes and ranges are still guarded as it runs.
 
@@ -114,6 +123,11 @@ The rest are ours:
 - A later picture is fired as it would be alone with a count of 3, whatever the gap. With a gap of 4
   or 6, the picture before it burns out in that time, in place of 6.5 seconds. Its sparks fall no
   faster.
+- The timeline's marks number the pictures that are played, so they skip no number for an empty one.
+- The strip is in the top bar. In a window up to 660 pixels wide it has a row of its own, and the sky
+  that can be drawn on starts 40 pixels lower. While drawing, the view fits the current picture alone.
+- A show of one picture with the usual gap is saved and sent as it always was. Any other uses version
+  2 of the link, which the older page can't read.
 - Each spark has a drag of its own, which is why the lines fray as they fall.
 - The countdown is in real seconds, unless the page is hidden or gets under four frames a second.
   The first half second after each zero is played in slow motion. That slows the clock, and not a spark.
@@ -129,12 +143,13 @@ All of it is in site/src. The page tests are at the top.
 
 | Folder | What it has |
 |-|-|
-| rules/ | Plain functions, and most of the claims. Start at show.stet, which samples, groups and aims. clustering.stet only suggests groups, and grouping.stet enforces the rules on them. coverage.stet defines the words that sampling's claims use. |
+| rules/ | Plain functions, and most of the claims. Start at show.stet, which samples, groups and aims one picture. program.stet and schedule.stet fire several in turn, and strip.stet rearranges them. clustering.stet only suggests groups, and grouping.stet enforces the rules on them. coverage.stet defines the words that sampling's claims use. |
 | art/ | The alphabet, the stamps and the examples |
 | state/ | The page's vars: the studio, the theater, a gift from a link, the sound and the keys. theater.stet and gift.stet have claims. |
 | paint/ | What's drawn on the canvas. fireworks.stet has claims. |
 | views/ | The controls |
 
-The controls use Stet's look, icons, dialogs, menus, toasts, tooltips, shortcuts, data table and undo.
-The sky doesn't use extra/zoomable, since a drag there has to draw, and the whole picture is always
-kept in view.
+The controls use Stet's look, icons, dialogs, menus, tabs, toasts, tooltips, shortcuts, data table and
+undo. The sky doesn't use extra/zoomable, since a drag there has to draw, and the whole picture is
+always kept in view. The strip doesn't use extra/sortable, since a press on a thumbnail chooses it,
+and Earlier and Later do the moving.

@@ -80,6 +80,19 @@ pub fn stop_at(tab: BrowserTab, hundredths: Int) -> F64 {
   F64(hundredths) / 100.0
 }
 
+// Chromium encodes the picture in real time, which one long wait on the test's clock would skip.
+pub fn save_picture(tab: BrowserTab) {
+  count = tab.downloads().size + 1
+  tab.click("Save the picture at zero")
+  var looks = 0
+  while tab.downloads().size < count and looks < 5000 {
+    wait(20ms)
+    looks += 1
+  }
+
+  expect tab.downloads().size == count
+}
+
 // From 0 to 255. The night is under 100, and the middle of a spark is over 240.
 pub fn brightness_at(tab: BrowserTab, point: Vector) -> Int {
   spot = Spot.nearest(point)

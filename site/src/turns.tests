@@ -1,8 +1,9 @@
 // Watches shows that have several pictures.
-import test_tabs { BrowserTab, becomes_true, css, role, wait }
+import test_tabs { BrowserTab, css, role, wait }
 import ./art/examples { Example }
 import ./page {
-  brightness_at, clock, color_at, is_lit, light_fuse, open_page, sky, stop_at, timeline,
+  brightness_at, clock, color_at, is_lit, light_fuse, open_page, save_picture, sky, stop_at,
+  timeline,
 }
 import ./rules/card { Card }
 import ./rules/drawing { Drawing }
@@ -118,6 +119,7 @@ test "the last picture burns for as long as it would alone" {
 }
 
 test "the 0 key and saving use the nearest zero, or the earlier in a tie" {
+  set_time_limit(120s)
   tab = light_fuse(two_quick_lines())
   for (hundredths, time) in [(-1000, "0.00 s"), (200, "0.00 s"), (205, "+4.00 s")] {
     _ = stop_at(tab, hundredths)
@@ -127,8 +129,7 @@ test "the 0 key and saving use the nearest zero, or the earlier in a tie" {
 
   for i, hundredths in [900, 400, 200] {
     _ = stop_at(tab, hundredths)
-    tab.click("Save the picture at zero")
-    expect becomes_true(5s, () => tab.downloads().size == i + 1)
+    save_picture(tab)
     expect clock(tab) == ["+4.00 s", "+4.00 s", "0.00 s"][i]
   }
 

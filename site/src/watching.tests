@@ -1,5 +1,7 @@
-import test_tabs { BrowserTab, becomes_true, css, role, wait }
-import ./page { clock, color_at, drag_through, has_lines, is_lit, open_empty_sky, stop_at }
+import test_tabs { BrowserTab, css, role, wait }
+import ./page {
+  clock, color_at, drag_through, has_lines, is_lit, open_empty_sky, save_picture, stop_at,
+}
 
 with test_tabs
 
@@ -106,12 +108,11 @@ test "muting is remembered" {
 }
 
 test "the picture that's saved is the one at zero, whenever it's asked for" {
+  set_time_limit(120s)
   tab = launch_two_lines()
-  tab.click("Save the picture at zero")
-  expect becomes_true(5s, () => tab.downloads().size == 1)
+  save_picture(tab)
   expect clock(tab) == "0.00 s"
-  tab.click("Save the picture at zero")
-  expect becomes_true(5s, () => tab.downloads().size == 2)
+  save_picture(tab)
   [first, second] = tab.downloads() else panic("two were counted")
   expect first.name == "fireworks.png" and first.body[1..4] == "PNG".bytes
   expect first.body == second.body

@@ -110,9 +110,9 @@ The owner has settled these three:
 
 The rest are ours:
 
-- Points are about 7 units apart, and further once that would make more than 3,000. Each picture's lines
-  can have 4,000 bends and ends in all, and the page says when the sky is full. A line is then kept
-  as far as it fits, and a word or a stamp is left out whole.
+- Points are about 7 units apart, and further once that would make more than 3,000. Each picture's
+  lines can have 4,000 bends and ends in all, and the page says when the sky is full. A line is then
+  kept as far as it fits, and a word or a stamp is left out whole.
 - A line that's still under the pen is dropped by Escape, Undo, an interrupted touch or another tab's
   change to its picture. Launching, opening the plan, or using the strip finishes it. From the
   keyboard, the pen rules straight lines.

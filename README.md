@@ -14,7 +14,8 @@ droops into glitter.
   the nearest zero.
 - **The firing plan,** behind the count of rockets, shows each bursting point and each spark's path
   for the current picture. It also sets the whole show's spark limit (20 to 200), its countdown (3, 5
-  or 10 seconds) and the gap between its zeros (4, 6 or 8 seconds).
+  or 10 seconds) and the gap between its zeros (4, 6 or 8 seconds). "Rockets for each picture" takes
+  a number from 1 to 120, such as one for each year. While it's empty, the page chooses.
 - **Send** copies a link that holds the whole show and a message. Whoever opens it sees a dark sky
   until they light the fuse.
 
@@ -34,6 +35,11 @@ These must always hold:
 - Every picture has the points that it would have alone, one spark for each, no rocket over the
   limit, and no steering.
 - Working on one picture never changes another, and a friend sees the same pictures in the same order.
+- A rocket is never empty, and its points have one color and are near each other. These rules and
+  the limit outrank the number of rockets that was asked for.
+- With no number, a show is planned, saved and sent as it was before there was a field for one.
+- The totals and the firing plan describe the rockets that are really fired, and a friend's link
+  fires the same ones.
 
 **Proved of the plan,** for every picture and setting:
 
@@ -97,6 +103,11 @@ These must always hold:
 Outside planning and reading a link, the code's indexes and ranges are still guarded as it runs.
 
 ## Choices that the brief left open
+
+One is a question for the owner. **What should a picture get if the number can't be met?** The cake
+has seven colors, so it can't go up in five rockets, and a line of 41 sparks can't fill 42. For now
+the number is kept, the picture gets the nearest that the page can find within the rules, and the
+firing plan says so under the field.
 
 The owner has settled these three:
 

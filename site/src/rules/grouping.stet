@@ -1,6 +1,7 @@
 // Deals the dots out into groups, one for each rocket. Any suggestion may be passed in, since the
 // rules that a group has to keep are enforced here.
 import ./sampling { Dot }
+import ./vector { Vector }
 
 pub const lowest_limit = 20
 pub const highest_limit = 200
@@ -32,6 +33,30 @@ pub type Group { pub readonly dots: List<Dot> }
   claim every a in @dots {
     every b in @dots { can_share_a_rocket(a, b) }
   }
+
+// Cuts a group in two. The first half has the dots that are nearer to `tip`.
+pub fn Group.halves(self, tip: Vector) -> (Group, Group) {
+  require @dots.size >= 2
+  claim is_permutation(result.0.dots + result.1.dots, @dots)
+  claim result.0.dots.size == @dots.size / 2
+
+  dots = @dots.sorted_by(dot => dot.spot.point().distance_to(tip).ordered_bits())
+  (Group { dots: dots[..dots.size / 2] }, Group { dots: dots[dots.size / 2..] })
+}
+
+pub fn Group.admits(self, dot: Dot) -> Bool { @dots.all(other => can_share_a_rocket(other, dot)) }
+
+pub fn Group.add(edit self, dot: Dot) {
+  require @admits(dot)
+
+  @dots.push(dot)
+}
+
+pub fn Group.remove(edit self, at: Int) -> Dot {
+  require @dots.size >= 2, 0 <= at < @dots.size
+
+  @dots.remove(at)
+}
 
 // A dot, and the number of the cluster that's suggested for it.
 pub data Suggestion { dot: Dot, cluster: Int }

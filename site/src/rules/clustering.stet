@@ -8,6 +8,7 @@ import ./vector { Vector }
 
 const cut_directions = 6
 const settling_rounds = 6
+const sweep_directions = 12
 
 // A cut is judged by the sum of squared distances from each dot to the middle of its side. One
 // that needs an extra rocket has to lower that sum by this much.
@@ -18,8 +19,9 @@ data Member { index: Int, dot: Dot, point: Vector }
 
 type Cluster = List<Member>
 
-// Returns the number of a cluster for each dot.
-pub fn suggest(dots: [Dot], limit: SparkLimit) -> List<Int> {
+// Returns the number of a cluster for each dot. A thrifty suggestion gives up some of its looks to
+// have as few clusters as can be found.
+pub fn suggest(dots: [Dot], limit: SparkLimit, is_thrifty: Bool = false) -> List<Int> {
   claim result.size == dots.size
   claim never panics
   claim terminates
@@ -30,14 +32,17 @@ pub fn suggest(dots: [Dot], limit: SparkLimit) -> List<Int> {
 
   var numbers = List.filled(dots.size, 0), count = 0
   for ink in Ink.all {
-    var clusters = split_until_small(everyone.filter(member => member.dot.ink == ink), limit)
+    members = everyone.filter(member => member.dot.ink == ink)
+    var clusters = split_until_small(members, limit)
     for _ in 0..settling_rounds {
       invariant fit(clusters, dots.size)
 
       settle(edit clusters, limit)
     }
 
-    for cluster in merge_neighbors(clusters, limit) {
+    clusters = merge_neighbors(clusters, limit)
+    if is_thrifty { clusters = fewest_clusters(clusters, members, limit) }
+    for cluster in clusters {
       for member in cluster { numbers[member.index] = count }
       count += 1
     }
@@ -185,4 +190,56 @@ fn merge_neighbors(take clusters: List<Cluster>, limit: SparkLimit) -> List<Clus
   }
 
   merged
+}
+
+// Tries packing the members from each side, and keeps `usual` unless that takes fewer clusters.
+// Round ones look better, so they're tried first.
+fn fewest_clusters(
+  take usual: List<Cluster>,
+  members: Cluster,
+  limit: SparkLimit,
+) -> List<Cluster> {
+  claim every size: Int {
+    if fit(usual, size) and fit([members], size) { fit(result, size) }
+  }
+
+  var best = usual
+  for turn in 0..2 * sweep_directions {
+    if best.size <= members.size.ceil_div(limit) { break }
+    angle = 2.0 * pi * F64(turn) / F64(sweep_directions)
+    packed =
+      pack(members, Vector { x: angle.cos(), y: angle.sin() }, turn < sweep_directions, limit)
+    if packed.size < best.size { best = packed }
+  }
+
+  best
+}
+
+// Sweeps across the sky, and fills one cluster at a time. Each starts from the first member that's
+// left. A round one then takes those nearest to it, and any other those that come next.
+fn pack(members: Cluster, direction: Vector, is_round: Bool, limit: SparkLimit) -> List<Cluster> {
+  claim every size: Int {
+    if fit([members], size) { fit(result, size) }
+  }
+
+  var packed = List<Cluster>()
+  var left = members.sorted_by(member => member.point.dot(direction).ordered_bits())
+  while not left.is_empty() {
+    first = left.remove(0)
+    var near = left.filter(member => can_share_a_rocket(first.dot, member.dot))
+    if is_round {
+      near.sort_by(member => member.point.distance_to(first.point).ordered_bits())
+    }
+
+    var cluster: Cluster = [first]
+    for member in near {
+      if cluster.size < limit and are_compatible([member], cluster) { cluster.push(member) }
+    }
+
+    taken = Set.of(cluster.map(member => member.index))
+    left.retain(member => not taken.has(member.index))
+    packed.push(cluster)
+  }
+
+  packed
 }

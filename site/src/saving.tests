@@ -11,7 +11,7 @@ import ./page {
 with test_tabs
 
 // As a later version of the page might save it.
-const later_card = `"AygCAAA"`
+const later_card = `"BCgCAAEoAAA"`
 
 // `screen` writes a button as [Send], [Pen, on] or [Firing plan: 1 rocket].
 const label_end = ascii_set("],:")

@@ -5,15 +5,17 @@ import cursor { Cursor }
 import leb128
 import ./drawing { Across, Drawing, Height, Ink, Pictures, Spot, Stroke }
 import ./grouping { SparkLimit }
+import ./sharing { RocketCount }
 import ./show { Countdown, Gap, Settings }
 
 // Links outlive the page that made them, so a change to the layout needs a new version. Inks,
 // countdowns and gaps are written by position, so add new ones at the end of their tables.
-const version = 2
+const version = 3
 
-// This has one picture, and no gap. It's still written where it will do, so that a tab which has
-// the older page open can read it.
+// The first version has one picture, and no gap. Neither has a number of rockets. They're still
+// written where they will do, so that a tab which has an older page open can read them.
 const first_version = 1
+const second_version = 2
 
 const max_message_bytes = 400
 
@@ -32,13 +34,23 @@ pub fn Card.without_empty_pictures(self) -> Card {
   Card { ..self, pictures: drawn }
 }
 
+fn Card.oldest_version(self) -> u8 {
+  if @settings.rocket_count is not none { return version }
+  if @pictures.size == 1 and @settings.gap == Settings {}.gap {
+    first_version
+  } else {
+    second_version
+  }
+}
+
 pub fn Card.encode(self) -> Text {
-  is_simple = @pictures.size == 1 and @settings.gap == Settings {}.gap
-  var out: List<u8> = [if is_simple { first_version } else { version }]
+  written_as = @oldest_version()
+  var out: List<u8> = [written_as]
   out.extend([u8(@settings.limit), u8(Int(@settings.countdown))])
 
   // The count gives away a link that's cut between two pictures.
-  if not is_simple { out.extend([u8(Int(@settings.gap)), u8(@pictures.size)]) }
+  if written_as >= second_version { out.extend([u8(Int(@settings.gap)), u8(@pictures.size)]) }
+  if @settings.rocket_count is some(count) { out.push(u8(count)) }
   cursor.put_length_prefixed(edit out, @message)
   for drawing in @pictures {
     leb128.put(edit out, u64(drawing.strokes.size))
@@ -74,15 +86,16 @@ pub fn Card.decode(text: Str) -> Card? {
 
 fn read_card(edit input: Cursor) -> Card? {
   written_as = input.u8()
-  if written_as != version and written_as != first_version { return none }
+  if not (first_version <= written_as <= version) { return none }
   limit = try SparkLimit.of(input.u8())
   countdown = try Countdown.all.get(input.u8())
   var settings = Settings { limit, countdown }, count = 1
-  if written_as == version {
+  if written_as >= second_version {
     settings.gap = try Gap.all.get(input.u8())
     count = input.u8()
   }
 
+  if written_as == version { settings.rocket_count = try RocketCount.of(input.u8()) }
   message = try Message.of(try input.length_prefixed().utf8())
   var pictures = List<Drawing>()
   for _ in 0..count { pictures.push(try read_drawing(edit input)) }

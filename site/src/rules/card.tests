@@ -1,4 +1,4 @@
-import ./sketches { drawing_of, largest_scribble, line }
+import ./sketches { drawing_of, gold_line, largest_scribble, line, red_line }
 
 fn pictures_of(first: [Stroke], others: [List<Stroke>]) -> Pictures {
   [drawing_of(first)] + others[..min(others.size, 4)].map(strokes => drawing_of(strokes))
@@ -47,23 +47,42 @@ test "the second version has the gap, and counts its pictures, of which there ar
   expect (Card.decode(codec.base64_url(bytes)) is not none) == (gap < 3 and 1 <= count <= 5)
 }
 
+test "a link of the second version has no number of rockets, and is written as it always was" {
+  code = "AhQAAAIAAQAClwKwCbAEAAEBAgDYBACwBA"
+  settings = Settings { limit: 20, countdown: :three, gap: :four, rocket_count: none }
+  card = Card { pictures: [gold_line(), red_line()], settings }
+  expect Card.decode(code) == card and card.encode() == code
+}
+
+test "the third version has a number of rockets, from 1 to 120" {
+  number = each(0..=255)
+  card = Card.decode(codec.base64_url([3, 40, 2, 0, 1, u8(number), 0, 0]))
+  expect (card is not none) == (1 <= number <= 120)
+  if card is some(found) {
+    expect found.settings
+      == Settings { limit: 40, countdown: :ten, gap: :four, rocket_count: number }
+  }
+}
+
 test "a card that's cut short, or has more after it, is refused" (
   strokes: List<Stroke>,
   others: List<Stroke>,
 ) {
-  text = Card { pictures: pictures_of(strokes, others.map(stroke => [stroke])) }.encode()
+  settings = Settings { rocket_count: each(none, some(40)) }
+  text = Card { pictures: pictures_of(strokes, others.map(stroke => [stroke])), settings }.encode()
   for size in 0..text.size { expect Card.decode(text.first_bytes(size)) is none }
   expect Card.decode("{text}AAAA") is none
 }
 
 test "a card that breaks a rule is refused" {
   (under_water, low_limit) = ("ASgCAAEEAQAA", "ARMCAAA")
-  (empty_stroke, later_version) = ("ASgCAAEEAA", "AygCAAA")
+  (empty_stroke, later_version) = ("ASgCAAEEAA", "BCgCAAEoAAA")
   expect Card.decode(each(under_water, low_limit, empty_stroke, later_version, "?")) is none
 }
 
 test "a damaged card is read as some card, or not at all" (stroke: Stroke, at: u16, byte: u8) {
-  text = Card { pictures: List.filled(each(1, 2), drawing_of([stroke])) }.encode()
+  settings = Settings { rocket_count: each(none, some(40)) }
+  text = Card { pictures: List.filled(each(1, 2), drawing_of([stroke])), settings }.encode()
   var bytes = codec.from_base64_exact(text, codec.base64_url_safe) else panic("not base64")
   bytes[Int(at) % bytes.size] = byte
   if Card.decode(codec.base64_url(bytes)) is some(card) {

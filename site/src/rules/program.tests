@@ -26,3 +26,10 @@ test "a later picture's rockets fit the shortest gap, whatever the countdown" {
   expect program.shows[1].rockets.map(rocket => (rocket.cue.lift, rocket.cue.burst))
     == [(-2.9, -1.6), (-2.5, -1.2), (-2.1, -0.8)]
 }
+
+test "one number of rockets serves every picture" {
+  settings = Settings { countdown: :ten, gap: :four, rocket_count: 3 }
+  program = program_of([gold_line(), Drawing(), red_line()], settings)
+  expect program.shows.map(show => show.rockets.map(rocket => rocket.cue.burst))
+    == [[-3.4, -2.15, -0.9], [-1.6, -1.2, -0.8]]
+}

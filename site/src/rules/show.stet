@@ -5,6 +5,7 @@ import ./grouping { Group, SparkLimit, can_share_a_rocket, deal }
 import ./noise { noise }
 import ./rocket { Cue, Rocket }
 import ./sampling { Dot, sample }
+import ./sharing { RocketCount, share_out }
 
 // The other columns are in milliseconds: how long a rocket climbs, and how long before zero the
 // first and the last ones burst.
@@ -21,7 +22,13 @@ pub table Gap | seconds: Int {
   eight       | 8
 }
 
-pub data Settings { limit: SparkLimit = 90, countdown: Countdown = :five, gap: Gap = :six }
+pub data Settings {
+  limit: SparkLimit = 90,
+  countdown: Countdown = :five,
+  gap: Gap = :six,
+  // How many rockets each picture should have. If this is none, the page chooses.
+  rocket_count: RocketCount? = none,
+}
 
 pub type Show { pub readonly settings: Settings, pub readonly rockets: List<Rocket> }
   // No rocket is empty, or over its limit.
@@ -50,7 +57,7 @@ pub fn Show.new(drawing: Drawing, settings: Settings) -> Show {
   claim terminates
 
   dots = sample(drawing)
-  groups = deal(dots, clustering.suggest(dots, settings.limit), settings.limit)
+  groups = groups_for(dots, settings)
   in_order = groups.sorted_by(firing_rank)
   proof reordering_keeps_the_dots(in_order, groups)
   var rockets = List<Rocket>()
@@ -64,6 +71,15 @@ pub fn Show.new(drawing: Drawing, settings: Settings) -> Show {
 }
 
 pub fn Show.spark_count(self) -> Int { @rockets.sum(rocket => rocket.sparks.size) }
+
+// The rules of a group come first, so there may be more or fewer than the settings ask for.
+fn groups_for(dots: [Dot], settings: Settings) -> List<Group> {
+  limit = settings.limit
+  usual = deal(dots, clustering.suggest(dots, limit), limit)
+  count = settings.rocket_count else return usual
+  if usual.size <= count { return share_out(usual, count) }
+  share_out(deal(dots, clustering.suggest(dots, limit, is_thrifty: true), limit), count)
+}
 
 // The rockets go up in a scattered order, so that the picture isn't given away too soon.
 fn firing_rank(group: Group) -> u64 {

@@ -1,6 +1,7 @@
+import ../art/examples { Example }
 import ./camera { Camera }
 import ./drawing { Spot, Stroke }
-import ./sketches { drawing_of, largest_scribble, line }
+import ./sketches { blue_dot, drawing_of, gold_line, largest_scribble, line }
 import ./vector { Vector }
 
 fn show_of(strokes: [Stroke], limit: SparkLimit = 90, countdown: Countdown = :five) -> Show {
@@ -81,7 +82,97 @@ test "a spark that's thrown far upward is sinking too, before the first ones go 
 
 test "the largest drawing makes a show" {
   set_time_limit(120s)
-  show = Show(largest_scribble(), Settings { limit: each(20, 200) })
+  settings = Settings { limit: each(20, 200), rocket_count: each(none, some(1), some(120)) }
+  show = Show(largest_scribble(), settings)
   dots = sample(largest_scribble())
   expect spots_at_zero(show) == dots.map(dot => (Int(dot.spot.x), Int(dot.spot.y))).sorted()
+}
+
+// This changes if a dot moves to another rocket, or a rocket to another turn or bursting point.
+fn digest(show: Show) -> Int {
+  var sum = 0
+  for rocket in show.rockets {
+    spots = [rocket.burst_spot] + rocket.targets().map(dot => dot.spot)
+    for spot in spots {
+      sum = (31 * sum + 2000 * Int(spot.x) + spot.y).floor_mod(1_000_000_007)
+    }
+  }
+
+  sum
+}
+
+test "with no number of rockets, the examples are planned as they were before there was one" {
+  (limit, digests) = each(
+    (20, [11148236, 662286515, 892343878, 275131344]),
+    (90, [755946199, 59142753, 892618237, 167755669]),
+  )
+
+  expect Example.all.map(example => digest(Show(example.drawing(), Settings { limit }))) == digests
+}
+
+fn sizes(show: Show) -> List<Int> { show.rockets.map(rocket => Int(rocket.sparks.size)) }
+fn bursts(show: Show) -> List<F64> { show.rockets.map(rocket => rocket.cue.burst) }
+
+fn is_unbroken(rocket: Rocket) -> Bool {
+  xs = rocket.targets().map(dot => Int(dot.spot.x)).sorted()
+  xs == List.filled_by(xs.size, i => xs[0] + 7 * i)
+}
+
+test "forty rockets share the cake's sparks, and burst evenly in the usual time" {
+  show = Show(Example.birthday.drawing(), Settings { rocket_count: 40 })
+  expect show.rockets.size == 40 and show.spark_count() == 1072
+  expect sizes(show).all(size => size >= 10)
+  expect bursts(show)[0] == -2.4 and bursts(show)[39] == -0.8
+  for turn, burst in bursts(show) { expect (burst + 2.4 - 1.6 * F64(turn) / 39.0).abs() < 0.001 }
+}
+
+test "five rockets each carry an unbroken stretch of a line" {
+  show = Show(gold_line(), Settings { limit: 20, countdown: :three, rocket_count: 5 })
+  expect bursts(show) == [-1.6, -1.4, -1.2, -1.0, -0.8]
+  expect show.rockets.all(rocket => rocket.sparks.size >= 4 and is_unbroken(rocket))
+}
+
+test "a line can go up in one rocket, or in one for each spark" {
+  one = Show(gold_line(), Settings { rocket_count: 1 })
+  expect sizes(one) == [41] and bursts(one) == [-2.4]
+  expect sizes(Show(gold_line(), Settings { rocket_count: 41 })) == List.filled(41, 1)
+}
+
+test "a long line can go up in fewer rockets than the page would choose, and in even stretches" {
+  // Its 261 dots need six rockets, and filling five of those would leave one dot for the last.
+  drawing = drawing_of([line(:red, [(-910, 200), (910, 200)])])
+  expect Show(drawing, Settings {}).rockets.size == 8
+  count = each(6..=8)
+  show = Show(drawing, Settings { rocket_count: count })
+  expect show.rockets.size == count and show.rockets.all(rocket => is_unbroken(rocket))
+  expect sizes(show).all(size => size >= 20)
+}
+
+test "a number that the rules forbid gives the nearest that they allow" {
+  wide = drawing_of([line(:red, [(-500, 200)]), line(:red, [(500, 200)])])
+  two_colors = drawing_of(gold_line().strokes + blue_dot().strokes)
+  (drawing, limit, asked, fired) = each(
+    (gold_line(), 20, 2, 3),
+    (two_colors, 90, 1, 2),
+    (wide, 90, 1, 2),
+    (Example.birthday.drawing(), 90, 5, 16),
+    (gold_line(), 90, 42, 41),
+    (blue_dot(), 90, 120, 1),
+    (Drawing(), 90, 40, 0),
+  )
+
+  expect Show(drawing, Settings { limit, rocket_count: asked }).rockets.size == fired
+}
+
+test "any number from the fewest up to one for each spark is met" (
+  strokes: List<Stroke>,
+  limit: SparkLimit,
+  count: RocketCount,
+) {
+  set_time_limit(120s)
+  drawing = drawing_of(strokes[..min(strokes.size, 3)])
+  fewest = Show(drawing, Settings { limit, rocket_count: 1 }).rockets.size
+  show = Show(drawing, Settings { limit, rocket_count: count })
+  expect fewest <= Show(drawing, Settings { limit }).rockets.size
+  expect show.rockets.size == max(fewest, min(count, sample(drawing).size))
 }

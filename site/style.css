@@ -224,6 +224,8 @@ dialog.plan {
   p { font-size: 0.875rem }
   .setting { font-size: 0.875rem; font-weight: 500 }
   .segmented button { min-width: 44px }
+  .rocket-count input { flex: none; width: 5em; text-align: right }
+  .rocket-count small { display: block; scroll-margin-bottom: 8px }
   .rocket-table { flex: 0 1 auto; min-height: 190px; --row-background: #0e0f24 }
   th, td { padding-inline: 8px }
 
@@ -396,6 +398,9 @@ dialog.plan {
 
 @media (max-width: 370px) {
   .plan-button svg { display: none }
+
+  /* The plan's table needs the whole width for its last column. */
+  dialog.plan .rocket-table { margin-inline: -16px; padding-inline: 0 }
 }
 
 /* A phone on its side */

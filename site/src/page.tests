@@ -40,6 +40,13 @@ pub fn light_fuse(card: Card) -> BrowserTab {
   tab
 }
 
+// Opens the plan if it's closed, and leaves it open.
+pub fn ask_for_rockets(tab: BrowserTab, text: Str) {
+  if tab.count(css("dialog.plan")) == 0 { tab.click("Firing plan") }
+  tab.type("Rockets for each picture", text)
+  tab.press("enter")
+}
+
 pub fn clock(tab: BrowserTab) -> Text { tab.texts(css(".clock"))[0] }
 
 // The first and the last moments of the timeline, in hundredths of a second.
@@ -101,8 +108,9 @@ pub fn brightness_at(tab: BrowserTab, point: Vector) -> Int {
 }
 
 // Stops the page's show, and looks for each of this one's sparks where its flight has carried it.
-pub fn expect_sparks_of(show: Show, tab: BrowserTab, hundredths: Int) {
-  time = stop_at(tab, hundredths)
+// The time is from the picture's own `zero`, which is in hundredths too.
+pub fn expect_sparks_of(show: Show, tab: BrowserTab, hundredths: Int, zero: Int = 0) {
+  time = stop_at(tab, zero + hundredths) - F64(zero) / 100.0
   sparks = show.rockets.filter(it => it.cue.burst < time).flat_map(it => it.sparks)
   expect sparks.size > 0
   for spark in sparks { expect brightness_at(tab, spark.flight.position(time)) > 240 }

@@ -1,7 +1,10 @@
 import json
 import test_tabs { BoundingBox, BrowserTab, css, role, wait }
 import ./art/examples { Example }
-import ./page { drag_through, is_lit, open_empty_sky, open_page, open_with, sky, timeline }
+import ./page {
+  ask_for_rockets, drag_through, is_lit, open_empty_sky, open_page, open_with, saved_card, sky,
+  timeline,
+}
 import ./rules/camera { Camera }
 import ./rules/card { Card }
 import ./rules/drawing { Drawing, Stroke }
@@ -177,4 +180,19 @@ test "in any window, the corners of the picture are in view beside the plan" {
     tab.resize(width, height)
     expect_beside_plan(tab, line(:gold, corners))
   }
+}
+
+test "the diagram follows the number of rockets, and forgets which one was picked out" {
+  tab = open_plan_of_two_lines()
+  ask_for_rockets(tab, "3")
+  tab.tap(css("tbody tr", showing: "Blue"))
+  expect not is_marked(tab, 140, 600) and not is_marked(tab, 9, 534)
+  tab.store(
+    :unsent,
+    "card",
+    json.encode(Card { ..saved_card(tab), settings: Settings {} }.encode()),
+  )
+  expect is_marked(tab, 140, 600) and is_marked(tab, 9, 534)
+  ask_for_rockets(tab, "3")
+  expect is_marked(tab, 140, 600) and not is_marked(tab, 9, 534)
 }

@@ -7,6 +7,8 @@ pub const most_rockets = 120
 
 pub type RocketCount = Int where 1 <= it <= most_rockets
 
+pub fn parse_count(text: Str) -> RocketCount? { RocketCount.of(try text.trim().to_int()) }
+
 // A group is a mere token beside one that's more than this many times its size.
 const token_ratio = 3
 

@@ -12,6 +12,9 @@ fn shared(drawing: Drawing, count: RocketCount, limit: SparkLimit = 90) -> List<
 
 fn sizes(groups: [Group]) -> List<Int> { groups.map(group => Int(group.dots.size)).sorted() }
 
+expect ["1", " 40 ", "120"].filter_map(text => parse_count(text)) == [1, 40, 120]
+expect parse_count(each("0", "121", "-1", "2.5", "forty", "4 0", "1e2", "9".repeat(30))) is none
+
 expect shared(Drawing(), 40).is_empty()
 expect sizes(shared(gold_line(), 1)) == [41]
 expect sizes(shared(gold_line(), 3)) == [13, 14, 14]

@@ -17,7 +17,7 @@ pub fn pick(number: Int?) { @picked = number }
 
 // Once the picture is divided afresh, the number would mean some other rocket, or none.
 task forget_pick {
-  restart on studio.drawing, studio.settings.limit
+  restart on studio.drawing, studio.settings.limit, studio.settings.rocket_count
 
   @picked = none
 }

@@ -10,6 +10,7 @@ import ../rules/drawing { Drawing, Spot, Stroke }
 import ../rules/gesture { Gesture }
 import ../rules/grouping { SparkLimit }
 import ../rules/program { Program, settings_for }
+import ../rules/sharing { RocketCount }
 import ../rules/show { Countdown, Gap, Show }
 import ../rules/strip { Change, Strip }
 import ./theater
@@ -108,6 +109,11 @@ pub fn set_countdown(countdown: Countdown) {
 
 pub fn set_gap(gap: Gap) {
   @settings.gap = gap
+  save()
+}
+
+pub fn set_rocket_count(count: RocketCount?) {
+  @settings.rocket_count = count
   save()
 }
 

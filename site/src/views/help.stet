@@ -32,6 +32,10 @@ view Help(on.close) {
       "A show can have up to five pictures, which are fired in turn, each with a zero of its own. "
       "Add them with the strip at the top, and set the time between them in the firing plan."
     </p>
+    <p>
+      "The page chooses how many rockets to use. For one for each year, fill in “Rockets for each "
+      "picture” in the firing plan. It says so if a picture needs more, or has too few sparks."
+    </p>
     <div class="keys wide-only">
       <section>
         <h3>"While drawing"</h3>

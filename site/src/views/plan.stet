@@ -7,6 +7,7 @@ import widgets/dialog
 import ../rules/drawing { Ink }
 import ../rules/grouping { highest_limit, lowest_limit }
 import ../rules/rocket { Rocket }
+import ../rules/sharing { most_rockets, parse_count }
 import ../rules/show { Countdown, Gap }
 import ../state/inspector
 import ../state/studio
@@ -50,6 +51,7 @@ pub view Plan() {
       "and then left to gravity and drag."
     </p>
     <SettingsFields/>
+    <RocketCountField/>
     <RocketTable/>
   </dialog.Sheet>
 }
@@ -95,6 +97,70 @@ view SettingsFields() {
       }
     </div>
   </div>
+}
+
+view RocketCountField() {
+  var typed = count_text()
+  var is_refused = false
+  live note = if @is_refused { "Use a whole number from 1 to {most_rockets}." } else { count_note() }
+
+  task follow_setting {
+    restart on studio.settings.rocket_count
+
+    (@typed, @is_refused) = (count_text(), false)
+  }
+
+  action enter() {
+    restart if running
+
+    count = parse_count(@typed)
+    @is_refused = count is none and not @typed.is_blank()
+    if not @is_refused { studio.set_rocket_count(count) }
+    @typed = count_text()
+
+    // On a phone, the note may be below the edge of the plan.
+    await next_draw()
+    if @note != "" { Window.scroll_into_view("rocket-count-note") }
+  }
+
+  <div class="rocket-count">
+    <div class="setting">
+      <label for="rocket-count">"Rockets for each picture"</label>
+      <input
+        id="rocket-count"
+        inputmode="numeric"
+        autocomplete="off"
+        placeholder="Auto"
+        aria-describedby="rocket-count-note"
+        value={edit @typed}
+        on.input={@is_refused = false}
+        on.change={enter()}
+      />
+    </div>
+    <small
+      id="rocket-count-note"
+      role="status"
+      class={if @is_refused { "danger" } else { "muted" }}
+    >
+      {@note}
+    </small>
+  </div>
+}
+
+fn count_text() -> Text { studio.settings.rocket_count.map(count => "{count}") else "" }
+
+// Says why the current picture doesn't have the number of rockets that was asked for.
+fn count_note() -> Text {
+  asked = studio.settings.rocket_count else return ""
+  planned = studio.show.rockets.size
+  if planned > asked {
+    limit = studio.settings.limit
+    "This picture takes {@rockets}, since each carries nearby sparks of one color, up to {limit}."
+  } else if 0 < planned < asked {
+    "This picture has only {@sparks}, so it takes {@rockets}."
+  } else {
+    ""
+  }
 }
 
 view RocketTable() {

@@ -225,6 +225,10 @@ fn pack(members: Cluster, direction: Vector, is_round: Bool, limit: SparkLimit) 
   var packed = List<Cluster>()
   var left = members.sorted_by(member => member.point.dot(direction).ordered_bits())
   while not left.is_empty() {
+    invariant every size: Int {
+      if fit([members], size) { fit(packed, size) and fit([left], size) }
+    }
+
     first = left.remove(0)
     var near = left.filter(member => can_share_a_rocket(first.dot, member.dot))
     if is_round {
@@ -233,6 +237,10 @@ fn pack(members: Cluster, direction: Vector, is_round: Bool, limit: SparkLimit) 
 
     var cluster: Cluster = [first]
     for member in near {
+      invariant every size: Int {
+        if fit([members], size) { fit([cluster], size) }
+      }
+
       if cluster.size < limit and are_compatible([member], cluster) { cluster.push(member) }
     }
 

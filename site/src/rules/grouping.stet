@@ -104,3 +104,9 @@ fn first_group(queue: [Suggestion], limit: SparkLimit) -> Group {
 
   Group { dots }
 }
+
+pub proof fn counts_add_up(groups: [Group], dot: Dot) {
+  claim groups.flat_map(it => it.dots).count_of(dot) == groups.sum(it => it.dots.count_of(dot))
+
+  if groups.size > 0 { counts_add_up(groups[..groups.size - 1], dot) }
+}

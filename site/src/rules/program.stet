@@ -2,7 +2,7 @@
 import ./drawing { Drawing, Pictures }
 import ./sampling { sample }
 import ./schedule { Schedule, later_countdown }
-import ./show { Settings, Show }
+import ./show { Settings, Show, is_right_count }
 
 // Each Show keeps time from its own zero.
 pub type Program { pub readonly schedule: Schedule, pub readonly shows: List<Show> }
@@ -41,6 +41,8 @@ pub spec fn performs(program: Program, pictures: [Drawing], settings: Settings) 
     and program.shows.size == drawn.size
     and every turn, show in program.shows {
       show.settings.limit == settings.limit
+        and show.settings.rocket_count == settings.rocket_count
+        and is_right_count(show.rockets.size, sample(drawn[turn]), show.settings)
         and is_permutation(show.rockets.flat_map(rocket => rocket.targets()), sample(drawn[turn]))
     }
 }

@@ -1,11 +1,11 @@
 // Turns one drawing into timed rockets. program.stet fires several of these in turn.
 import ./clustering
 import ./drawing { Drawing }
-import ./grouping { Group, SparkLimit, can_share_a_rocket, deal }
+import ./grouping { Group, SparkLimit, can_share_a_rocket, counts_add_up, deal }
 import ./noise { noise }
 import ./rocket { Cue, Rocket }
 import ./sampling { Dot, sample }
-import ./sharing { RocketCount, share_out }
+import ./sharing { RocketCount, are_within, share_out }
 
 // The other columns are in milliseconds: how long a rocket climbs, and how long before zero the
 // first and the last ones burst.
@@ -46,11 +46,15 @@ pub type Show { pub readonly settings: Settings, pub readonly rockets: List<Rock
   claim every rocket in @rockets {
     -F64(@settings.countdown.first_burst) / 1000.0 <= rocket.cue.burst
   }
+  claim every rocket in @rockets {
+    rocket.cue.burst <= -F64(@settings.countdown.last_burst) / 1000.0
+  }
 
 pub fn Show.new(drawing: Drawing, settings: Settings) -> Show {
   // Each dot gets exactly one spark, and there are no other sparks.
   claim is_permutation(result.rockets.flat_map(rocket => rocket.targets()), sample(drawing))
   claim result.settings == settings
+  claim is_right_count(result.rockets.size, sample(drawing), settings)
 
   // Every drawing gets a show.
   claim never panics
@@ -74,11 +78,36 @@ pub fn Show.spark_count(self) -> Int { @rockets.sum(rocket => rocket.sparks.size
 
 // The rules of a group come first, so there may be more or fewer than the settings ask for.
 fn groups_for(dots: [Dot], settings: Settings) -> List<Group> {
+  claim is_permutation(result.flat_map(group => group.dots), dots)
+  claim are_within(result, settings.limit)
+  claim is_right_count(result.size, dots, settings)
+
   limit = settings.limit
-  usual = deal(dots, clustering.suggest(dots, limit), limit)
+  usual = usual_groups(dots, limit)
   count = settings.rocket_count else return usual
-  if usual.size <= count { return share_out(usual, count) }
-  share_out(deal(dots, clustering.suggest(dots, limit, is_thrifty: true), limit), count)
+  groups = if usual.size <= count {
+    usual
+  } else {
+    deal(dots, clustering.suggest(dots, limit, is_thrifty: true), limit)
+  }
+
+  prove are_within(groups, limit)
+  prove groups.flat_map(group => group.dots).size == dots.size
+  share_out(groups, count)
+}
+
+fn usual_groups(dots: [Dot], limit: SparkLimit) -> List<Group> {
+  deal(dots, clustering.suggest(dots, limit), limit)
+}
+
+// A picture only falls short of the number if it runs out of dots, and only goes over it if the
+// page would have chosen more.
+pub spec fn is_right_count(rockets: Int, dots: [Dot], settings: Settings) -> Bool {
+  usual = usual_groups(dots, settings.limit).size
+  match settings.rocket_count {
+    none => rockets == usual
+    some(asked) => rockets == min(asked, dots.size) or (usual > asked and rockets > asked)
+  }
 }
 
 // The rockets go up in a scattered order, so that the picture isn't given away too soon.
@@ -91,6 +120,7 @@ fn cue_for(turn: Int, count: Int, countdown: Countdown) -> Cue {
   require 0 <= turn < count
   claim -F64(countdown.seconds) <= result.lift
   claim -F64(countdown.first_burst) / 1000.0 <= result.burst
+  claim result.burst <= -F64(countdown.last_burst) / 1000.0
   claim never panics
 
   // The product is an i128, so that it fits however many rockets there are.
@@ -113,10 +143,4 @@ proof fn reordering_keeps_the_dots(a: [Group], b: [Group]) {
     // The order of a sum doesn't matter.
     permutation_sum(a, b, it => it.dots.count_of(dot))
   }
-}
-
-proof fn counts_add_up(groups: [Group], dot: Dot) {
-  claim groups.flat_map(it => it.dots).count_of(dot) == groups.sum(it => it.dots.count_of(dot))
-
-  if groups.size > 0 { counts_add_up(groups[..groups.size - 1], dot) }
 }

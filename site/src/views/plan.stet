@@ -102,7 +102,11 @@ view SettingsFields() {
 view RocketCountField() {
   var typed = count_text()
   var is_refused = false
-  live note = if @is_refused { "Use a whole number from 1 to {most_rockets}." } else { count_note() }
+  live note = if @is_refused {
+    "Use a whole number from 1 to {most_rockets}."
+  } else {
+    count_note()
+  }
 
   task follow_setting {
     restart on studio.settings.rocket_count

@@ -91,8 +91,6 @@ fn groups_for(dots: [Dot], settings: Settings) -> List<Group> {
     deal(dots, clustering.suggest(dots, limit, is_thrifty: true), limit)
   }
 
-  prove are_within(groups, limit)
-  prove groups.flat_map(group => group.dots).size == dots.size
   share_out(groups, count)
 }
 

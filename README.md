@@ -52,10 +52,16 @@ These must always hold:
   length, it's only proved that it's between the longer of its width and height, and their sum.
 - Every sampled point gets exactly one spark, and there are no other sparks.
 - No rocket is empty, or carries more sparks than the limit.
+- A picture has exactly the number of rockets that was asked for, with two exceptions. If it has fewer
+  sparks than that, it has a rocket for each. If the page would itself have chosen more, it may have
+  more than was asked for, and never fewer.
+- Making up the number creates no tokens. A rocket ends up at least as large as the smallest of the
+  groups that the sharing began with, or at least half the size of the largest rocket, rounded down.
 - A rocket's points all have its color, and no two are more than 360 units apart. The cake's plate is
   500 units wide.
 - Every rocket leaves the water and bursts while its picture's count runs. It's at its bursting point
   when it bursts, and its sparks all start from there at that moment.
+- However many rockets there are, none bursts outside its count's usual first and last moments.
 - No rocket leaves until the picture before has formed, or bursts in the 2 seconds after that.
 - No rocket bursts further to the side than its outermost point, except within 390 units of the
   middle. That the camera then has every burst in view is only tested.
@@ -88,17 +94,22 @@ These must always hold:
   steps, and the series that stands in for `exp` is compared with `exp`.
 - Lengths are measured correctly, and the points are evenly spaced and not too many. Where two lines
   share a point, it takes the later one's color.
-- The groups are compact, and no two could have shared a rocket. The claims alone would allow a
-  rocket for every spark.
+- The groups are compact, and when the page chooses, no two could have shared a rocket. The claims
+  alone would allow a rocket for every spark.
+- A number below the page's own is met if the page finds a way, and it never gives more rockets than
+  the page would choose. The search is the best of 24 tries for each color, so it may miss a way.
+- With a number, a small rocket takes sparks from larger ones that it can reach, a straight line is
+  shared out in unbroken stretches, and the bursts come at an even pace.
+- With no number, the examples are planned as they were before, and old links are written the same.
 - The picture hangs, and then droops into glitter that sinks and goes out by the next zero. A spark
   that was thrown far upward may go out while it's still above its point.
 - The pixels: every spark shows at zero, and sparks and trails are on their flights before then, at
   the limit that was chosen, for the sender and for a friend.
 - A link gives back the same pictures, settings and message, and one that's cut short is refused.
 - The times of the zeros, the count, the message and the timeline's marks.
-- The rest of the page: the tools and the strip, breaking words into lines, undo, saving, and the
-  plan's figures. Tests check when each sound is due and that playing it doesn't fail, but nobody
-  has listened.
+- The rest of the page: the tools and the strip, breaking words into lines, undo, saving, the field
+  for the number, and the plan's figures. Tests check when each sound is due and that playing it
+  doesn't fail, but nobody has listened.
 
 Outside planning and reading a link, the code's indexes and ranges are still guarded as it runs.
 
@@ -137,8 +148,13 @@ The rest are ours:
 - The timeline's marks number the pictures that are played, so they skip no number for an empty one.
 - The strip is in the top bar. In a window up to 660 pixels wide it has a row of its own, and the sky
   that can be drawn on starts 40 pixels lower. While drawing, the view fits the current picture alone.
-- A show of one picture with the usual gap is saved and sent as it always was. Any other uses version
-  2 of the link, which the older page can't read.
+- A show with a number of rockets is saved and sent as version 3 of the link. Without one, it's
+  version 1 if it has one picture and the usual gap, and otherwise version 2. An older page can't read
+  a later version.
+- After a refusal, the field goes back to the number that's in force. Escape closes the plan, and
+  drops a number that hasn't been entered, as does another tab's change to it.
+- A dot that can share with no other, such as the only one of its color, still gets a rocket to
+  itself, however large the rest are.
 - Each spark has a drag of its own, which is why the lines fray as they fall.
 - The countdown is in real seconds, unless the page is hidden or gets under four frames a second.
   The first half second after each zero is played in slow motion. That slows the clock, and not a spark.
@@ -154,7 +170,7 @@ All of it is in site/src. The page tests are at the top.
 
 | Folder | What it has |
 |-|-|
-| rules/ | Plain functions, and most of the claims. Start at show.stet, which samples, groups and aims one picture. program.stet and schedule.stet fire several in turn, and strip.stet rearranges them. clustering.stet only suggests groups, and grouping.stet enforces the rules on them. coverage.stet defines the words that sampling's claims use. |
+| rules/ | Plain functions, and most of the claims. Start at show.stet, which samples, groups and aims one picture. program.stet and schedule.stet fire several in turn, and strip.stet rearranges them. clustering.stet only suggests groups, grouping.stet enforces the rules on them, and sharing.stet divides them among a chosen number of rockets. coverage.stet defines the words that sampling's claims use. |
 | art/ | The alphabet, the stamps and the examples |
 | state/ | The page's vars: the studio, the theater, a gift from a link, the sound and the keys. theater.stet and gift.stet have claims. |
 | paint/ | What's drawn on the canvas. fireworks.stet has claims. |

@@ -41,40 +41,42 @@ These must always hold:
 - The totals and the firing plan describe the rockets that are really fired, and a friend's link
   fires the same ones.
 
-**Proved of the plan,** for every picture and setting:
+**Proved of planning a show,** for every picture and setting:
 
 - The show has the pictures that aren't empty, in their order. The rest of this list holds for each.
 - Planning always ends, and never panics. How long it takes isn't proved.
 - Every sampled point lies on a line of its own color, to within half a unit, and no two are in the
   same place. Both ends of every line get a point, and so does each bend of 40 degrees or more.
-- No part of a line is further from a point, across or up, than one and a half spacings and a unit.
-  The spacing is 7 units, or a 3,000th of the lines' length if that's more. Of each straight piece's
-  length, it's only proved that it's between the longer of its width and height, and their sum.
+- The points leave no hole in a line. Every part of it is within one and a half spacings, plus a
+  unit, of a point, both across and up. The spacing is 7 units, or a 3,000th of the lines' total
+  length if that's more. For scale, the cake's plate is 500 units wide.
 - Every sampled point gets exactly one spark, and there are no other sparks.
 - No rocket is empty, or carries more sparks than the limit.
-- A picture has exactly the number of rockets that was asked for, with two exceptions. If it has fewer
-  sparks than that, it has a rocket for each. If the page would itself have chosen more, it may have
-  more than was asked for, and never fewer.
-- Making up the number creates no tokens. A rocket ends up at least as large as the smallest of the
-  groups that the sharing began with, or at least half the size of the largest rocket, rounded down.
-- A rocket's points all have its color, and no two are more than 360 units apart. The cake's plate is
-  500 units wide.
+- If you ask for at least as many rockets as the page would choose, a picture gets exactly that many,
+  or one for each spark if it has too few. If you ask for fewer, it's only proved that it gets no
+  fewer than you asked for.
+- When rockets are split to make up the number, each ends up at least half the size of the largest
+  (rounded down), or no smaller than the smallest was before. So it isn't proved that there are no
+  token rockets of a spark or two: if there was one before, any of the others may end up as small.
+- A rocket's points all have its color, and no two are more than 360 units apart.
 - Every rocket leaves the water and bursts while its picture's count runs. It's at its bursting point
   when it bursts, and its sparks all start from there at that moment.
-- However many rockets there are, none bursts outside its count's usual first and last moments.
-- No rocket leaves until the picture before has formed, or bursts in the 2 seconds after that.
-- No rocket bursts further to the side than its outermost point, except within 390 units of the
-  middle. That the camera then has every burst in view is only tested.
+- However many rockets there are, they burst within the same span. With a count of 5, that's from 2.4
+  to 0.8 seconds before zero.
+- A later picture's rockets leave only after the zero before theirs, and none bursts until 2 seconds
+  after that zero.
+- A rocket bursts within 390 units of the middle, or else no further to the side than its outermost
+  point. That every burst is then in view is only tested.
 - At its picture's zero, every spark is within a millionth of a unit of its point, across and up,
   with rounding taken into account.
 
 **Proved of the page,** which assumes that Stet's page runtime behaves as its model says:
 
-- Sparks aren't steered. A spark's `Flight` is a starting place, time, velocity and drag, and has no
+- Sparks aren't steered. A spark's flight is a starting place, time, velocity and drag, and has no
   target. The bright disc of a rocket or a spark is only ever placed where its flight has carried it.
-  The proof stops at `add_disc`, which calls the canvas, and doesn't cover trails or glitter.
-- At a picture's zero, its fireworks are painted, and no other picture's are. That the last frame has
-  been wiped first is only tested.
+  The proof stops short of the canvas, and doesn't cover trails or glitter.
+- At a picture's zero, no other picture's fireworks are painted. That its own sparks all show, and
+  that the last frame has been wiped first, are only tested.
 - While a show plays, the clock takes at most one step in a frame, and no step takes it past a zero
   without stopping there. The first tenth of a second after each zero then runs at a quarter speed or
   less, and the clock is at full speed from half a second on. That a step is at most a second long is
@@ -85,11 +87,13 @@ These must always hold:
 - Adding a line to a drawing keeps the earlier lines, and as much of the new one as there's room for.
   That the pen's line is added this way is only tested.
 - Reading a link always ends, and never panics. Lighting the fuse can only launch a show that's
-  planned from a card's own pictures and settings, in order, with its message. That this card is the
-  one that was sent is only tested.
+  planned from the pictures and settings that were read, in order, with their message. That these are
+  the ones that were sent is only tested.
 
 **Only tested:**
 
+- Launch, the totals and the firing plan all use the pictures and settings that are on the screen, and
+  so describe the same rockets.
 - A flight's formula is really gravity and drag. It's compared with a simulation that takes small
   steps, and the series that stands in for `exp` is compared with `exp`.
 - Lengths are measured correctly, and the points are evenly spaced and not too many. Where two lines
@@ -98,8 +102,10 @@ These must always hold:
   alone would allow a rocket for every spark.
 - A number below the page's own is met if the page finds a way, and it never gives more rockets than
   the page would choose. The search is the best of 24 tries for each color, so it may miss a way.
-- With a number, a small rocket takes sparks from larger ones that it can reach, a straight line is
-  shared out in unbroken stretches, and the bursts come at an even pace.
+- With a number, a small rocket takes sparks from larger ones, if they're near all of its own. Two
+  dots that are far apart can still end up as a token (see REVIEWS.md).
+- With a number, a straight line is shared out in unbroken stretches, and the bursts come at an even
+  pace.
 - With no number, the examples are planned as they were before, and old links are written the same.
 - The picture hangs, and then droops into glitter that sinks and goes out by the next zero. A spark
   that was thrown far upward may go out while it's still above its point.

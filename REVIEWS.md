@@ -64,3 +64,74 @@ Chromium.
   planned in under a second with each limit and number that was tried.
 
 Sound, other browsers and a real phone's keyboard weren't tried.
+
+## 2027-01-09, a second review, at 493b7c9
+
+This looked where the first didn't. Each finding was seen in the built page, in Chromium, and starts
+from a new browser with the birthday cake. The first review's bugs weren't tried again.
+
+### Bugs, worst first
+
+**1. After the browser's graphics are reset, the show is a white smear.**
+
+- Input: in a window of 900 by 600, open a link to the cake. Restart the browser's graphics process,
+  as a driver's reset does. Light the fuse, let it play past zero, and go to zero. The restart here was
+  DevTools' `Browser.crashGpuProcess`, with Chromium started with `--enable-gpu --use-angle=swiftshader
+  --enable-unsafe-swiftshader --ignore-gpu-blocklist --enable-gpu-rasterization`.
+- Right: the cake over the harbor, as the same steps give without the restart. The browser gives the
+  canvas back by itself, and SPEC.md says that the picture hangs at zero.
+- Seen: the harbor is gone, and each frame is added to the ones before. At zero there's a white blot,
+  with no cake or words to be made out: 18% of the canvas is white, against 0.4%. Playing again makes
+  it 26%. Nothing warns, and it lasted until the window was resized.
+- For the sender, the restart blanks the sky, drawing and all, and Launch gives the same blot.
+
+**2. A double click on an example draws on it, and the mark is saved and sent.**
+
+- Input: in a window of 1366 by 657, open Examples, and double-click "Spiky durian", with 0.15 seconds
+  between the clicks. Send it, and open the link at 390 by 844.
+- Right: the durian as one click gives it, with 52 lines, 11 rockets and 853 sparks. The double click
+  was on a menu, and nothing was drawn.
+- Seen: 53 lines, 12 rockets and 854 sparks, after a reload too. There's a gold dot at (883, 749), where
+  the menu was, with a rocket of its own. To keep that dot in view, the friend's durian is 44% of the
+  size that it should be.
+- With Stamps in hand, a whole heart is placed. A double click or tap on Close in Send, or on a dud
+  link's "Make your own", also leaves a dot. Undo takes a mark back, if it's noticed before a reload.
+
+**3. In high contrast, the colors can't be told apart.**
+
+- Input: open the page with forced colors, as Windows' contrast themes set them. It was emulated
+  here, as `forced-colors: active`, in a window of 1366 by 657.
+- Right: seven swatches in their colors, since the color is all that a swatch shows.
+- Seen: only the chosen one has its color. The other six are the same black circle in a dark theme, and
+  the same white one in a light theme. In a light theme, the bin and "How it works" are also black on
+  the night sky, and can hardly be seen.
+
+### For the owner to decide
+
+- **Should Words say when it's full?** It stops at 24 characters, which neither the page nor README.md
+  mentions. Typing "Happy birthday Christopher" leaves "Happy birthday Christoph", and the hint says
+  "Now press the sky where it should go."
+- **Should the lowest part of the sky be marked?** At 1366 by 657, the pen can't go below pixel 473,
+  which is about 60 pixels above the hills in the middle. A circle that's drawn down to pixel 530 gets a
+  flat bottom, and nothing shows where the edge is.
+- **Should the saved picture have the message?** With "Love Sam" as the message, fireworks.png has the
+  cake and no message.
+- **Does the page have to suit a large default font?** With 24 pixels in place of 16, most of Send is
+  off the edge at 320 by 568. At 568 by 320, with five pictures, a count of 10 and a gap of 4, a press in
+  the middle of the timeline's marks 1 to 4 lands on the next one. With the usual font, only the end of
+  Launch is cut off there.
+
+### Tried, with nothing found
+
+- Sound, measured at the output. The ticks and the chime come on time, Mute silences a replay, and 17,
+  40 and 120 rockets don't clip. Still nobody has listened.
+- The largest shows: five pictures of 4,000 bends or dots each, with limits of 20 and 200, and the
+  numbers 1 and 120. Each launched in about a second or less. A scribble of 7,200 moves kept up.
+- A circle drawn by mouse and by touch, in windows of six sizes. One that's traced a pixel at a time in
+  a small window gets up to half as many sparks again.
+- Sorting the plan by each column, the L key behind each dialog, pressing the sky to close Examples,
+  and double clicks on Launch and "Keep drawing".
+- Whether each control can be pressed, while drawing and watching five pictures, in ten window sizes.
+- The site in a folder with a space in its name, and a message with markup, an emoji and Chinese.
+
+Other browsers, a real phone and a screen reader weren't tried.

@@ -1,7 +1,10 @@
 // Tells double clicks that begin on a control from quick presses that are meant for the sky.
+import json
 import test_tabs { BrowserTab, css, wait }
-import ./page { has_lines, open_empty_sky, open_page, point_at, saved_card }
-import ./rules/sketches { drawing_of, line }
+import ./page { has_lines, open_empty_sky, open_page, open_with, point_at, saved_card, sky }
+import ./rules/card { Card }
+import ./rules/drawing { Drawing }
+import ./rules/sketches { blue_dot, drawing_of, gold_line, line, red_line }
 import ./rules/vector { Vector }
 
 with test_tabs
@@ -85,4 +88,83 @@ test "quick presses that are meant for the sky all count" {
   wait(1s)
   press_at(tab, pixel)
   expect has_lines(tab, 3)
+}
+
+test "a double click outside a dialog closes it, and leaves no dot" {
+  tab = open_page()
+  tab.click(each("Send", "How it works", "Firing plan"))
+  for _ in 0..2 {
+    press_at(tab, Vector { x: 100.0, y: 400.0 })
+    wait(150ms)
+  }
+
+  expect tab.count(css("dialog")) == 0 and has_lines(tab, 38)
+}
+
+test "only a press that's both soon after one on a control and near it is ignored" {
+  (pause, pixels, lines) = each((450ms, 20.0, 38), (150ms, 30.0, 39), (700ms, 0.0, 39))
+  tab = open_page()
+  tab.click("Send")
+  pixel = middle_of(tab, "Close")
+  tab.hover("Close")
+  tab.pointer_down()
+  wait(1s)
+  tab.pointer_up()
+  wait(pause)
+  press_at(tab, pixel + Vector { x: pixels })
+  expect has_lines(tab, lines)
+}
+
+test "a double click on the sky draws twice, on Undo undoes twice, and places or removes once" {
+  tab = open_with(Card { pictures: [Drawing(), red_line(), blue_dot()] })
+  point_at(tab, 0, 600)
+  tab.double_click(sky())
+  expect has_lines(tab, 2)
+  tab.double_click("Undo")
+  expect has_lines(tab, 0)
+  tab.click("Stamps")
+  tab.click("Star")
+  tab.double_click("Place")
+  expect has_lines(tab, 1)
+  tab.double_click("Remove")
+  expect saved_card(tab).pictures == [red_line(), blue_dot()]
+}
+
+// Each screen has the steps that lead to it, and the buttons that have the sky under them or beside
+// them.
+table Screen | steps: Str                   | buttons: Str {
+  studio     | "Stamps"                     | ".tray > button, .main-panel > button"
+  menu       | "Clear the sky, Examples"    | "[role=menuitem]"
+  question   | "Stamps, Examples, New year" | "dialog button"
+  sending    | "Stamps, Send"               | "dialog button"
+  help       | "Eraser, How it works"       | "dialog button"
+  plan       | "Stamps, Firing plan"        | "dialog > header button"
+  show       | "Stamps, Launch"             | ".extras > :last-child"
+}
+
+fn go_to(screen: Screen, tab: BrowserTab, card: Card) {
+  tab.store(:unsent, "card", json.encode(card.encode()))
+  tab.reload()
+  for step in screen.steps.split_text(", ") { tab.click(step) }
+}
+
+test "the second press of a double click changes no picture, whatever it lands on" {
+  set_time_limit(240s)
+  screen = each(Screen.all)
+  (width, height, pointer) = each((320, 568, Pointer.finger), (667, 375, Pointer.mouse))
+  card = Card { pictures: [gold_line(), red_line(), blue_dot()] }
+  tab = open_with(card)
+  tab.resize(width, height)
+  go_to(screen, tab, card)
+  for box in tab.bounding_boxes(css(screen.buttons)) {
+    go_to(screen, tab, card)
+    pixel = Vector { x: box.x + box.width / 2.0, y: box.y + 6.0 }
+    press_at(tab, pixel, pointer: pointer)
+    wait(150ms)
+    after_one = saved_card(tab).pictures
+
+    // The hand slips, which may take it off a button that's still there.
+    press_at(tab, pixel + Vector { y: -14.0 }, pointer: pointer)
+    expect saved_card(tab).pictures == after_one
+  }
 }

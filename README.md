@@ -40,6 +40,7 @@ These must always hold:
 - With no number, a show is planned, saved and sent as it was before there was a field for one.
 - The totals and the firing plan describe the rockets that are really fired, and a friend's link
   fires the same ones.
+- A picture changes only when it's drawn on, or a control that changes it is used.
 
 **Proved of planning a show,** for every picture and setting:
 
@@ -141,6 +142,10 @@ The rest are ours:
 - Points are about 7 units apart, and further once that would make more than 3,000. Each picture's
   lines can have 4,000 bends and ends in all, and the page says when the sky is full. A line is then
   kept as far as it fits, and a word or a stamp is left out whole.
+- **A press that's within half a second and 24 pixels of one on a control can't change a picture,**
+  since it's the rest of a double click or tap. Any other press counts, however quick. So does a
+  second press on the same control, such as Undo, except that Place and Remove act once for what the
+  browser counts as a double click.
 - A line that's still under the pen is dropped by Escape, Undo, an interrupted touch or another tab's
   change to its picture. Launching, opening the plan, or using the strip finishes it. From the
   keyboard, the pen rules straight lines.

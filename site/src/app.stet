@@ -6,6 +6,7 @@ import widgets/tooltips
 import ./state/commands
 import ./state/gift
 import ./state/inspector
+import ./state/presses
 import ./state/theater
 import ./views/dock { Dock }
 import ./views/invitation { Invitation }
@@ -18,7 +19,7 @@ import ./views/transport { Count, Transport }
 const config = site.Config { base: "./" }
 
 view Page() {
-  <main class="dark" on.keydown={commands.press(event)}>
+  <main class="dark" on.mount={presses.watch()} on.keydown={commands.press(event)}>
     <Sky/>
     if theater.program is not none {
       <Count/>

@@ -73,6 +73,7 @@ pub view Sky() {
     id="sky"
     class="tool-{toolbox.tool.name}"
     class.watching={@is_watching}
+    data-edits=""
     role="img"
     aria-label={@description}
     tabindex={if @is_watching { none } else { some(0) }}

@@ -33,6 +33,7 @@ pub view PictureStrip() {
 view ChangeButton(change: Change, label: Str, children: view()) {
   <button
     class="ghost"
+    data-edits={if change == :remove { "once" } else { "" }}
     disabled={not studio.strip.allows(change)}
     on.click={studio.rearrange(change)}
   >

@@ -10,14 +10,25 @@ import ./strip { PictureStrip }
 pub view TopBar() {
   <header class="top-bar">
     <h1>"Fireworks " <em>"on the Count"</em></h1>
-    <IconButton label="Undo" disabled={not studio.history.can_undo()} on.click={studio.undo()}>
+    <IconButton
+      label="Undo"
+      data-edits=""
+      disabled={not studio.history.can_undo()}
+      on.click={studio.undo()}
+    >
       <Icon name={icons.undo_2}/>
     </IconButton>
-    <IconButton label="Redo" disabled={not studio.history.can_redo()} on.click={studio.redo()}>
+    <IconButton
+      label="Redo"
+      data-edits=""
+      disabled={not studio.history.can_redo()}
+      on.click={studio.redo()}
+    >
       <Icon name={icons.redo_2}/>
     </IconButton>
     <IconButton
       label="Clear the sky"
+      data-edits=""
       disabled={studio.drawing.is_empty()}
       on.click={studio.clear()}
     >
@@ -28,7 +39,9 @@ pub view TopBar() {
         <Icon name={icons.images}/><span class="wide-only">"Examples"</span>
       }
       for example in Example.all {
-        <menus.MenuItem on.click={studio.open_example(example)}>{example.label}</menus.MenuItem>
+        <menus.MenuItem data-edits="" on.click={studio.open_example(example)}>
+          {example.label}
+        </menus.MenuItem>
       }
     </menus.Menu>
     <HelpButton/>

@@ -75,7 +75,9 @@ view Placing() {
     value={toolbox.percent}
     on.input={toolbox.resize(value)}
   />
-  <button disabled={studio.figure is none} data-tip="Place it in the middle">"Place"</button>
+  <button disabled={studio.figure is none} data-edits="once" data-tip="Place it in the middle">
+    "Place"
+  </button>
 }
 
 view Thumbnail(stamp: Stamp) {

@@ -25,6 +25,14 @@ HELPERS = """
   const frame = () => new Promise(requestAnimationFrame);
   let restores = 0;
   addEventListener("contextrestored", () => restores++, true);
+
+  // Each canvas that has been drawn on or from, including those that aren't shown.
+  const canvases = new Set();
+  const drawImage = CanvasRenderingContext2D.prototype.drawImage;
+  CanvasRenderingContext2D.prototype.drawImage = function (image, ...place) {
+    canvases.add(this.canvas).add(image);
+    drawImage.call(this, image, ...place);
+  };
 """
 
 
@@ -102,13 +110,64 @@ def sender(tab, upset):
     return [drawing, tab.pixels()]
 
 
+def with_the_plan_open(tab, upset):
+    tab.open()
+    tab.click("Firing plan")
+    upset()
+    return tab.pixels()
+
+
+def open_a_link(tab):
+    tab.open()
+    tab.click("Send")
+    tab.until("find('#link')?.value")
+    tab.open(tab.run("new URL(find('#link').value).hash"))
+
+
+def friend_before_the_fuse(tab, upset):
+    open_a_link(tab)
+    upset()
+    invitation = tab.pixels()
+    tab.click("Light the fuse")
+    tab.play_through_zero()
+    return [invitation, tab.pixels()]
+
+
+def friend_during_the_count_and_at_zero(tab, upset):
+    open_a_link(tab)
+    tab.click("Light the fuse")
+    upset()
+    tab.play_through_zero()
+    played = tab.pixels()
+    upset()
+    return [played, tab.pixels()]
+
+
+# A browser may also take canvases one at a time, and give them back in any order.
+def each_canvas_alone(tab):
+    tab.open()
+    expected = tab.pixels()
+    for index in range(tab.run("canvases.size")):
+        tab.open()
+        tab.pixels()
+        tab.run(f"""const lost = [...canvases][{index}];
+          lost.getContext('2d').reset();
+          lost.dispatchEvent(new Event('contextrestored'))""")
+        if tab.pixels() != expected:
+            return False
+    return True
+
+
 def check(tab):
-    passed = True
-    for steps in [sender]:
-        is_same = steps(tab, lambda: None) == steps(tab, tab.restart_graphics)
-        print(f"{steps.__name__}: {'ok' if is_same else 'FAILED: the sky is different'}")
-        passed &= is_same
-    return passed
+    results = {
+        steps.__name__: steps(tab, lambda: None) == steps(tab, tab.restart_graphics)
+        for steps in
+        [sender, with_the_plan_open, friend_before_the_fuse, friend_during_the_count_and_at_zero]
+    }
+    results["each_canvas_alone"] = each_canvas_alone(tab)
+    for name, is_same in results.items():
+        print(f"{name}: {'ok' if is_same else 'FAILED: the sky is different'}")
+    return all(results.values())
 
 
 class QuietFiles(http.server.SimpleHTTPRequestHandler):

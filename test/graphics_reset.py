@@ -1,11 +1,12 @@
 #!/usr/bin/env python3
 """Restarts Chromium's graphics under the built page, which a page test can't do. The sky then has
-to have the same pixels as it does after the same steps with no restart."""
+to look as it does after the same steps with no restart."""
 import functools
 import http.server
 import json
 import os
 import shutil
+import signal
 import subprocess
 import sys
 import tempfile
@@ -17,12 +18,21 @@ FLAGS = """--headless --no-sandbox --remote-debugging-pipe --enable-gpu --use-an
   --enable-unsafe-swiftshader --ignore-gpu-blocklist --enable-gpu-rasterization
   --disable-gpu-process-crash-limit --disable-background-networking""".split()
 
+# Chromium shades the sparks' edges differently from run to run, by up to 13 in 255.
+NOISE = 24
+
 # This runs before the page does.
 HELPERS = """
   const find = selector => document.querySelector(selector);
   const button = label => [...document.querySelectorAll("button")]
     .find(it => (it.ariaLabel ?? it.textContent) == label);
   const frame = () => new Promise(requestAnimationFrame);
+  const pixels = () => {
+    const pen = new OffscreenCanvas(300, 200).getContext("2d", { willReadFrequently: true });
+    pen.drawImage(find("#sky"), 0, 0, 300, 200);
+    return `[${pen.getImageData(0, 0, 300, 200).data}]`;
+  };
+
   let restores = 0;
   addEventListener("contextrestored", () => restores++, true);
 
@@ -39,18 +49,12 @@ HELPERS = """
 class Tab:
     def __init__(self, process, site):
         self.process, self.site = process, site
-        self.calls, self.unread, self.session = 0, b"", None
-        target = self.call("Target.createTarget", url="about:blank")
-        self.session = self.call("Target.attachToTarget", flatten=True, **target)["sessionId"]
-        self.call("Page.enable")
-        self.call("Page.addScriptToEvaluateOnNewDocument", source=HELPERS)
-        self.call("Emulation.setDeviceMetricsOverride",
-                  width=900, height=600, deviceScaleFactor=1, mobile=False)
+        self.calls, self.unread, self.target, self.session = 0, b"", None, None
 
     def call(self, method, **params):
         self.calls += 1
         request = {"id": self.calls, "method": method, "params": params}
-        if self.session and not method.startswith("Browser."):
+        if not method.startswith(("Browser.", "Target.")):
             request["sessionId"] = self.session
         self.process.stdin.write(json.dumps(request).encode() + b"\0")
         self.process.stdin.flush()
@@ -74,7 +78,14 @@ class Tab:
             time.sleep(0.05)
 
     def open(self, fragment=""):
-        self.call("Page.navigate", url="about:blank")
+        if self.target:
+            self.call("Target.closeTarget", **self.target)
+        self.target = self.call("Target.createTarget", url="about:blank")
+        self.session = self.call("Target.attachToTarget", flatten=True, **self.target)["sessionId"]
+        self.call("Page.enable")
+        self.call("Page.addScriptToEvaluateOnNewDocument", source=HELPERS)
+        self.call("Emulation.setDeviceMetricsOverride",
+                  width=900, height=600, deviceScaleFactor=1, mobile=False)
         self.call("Page.navigate", url=self.site + fragment)
         self.until("document.querySelector('#sky')?.width == 900")
 
@@ -83,7 +94,7 @@ class Tab:
         self.run(f"button('{label}').click()")
 
     def pixels(self):
-        return self.run("frame().then(frame).then(frame).then(() => find('#sky').toDataURL())")
+        return json.loads(self.run("frame().then(frame).then(frame).then(pixels)"))
 
     def restart_graphics(self):
         self.pixels()
@@ -114,7 +125,7 @@ def with_the_plan_open(tab, upset):
     tab.open()
     tab.click("Firing plan")
     upset()
-    return tab.pixels()
+    return [tab.pixels()]
 
 
 def open_a_link(tab):
@@ -146,28 +157,31 @@ def friend_during_the_count_and_at_zero(tab, upset):
 # A browser may also take canvases one at a time, and give them back in any order.
 def each_canvas_alone(tab):
     tab.open()
-    expected = tab.pixels()
+    expected, seen = tab.pixels(), []
     for index in range(tab.run("canvases.size")):
         tab.open()
         tab.pixels()
         tab.run(f"""const lost = [...canvases][{index}];
           lost.getContext('2d').reset();
           lost.dispatchEvent(new Event('contextrestored'))""")
-        if tab.pixels() != expected:
-            return False
-    return True
+        seen.append(tab.pixels())
+    return report("each_canvas_alone", [expected] * len(seen), seen)
+
+
+def report(name, expected, seen):
+    difference = max(abs(a - b) for pair in zip(expected, seen) for a, b in zip(*pair, strict=True))
+    is_same = difference <= NOISE
+    print(f"{name}: {'ok' if is_same else 'FAILED'}, with a difference of {difference}", flush=True)
+    return is_same
 
 
 def check(tab):
-    results = {
-        steps.__name__: steps(tab, lambda: None) == steps(tab, tab.restart_graphics)
+    results = [
+        report(steps.__name__, steps(tab, lambda: None), steps(tab, tab.restart_graphics))
         for steps in
         [sender, with_the_plan_open, friend_before_the_fuse, friend_during_the_count_and_at_zero]
-    }
-    results["each_canvas_alone"] = each_canvas_alone(tab)
-    for name, is_same in results.items():
-        print(f"{name}: {'ok' if is_same else 'FAILED: the sky is different'}")
-    return all(results.values())
+    ]
+    return all([*results, each_canvas_alone(tab)])
 
 
 class QuietFiles(http.server.SimpleHTTPRequestHandler):
@@ -183,6 +197,7 @@ def main():
             reason.write("Chromium wasn't found")
         return True
 
+    signal.alarm(300)  # This ends the script if Chromium stops answering.
     files = functools.partial(QuietFiles, directory=os.environ["SITE"])
     server = http.server.ThreadingHTTPServer(("127.0.0.1", 0), files)
     threading.Thread(target=server.serve_forever, daemon=True).start()

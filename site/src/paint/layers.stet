@@ -33,6 +33,10 @@ pub fn Layers.of(canvas: HTMLCanvasElement, camera: Camera, pixel_ratio: F64) ->
   Layers { camera, pixel_ratio, screen, backdrop, light, glows }
 }
 
+pub fn Layers.canvases(self) -> List<HTMLCanvasElement> {
+  ([@screen, @backdrop, @light] + @glows).map(layer => layer.canvas)
+}
+
 fn blank(width: F64, height: F64) -> CanvasRenderingContext2D? {
   sized(try document.create_element("canvas").as<HTMLCanvasElement>(), width, height)
 }

@@ -33,15 +33,19 @@ live description = if @is_watching {
 
 var layers: Layers? = none
 
+// After its graphics are reset, a browser gives each canvas back empty. This counts those times.
+var restores = 0
+
 // The pointer that began the gesture. Any other, such as a resting palm, is ignored.
 var holder = 0
 
 pub view Sky() {
   task fit {
-    restart on @camera, viewport.pixel_ratio
+    restart on @camera, viewport.pixel_ratio, @restores
 
     await next_draw()
     @layers = Layers.of(document.element("canvas#sky"), @camera, viewport.pixel_ratio)
+    for canvas in @layers?.canvases() else [] { canvas.on_contextrestored(_ => @restores += 1) }
     paint()
   }
 

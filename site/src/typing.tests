@@ -1,11 +1,16 @@
 // Nothing that's typed is left out without a warning that can be read.
 import test_tabs { BrowserTab, css }
-import ./page { has_lines, open_empty_sky, open_page }
+import ./page { drag_through, has_lines, open_empty_sky, open_page, open_with, saved_card }
+import ./rules/card { Card }
+import ./rules/drawing { max_spots }
+import ./rules/sketches { drawing_of, line }
 
 with test_tabs
 
 const no_letters = "Some of that has no firework letters. Use the pen for it."
 const words_are_full = "The field is full, at 40 characters."
+const message_is_full = "The message is full, at 100 characters."
+const no_room = "The sky has no room for that. Erase something first."
 const words_field = "Words to write"
 
 // Whether this is on the screen, and not just there for a screen reader.
@@ -55,4 +60,74 @@ test "Words keeps the first 40 characters, and says that it's full" {
   expect can_read(tab, words_are_full)
   tab.press("backspace")
   expect not tab.has_text(css(".dock"), words_are_full)
+}
+
+// Texts that end a little before a field's limit, at it, and past it. A browser counts the emoji
+// as two characters, and won't cut it in half.
+fn texts_around(limit: Int) -> List<Text> {
+  endings = ["", "a", "aa", "aaa", "æ", "aaæ", "🎂", "a🎂", "a🎂a", "🎂a"]
+  endings.map(ending => "l".repeat(limit - 2) + ending)
+}
+
+fn enter(tab: BrowserTab, field: Str, text: Str, is_pasted: Bool) {
+  if is_pasted {
+    tab.type(field, "")
+    tab.paste(field, text)
+  } else {
+    tab.type(field, text)
+  }
+}
+
+test "Words warns just when it's full, or has lost or can't write something, in every window" {
+  set_time_limit(120s)
+  (width, height, is_pasted) = each((320, 568, true), (568, 320, true), (1366, 657, false))
+  tab = open_empty_sky()
+  tab.resize(width, height)
+  tab.click("Words")
+  for text in texts_around(40) {
+    enter(tab, words_field, text, is_pasted)
+    kept = tab.value(words_field)
+    expect text.starts_with(kept) and (kept == text) == (text.utf16_size() <= 40)
+    expect can_read(tab, words_are_full) == (text.utf16_size() >= 40)
+    expect can_read(tab, no_letters) == (kept.contains("æ") or kept.contains("🎂"))
+  }
+}
+
+test "Send warns just when the message is full, or has lost something, in every window" {
+  set_time_limit(120s)
+  (width, height) = each((320, 568), (568, 320))
+  tab = open_empty_sky()
+  drag_through(tab, [(0, 600)])
+  tab.resize(width, height)
+  tab.click("Send")
+  for text in texts_around(100) {
+    enter(tab, css("#message"), text, true)
+    kept = saved_card(tab).message
+    expect text.starts_with(kept) and (kept == text) == (text.utf16_size() <= 100)
+    expect can_read(tab, message_is_full) == (text.utf16_size() >= 100)
+  }
+}
+
+test "letters that are typed while the field hasn't the focus keep to its limit" {
+  tab = open_empty_sky()
+  tab.click("Words")
+  tab.type(words_field, "l".repeat(39))
+  for key in ["a", "b"] { tab.press_in("Red", key) }
+  expect tab.value(words_field) == "l".repeat(39) + "a" and can_read(tab, words_are_full)
+}
+
+test "words that the sky has no room for are warned of before they're placed" {
+  // An L has three bends and ends.
+  tab = open_with(Card {
+    pictures: [drawing_of([line(:red, List.filled(max_spots - 3, (0, 700)))])],
+  })
+
+  tab.resize(568, 320)
+  tab.click("Words")
+  tab.type(words_field, "LL")
+  expect can_read(tab, no_room)
+  tab.type(words_field, "L")
+  expect not can_read(tab, no_room)
+  tab.click("Place")
+  expect has_lines(tab, 2) and not can_read(tab, no_room)
 }

@@ -41,6 +41,7 @@ These must always hold:
 - The totals and the firing plan describe the rockets that are really fired, and a friend's link
   fires the same ones.
 - A picture changes only when it's drawn on, or a control that changes it is used.
+- No letter that's typed is left out without a warning, in any window.
 
 **Proved of planning a show,** for every picture and setting:
 
@@ -170,8 +171,11 @@ The rest are ours:
 - The countdown is in real seconds, unless the page is hidden or gets under four frames a second.
   The first half second after each zero is played in slow motion. That slows the clock, and not a spark.
 - The glitter is each spark's own trail, twinkling.
-- Words are written in Latin capitals, with digits and common accents. The page says when it can't
-  write something. The message that goes with a link can be in any script.
+- Words are written in Latin capitals, with digits and common accents. Before they're placed, the page
+  warns if it can't write something, or the sky has no room for them. The message that goes with a
+  link can be in any script.
+- Words takes 40 characters, and the message 100, and each field says when it's full. They're counted
+  as a browser counts them, so most emoji are two.
 - Words are broken into lines at the size that was chosen. If one word is still too wide, or the
   lines are too tall, they all shrink together, and keep their breaks.
 

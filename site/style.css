@@ -159,6 +159,8 @@ html, body {
   text-align: center;
   color: #d5d7ee;
   background: rgb(8 8 24 / 0.6);
+
+  &.warning { color: #ffc247; background: #080818 }
 }
 
 .tray {
@@ -318,7 +320,10 @@ dialog.plan {
 
 /* Sending and receiving */
 
-.sending [role="status"] { min-height: 1.5em }
+.sending #link + [role="status"] { min-height: 1.5em }
+
+/* Until it has something to say, it takes no room. */
+.sending .warning:empty { position: absolute }
 
 .invitation {
   position: fixed;
@@ -412,7 +417,7 @@ dialog.plan {
   .tools button { width: 40px }
   .swatch { width: 28px; height: 28px; padding: 4px }
 
-  .tools span, .totals, .hint {
+  .tools span, .totals, .hint:not(.warning) {
     position: absolute;
     width: 1px;
     min-width: 0;

@@ -65,27 +65,26 @@ test "Words keeps the first 40 characters, and says that it's full" {
 // Texts that end a little before a field's limit, at it, and past it. A browser counts the emoji
 // as two characters, and won't cut it in half.
 fn texts_around(limit: Int) -> List<Text> {
-  endings = ["", "a", "aa", "aaa", "æ", "aaæ", "🎂", "a🎂", "a🎂a", "🎂a"]
+  endings = ["", "a", "aa", "aaa", "æ", "aaæ", "🎂", "a🎂", "aa🎂", "🎂a"]
   endings.map(ending => "l".repeat(limit - 2) + ending)
 }
 
-fn enter(tab: BrowserTab, field: Str, text: Str, is_pasted: Bool) {
-  if is_pasted {
-    tab.type(field, "")
-    tab.paste(field, text)
-  } else {
-    tab.type(field, text)
-  }
+// A test's paste, unlike a real one, sends no beforeinput. So the end is typed.
+fn enter(tab: BrowserTab, field: Str, text: Str) {
+  ending = text.replace("l", "")
+  tab.type(field, "")
+  tab.paste(field, text.first_bytes(text.size - ending.size))
+  for key in ending.chars { tab.press("{key}") }
 }
 
 test "Words warns just when it's full, or has lost or can't write something, in every window" {
   set_time_limit(120s)
-  (width, height, is_pasted) = each((320, 568, true), (568, 320, true), (1366, 657, false))
+  (width, height) = each((320, 568), (568, 320), (1366, 657))
   tab = open_empty_sky()
   tab.resize(width, height)
   tab.click("Words")
   for text in texts_around(40) {
-    enter(tab, words_field, text, is_pasted)
+    enter(tab, words_field, text)
     kept = tab.value(words_field)
     expect text.starts_with(kept) and (kept == text) == (text.utf16_size() <= 40)
     expect can_read(tab, words_are_full) == (text.utf16_size() >= 40)
@@ -101,7 +100,7 @@ test "Send warns just when the message is full, or has lost something, in every 
   tab.resize(width, height)
   tab.click("Send")
   for text in texts_around(100) {
-    enter(tab, css("#message"), text, true)
+    enter(tab, css("#message"), text)
     kept = saved_card(tab).message
     expect text.starts_with(kept) and (kept == text) == (text.utf16_size() <= 100)
     expect can_read(tab, message_is_full) == (text.utf16_size() >= 100)

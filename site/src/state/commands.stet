@@ -56,7 +56,7 @@ live available: List<Command<Action>> = if theater.program is not none {
 pub fn press(event: KeyEvent) {
   if is_meant_for_words(event) {
     event.prevent_default()
-    toolbox.set_words(toolbox.words + event.key)
+    toolbox.add_letter(event.key)
     Window.focus("words")
   } else if @listener.press(event, @available) is some(chosen) {
     run(chosen)

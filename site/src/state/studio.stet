@@ -58,6 +58,9 @@ fn preview() -> List<Stroke> {
   chosen.placed((@hover else middle_of_sky).point(), @frame)
 }
 
+// Whether the picture can hold what a gesture or a preview would add to it.
+pub live has_room = Drawing.of(@strokes + @ghost) is not none
+
 // How many pictures are fired before the current one.
 pub live turn = @strip.pictures[..@strip.current].count(earlier => not earlier.is_empty())
 

@@ -4,6 +4,7 @@ import ../art/lettering
 import ../art/stamps { Stamp }
 import ../rules/camera { Frame }
 import ../rules/drawing { Ink }
+import ./typing { Field }
 
 const letter_height = 90.0
 
@@ -35,6 +36,10 @@ pub fn choose_tool(chosen: Tool) { (@tool, @has_just_placed) = (chosen, false) }
 pub fn choose_stamp(chosen: Stamp) { (@stamp, @has_just_placed) = (chosen, false) }
 pub fn set_words(typed: Str) { (@words, @has_just_placed) = (typed, false) }
 pub fn resize(chosen: Int) { (@percent, @has_just_placed) = (chosen, false) }
+
+pub fn add_letter(letter: Str) {
+  if (@words + letter).utf16_size() <= Field.words.limit { set_words(@words + letter) }
+}
 
 // Someone who picks a color wants to draw with it, and not to go on erasing.
 pub fn choose_ink(chosen: Ink) {

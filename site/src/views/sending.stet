@@ -4,6 +4,7 @@ import icons { Icon }
 import widgets/dialog
 import ../state/gift
 import ../state/studio
+import ../state/typing { Field }
 
 pub view SendButton() {
   var is_open = false
@@ -47,12 +48,18 @@ view SendDialog(on.close) {
         }
         <input
           id="message"
-          maxlength="100"
+          maxlength={Field.message.limit}
           placeholder="Many happy returns! Love, Sam"
           autocomplete="off"
           value={studio.message}
+          on.beforeinput={typing.before_input(:message, event.handle)}
           on.input={studio.set_message(value)}
         />
+        <small class="warning" role="status">
+          if typing.is_full(:message, studio.message) {
+            "The message is full, at {Field.message.limit} characters."
+          }
+        </small>
       </label>
       <label>
         "Link"

@@ -4,9 +4,12 @@ import ../art/stamps { Stamp }
 import ../state/crosshair
 import ../state/studio
 import ../state/toolbox
+import ../state/typing { Field }
 
 pub view Tray() {
-  <p class="hint" role="status">{@hint}</p>
+  <p class="hint" class.warning={@warning != ""} role="status">
+    if @warning != "" { {@warning} } else { {@hint} }
+  </p>
   match toolbox.tool {
     :words => <WordsTray/>
     :stamp => <StampTray/>
@@ -20,12 +23,27 @@ live hint: Str = match toolbox.tool {
   :pen if studio.drawing.is_empty() => "Draw anything in the sky: a cake, a name, a spiky durian."
   :pen => "Draw in the sky, and sparks will meet your lines at zero."
   :eraser => "Rub a line to remove it."
-  :words if lettering.has_gaps(toolbox.words) =>
-    "Some of that has no firework letters. Use the pen for it."
   :words if toolbox.words.is_blank() => "Type a name or a wish."
   :words | :stamp if crosshair.is_shown => "Arrow keys move it, and Space places it."
   :words => "Now press the sky where it should go."
   :stamp => "Press the sky where it should go."
+}
+
+live warning = if toolbox.tool == :words { reasons_for_loss(toolbox.words).join(" ") } else { "" }
+
+// Each reason that something typed won't be written.
+fn reasons_for_loss(words: Str) -> List<Text> {
+  var reasons = List<Text>()
+  if typing.is_full(:words, words) {
+    reasons.push("The field is full, at {Field.words.limit} characters.")
+  }
+
+  if lettering.has_gaps(words) {
+    reasons.push("Some of that has no firework letters. Use the pen for it.")
+  }
+
+  if not studio.has_room { reasons.push("The sky has no room for that. Erase something first.") }
+  reasons
 }
 
 view WordsTray() {
@@ -34,10 +52,11 @@ view WordsTray() {
       id="words"
       aria-label="Words to write"
       placeholder="A name or a wish"
-      maxlength="24"
+      maxlength={Field.words.limit}
       autocomplete="off"
       autofocus
       value={toolbox.words}
+      on.beforeinput={typing.before_input(:words, event.handle)}
       on.input={toolbox.set_words(value)}
     />
     <Placing/>

@@ -1,10 +1,12 @@
 // At the last zero, the whole picture can be seen, and the whole message read.
 import test_tabs { BoundingBox, BrowserTab, css, wait }
+import unicode
 import ./art/examples { Example }
-import ./page { light_fuse, open_with, sky }
+import ./page { light_fuse, open_with, sky, stop_at }
+import ./rules/camera { Camera }
 import ./rules/card { Card }
 import ./rules/drawing { Drawing }
-import ./rules/sketches { drawing_of, line }
+import ./rules/sketches { blue_dot, drawing_of, line }
 
 with test_tabs
 
@@ -86,4 +88,78 @@ test "a long message is clear of a low frame, and stays so when the phone is tur
     turn_to(tab, width, height)
     expect_frame_above_message(tab)
   }
+}
+
+type Width = Int where 320 <= it <= 1400
+type Height = Int where 320 <= it <= 760
+type Length = Int where 1 <= it <= 100
+type HalfWidth = Int where 300 <= it <= 1200
+type Bottom = Int where 130 <= it <= 400
+type Top = Int where 700 <= it <= 1500
+
+// A message is one of these, over and over. The third is among the widest characters in a font.
+table Filler | text: Str {
+  prose      | "Happy birthday, dear Margaret! "
+  unbroken   | "W"
+  wide       | "‱"
+  gappy      | "WWWWWWWWWWWW "
+  hebrew     | "מזל טוב "
+}
+
+fn message_of(filler: Filler, length: Length) -> Text {
+  unicode.first_graphemes(filler.text.repeat(length), length)
+}
+
+test "any message is clear of any last picture, in any window" (
+  width: Width,
+  height: Height,
+  filler: Filler,
+  length: Length,
+  half_width: HalfWidth,
+  bottom: Bottom,
+  top: Top,
+) {
+  set_time_limit(120s)
+  pictures = [blue_dot(), frame(half_width, bottom, top), Drawing()]
+  tab = watch_last_zero(Card { pictures, message: message_of(filler, length) }, is_friend: false)
+  turn_to(tab, if height < 568 { max(width, 568) } else { width }, height)
+  expect_frame_above_message(tab)
+}
+
+test "the longest messages are clear of the largest picture in the smallest windows" {
+  set_time_limit(120s)
+  message = message_of(each(Filler.all), 100)
+  tab = watch_last_zero(Card { pictures: [frame(1200, 130, 1500)], message })
+  for (width, height) in [(320, 568), (568, 320)] {
+    turn_to(tab, width, height)
+    expect_frame_above_message(tab)
+  }
+}
+
+test "a message is never smaller than 14 pixels" {
+  // Dots are so narrow that these fit on one line, which is 1.2 times as high as its letters.
+  tab = watch_last_zero(Card { pictures: [blue_dot()], message: ".".repeat(each(1, 100)) })
+  turn_to(tab, 568, 320)
+  expect 14.0 <= readable_message(tab).height / 1.2 < 28.0
+}
+
+test "a show with no message to read has the usual view" {
+  picture = frame(300, 130, 700)
+  tab = watch_last_zero(Card { pictures: [picture], message: each("", "  ") })
+  for (width, height) in [(320, 568), (568, 320)] {
+    turn_to(tab, width, height)
+    for spot in picture.strokes[0].spots {
+      pixel = Camera(width, height, [picture]).to_screen(spot.point())
+      expect is_spark(tab, pixel.x, pixel.y)
+    }
+  }
+}
+
+test "the view doesn't jump when the message appears" {
+  picture = frame(300, 130, 700)
+  tab = watch_last_zero(Card { pictures: [picture, picture], message: long_message })
+  turn_to(tab, 568, 320)
+  at_last_zero = crossings(tab)
+  _ = stop_at(tab, 0)
+  expect tab.texts(css(".message")) == [""] and crossings(tab) == at_last_zero
 }

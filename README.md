@@ -42,6 +42,7 @@ These must always hold:
   fires the same ones.
 - A picture changes only when it's drawn on, or a control that changes it is used.
 - No letter that's typed is left out without a warning, in any window.
+- At the last zero, the whole picture can be seen, and the whole message read.
 
 **Proved of planning a show,** for every picture and setting:
 
@@ -157,6 +158,9 @@ The rest are ours:
 - A later picture is fired as it would be alone with a count of 3, whatever the gap. With a gap of 4
   or 6, the picture before it burns out in that time, in place of 6.5 seconds. Its sparks fall no
   faster.
+- If the message would cover the last picture, the harbor sits higher for the whole show, and the sky
+  shrinks if that isn't enough. A message of more than 40 characters is written smaller on a phone,
+  down to 14 pixels. It runs to as many lines as it needs.
 - The timeline's marks number the pictures that are played, so they skip no number for an empty one.
 - The strip is in the top bar. In a window up to 660 pixels wide it has a row of its own, and the sky
   that can be drawn on starts 40 pixels lower. While drawing, the view fits the current picture alone.

@@ -303,6 +303,7 @@ dialog.plan {
 }
 
 .message {
+  display: grid;
   max-width: 46rem;
   margin: 0 0 12px;
   font: italic clamp(1.3rem, 4.4vmin, 2.3rem) / 1.2 var(--font-heading);
@@ -311,7 +312,11 @@ dialog.plan {
   color: #fff3dc;
   text-shadow: 0 0 12px #04050f, 0 1px 3px #04050f;
 
-  span { display: block; animation: appear 1.6s ease-out }
+  &.long { font-size: clamp(14px, 4.4vmin, 2.3rem) }
+
+  /* An unseen copy holds its place from the start, so the sky needn't move when it appears. */
+  &::before { content: attr(data-text); grid-area: 1 / 1; visibility: hidden }
+  span { grid-area: 1 / 1; animation: appear 1.6s ease-out }
 }
 
 @keyframes appear {

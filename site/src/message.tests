@@ -1,4 +1,5 @@
 // At the last zero, the whole picture can be seen, and the whole message read.
+import random
 import test_tabs { BoundingBox, BrowserTab, css, wait }
 import unicode
 import ./art/examples { Example }
@@ -6,6 +7,7 @@ import ./page { light_fuse, open_with, sky, stop_at }
 import ./rules/camera { Camera }
 import ./rules/card { Card }
 import ./rules/drawing { Drawing }
+import ./rules/sampling { sample }
 import ./rules/sketches { blue_dot, drawing_of, line }
 
 with test_tabs
@@ -45,6 +47,12 @@ fn is_spark(tab: BrowserTab, x: F64, y: F64) -> Bool {
   max(color.r, max(color.g, color.b)) > 200
 }
 
+// One pixel could fall between two of a line's sparks, so this looks at two.
+fn is_line(tab: BrowserTab, x: F64, y: F64, is_level: Bool) -> Bool {
+  is_spark(tab, x, y)
+    or if is_level { is_spark(tab, x + 2.0, y) } else { is_spark(tab, x, y + 2.0) }
+}
+
 // The last place of each bright stretch. One that's cut off by either end isn't counted.
 fn ends_of_stretches(size: F64, is_bright: fn(F64) -> Bool) -> List<F64> {
   bright = List.filled_by(size.to_int_clamped(0, 4000), at => is_bright(F64(at)))
@@ -59,14 +67,16 @@ fn ends_of_stretches(size: F64, is_bright: fn(F64) -> Bool) -> List<F64> {
 // Where the middle of the window crosses the picture's lines, from the top down.
 fn crossings(tab: BrowserTab) -> List<F64> {
   window = tab.bounding_box(sky())
-  ends_of_stretches(window.height, y => is_spark(tab, window.width / 2.0, y))
+  ends_of_stretches(window.height, y => is_line(tab, window.width / 2.0, y, true))
 }
 
 fn expect_frame_above_message(tab: BrowserTab) {
   [top, bottom] = crossings(tab) else panic("the frame's top and bottom aren't both in view")
   expect bottom < readable_message(tab).y
-  width = tab.bounding_box(sky()).width
-  expect ends_of_stretches(width, x => is_spark(tab, x, (top + bottom) / 2.0)).size == 2
+
+  // The frame is centered, so its left side will do for both.
+  middle = tab.bounding_box(sky()).width / 2.0
+  expect ends_of_stretches(middle, x => is_line(tab, x, (top + bottom) / 2.0, false)).size == 1
 }
 
 test "a long message is clear of the cake, for the sender and for a friend" {
@@ -76,7 +86,11 @@ test "a long message is clear of the cake, for the sender and for a friend" {
   for (width, height) in [(320, 568), (568, 320), (667, 375)] {
     turn_to(tab, width, height)
     plate = crossings(tab).last() else panic("the cake isn't there")
-    expect plate < readable_message(tab).y
+    message_top = readable_message(tab).y
+    expect plate < message_top
+    camera = Camera(width, height, card.pictures).above_message(message_top, card.pictures)
+    pixels = sample(card.pictures[0]).map(dot => camera.to_screen(dot.spot.point()))
+    expect pixels.count(it => it.y < message_top and is_spark(tab, it.x, it.y)) == 1072
   }
 }
 
@@ -90,13 +104,6 @@ test "a long message is clear of a low frame, and stays so when the phone is tur
   }
 }
 
-type Width = Int where 320 <= it <= 1400
-type Height = Int where 320 <= it <= 760
-type Length = Int where 1 <= it <= 100
-type HalfWidth = Int where 300 <= it <= 1200
-type Bottom = Int where 130 <= it <= 400
-type Top = Int where 700 <= it <= 1500
-
 // A message is one of these, over and over. The third is among the widest characters in a font.
 table Filler | text: Str {
   prose      | "Happy birthday, dear Margaret! "
@@ -106,22 +113,19 @@ table Filler | text: Str {
   hebrew     | "מזל טוב "
 }
 
-fn message_of(filler: Filler, length: Length) -> Text {
+fn message_of(filler: Filler, length: Int) -> Text {
   unicode.first_graphemes(filler.text.repeat(length), length)
 }
 
-test "any message is clear of any last picture, in any window" (
-  width: Width,
-  height: Height,
-  filler: Filler,
-  length: Length,
-  half_width: HalfWidth,
-  bottom: Bottom,
-  top: Top,
-) {
+// Reading the pixels is slow, so this draws only a few cases. camera.tests draws many more.
+test "any message is clear of any last picture, in any window" {
   set_time_limit(120s)
-  pictures = [blue_dot(), frame(half_width, bottom, top), Drawing()]
-  tab = watch_last_zero(Card { pictures, message: message_of(filler, length) }, is_friend: false)
+  var rng = random.new(each(0..16))
+  picture = frame(300 + rng.below(901), 130 + rng.below(271), 700 + rng.below(801))
+  message = message_of(Filler.all[rng.below(Filler.all.size)], 1 + rng.below(100))
+  (width, height) = (320 + rng.below(1081), 320 + rng.below(441))
+  card = Card { pictures: [blue_dot(), picture, Drawing()], message }
+  tab = watch_last_zero(card, is_friend: false)
   turn_to(tab, if height < 568 { max(width, 568) } else { width }, height)
   expect_frame_above_message(tab)
 }

@@ -9,6 +9,7 @@ const core_top = 800
 // These are in pixels. Nothing can be drawn under the top bar, or right at the window's edge.
 const top_margin = 68.0
 const side_margin = 12.0
+const message_margin = 10.0
 
 // `ceiling` is how far down the window the sky that can be drawn on starts, and `shore` is where
 // the water does. `scale` is in pixels for each unit.
@@ -29,9 +30,24 @@ pub fn Camera.new(
   Camera { width, height, ceiling, shore, scale }
 }
 
+// Keeps the last of its pictures clear of a message that starts this far down the window. The
+// harbor rises as far as it must, and the sky shrinks only once it has reached the window's top.
+pub fn Camera.above_message(self, message_top: F64, pictures: [Drawing]) -> Camera {
+  last = pictures.last_where(drawing => not drawing.is_empty()) else return self
+  lowest = F64(spots_of(last).map(spot => Int(spot.y)).min() else panic("a line has a spot"))
+  floor = max(message_top - message_margin, top_margin)
+  if @shore - lowest * @scale <= floor { return self }
+
+  // A show has no top bar, so the sky can start nearer the window's edge.
+  scale = min(@scale, (floor - side_margin) / max(room_for(pictures).top - lowest, 1.0))
+  Camera { ..self, ceiling: side_margin, shore: (floor + lowest * scale).floor(), scale }
+}
+
+fn spots_of(drawing: Drawing) -> List<Spot> { drawing.strokes.flat_map(stroke => stroke.spots) }
+
 // The part of the sky that has to be in view.
 pub fn room_for(pictures: [Drawing]) -> Frame {
-  spots = pictures.flat_map(drawing => drawing.strokes.flat_map(stroke => stroke.spots))
+  spots = pictures.flat_map(spots_of)
   half_width = max(core_half_width, spots.map(spot => Int(spot.x).abs()).max() else 0)
   top = max(core_top, spots.map(spot => Int(spot.y)).max() else 0)
   Frame { half_width: F64(half_width), bottom: F64(sky_bottom), top: F64(top) }

@@ -1,5 +1,6 @@
 // The window's size, which the sky fills.
 import browser
+import page
 import ../rules/camera { Camera }
 import ../rules/drawing { Drawing }
 
@@ -14,9 +15,17 @@ const strip_height = 40.0
 var size = Window.size()
 pub var pixel_ratio = sharpness()
 
+// How far down the window the show's message starts, if it has one.
+var message_top: F64? = none
+
 pub live is_tall = @size.1 >= @size.0
 
 pub fn camera_for(pictures: [Drawing]) -> Camera { Camera(@size.0, @size.1, pictures) }
+
+pub fn camera_for_show(pictures: [Drawing]) -> Camera {
+  camera = camera_for(pictures)
+  if @message_top is some(top) { camera.above_message(top, pictures) } else { camera }
+}
 
 pub fn camera_below_strip(drawing: Drawing) -> Camera {
   Camera(
@@ -41,6 +50,13 @@ task follow_window {
     @size = Window.size()
     @pixel_ratio = sharpness()
   }
+}
+
+// Only the browser knows how many lines a message takes. One that's blank has no height.
+pub fn follow_message() {
+  await page.watch_rect(".message", found => {
+    @message_top = if found is some(box) and box.height > 0.0 { box.y } else { none }
+  })
 }
 
 // More than two pixels to a point would cost frames, and sparks would look no better.

@@ -14,8 +14,10 @@ import ../state/theater
 import ../state/toolbox
 import ../state/viewport
 
-live camera = if @is_watching {
-  viewport.camera_for(theater.pictures else gift.card?.pictures else [studio.drawing])
+live camera = if theater.pictures is some(pictures) {
+  viewport.camera_for_show(pictures)
+} else if gift.is_open {
+  viewport.camera_for(gift.card?.pictures else [studio.drawing])
 } else if inspector.is_open {
   viewport.camera_beside_plan(studio.drawing)
 } else {

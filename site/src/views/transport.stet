@@ -5,7 +5,11 @@ import widgets/toasts
 import ../rules/schedule { Turn }
 import ../state/speaker
 import ../state/theater
+import ../state/viewport
 import ./icon_button { IconButton }
+
+// A message with more characters than this is written smaller on a phone.
+const long_message = 40
 
 pub view Count() {
   <div class="count" role="timer" aria-live="polite">
@@ -15,7 +19,7 @@ pub view Count() {
 
 pub view Transport(children: view()) {
   <footer class="dock" class.resting={theater.is_playing}>
-    <p class="message" role="status">
+    <p class="message" class.long={theater.message.char_count() > long_message} role="status" data-text={theater.message} on.mount={await viewport.follow_message()}>
       if theater.time >= theater.schedule.last_zero() { <span>{theater.message}</span> }
     </p>
     <div class="panel transport">

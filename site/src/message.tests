@@ -3,7 +3,7 @@ import random
 import test_tabs { BoundingBox, BrowserTab, css, wait }
 import unicode
 import ./art/examples { Example }
-import ./page { light_fuse, open_with, sky, stop_at }
+import ./page { light_fuse, open_with, saved_card, sky, stop_at }
 import ./rules/camera { Camera }
 import ./rules/card { Card }
 import ./rules/drawing { Drawing }
@@ -166,4 +166,23 @@ test "the view doesn't jump when the message appears" {
   at_last_zero = crossings(tab)
   _ = stop_at(tab, 0)
   expect tab.texts(css(".message")) == [""] and crossings(tab) == at_last_zero
+}
+
+test "a message runs in the direction of its first letter, where it's typed and in the sky" {
+  set_time_limit(120s)
+  (message, direction) = each(
+    ("מזל טוב Sam, אוהבים אותך!", "rtl"),
+    ("Love you, Sam!", "ltr"),
+    ("40! 🎂 عيد ميلاد سعيد Sam", "rtl"),
+    ("Sam, מזל טוב ואוהבים אותך!", "ltr"),
+  )
+
+  sender = open_with(Card { pictures: [blue_dot()] })
+  sender.click("Send")
+  sender.paste(css("#message"), message)
+  expect sender.count(css("#message:dir({direction})")) == 1
+  for step in ["Close", "Launch", "Go to zero"] { sender.click(step) }
+  for tab in [sender, watch_last_zero(saved_card(sender))] {
+    expect tab.texts(css(".message span:dir({direction})")) == [message]
+  }
 }

@@ -19,7 +19,13 @@ pub view Count() {
 
 pub view Transport(children: view()) {
   <footer class="dock" class.resting={theater.is_playing}>
-    <p class="message" class.long={theater.message.char_count() > long_message} role="status" data-text={theater.message} on.mount={await viewport.follow_message()}>
+    <p
+      class="message"
+      class.long={theater.message.char_count() > long_message}
+      role="status"
+      data-text={theater.message}
+      on.mount={await viewport.follow_message()}
+    >
       if theater.time >= theater.schedule.last_zero() { <span>{theater.message}</span> }
     </p>
     <div class="panel transport">

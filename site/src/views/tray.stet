@@ -42,7 +42,10 @@ fn reasons_for_loss(words: Str) -> List<Text> {
     reasons.push("Some of that has no firework letters. Use the pen for it.")
   }
 
-  if not studio.has_room { reasons.push("The sky has no room for that. Erase something first.") }
+  if not studio.has_room {
+    reasons.push("The sky has no room for that. Erase something first.")
+  }
+
   reasons
 }
 

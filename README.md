@@ -177,7 +177,7 @@ The rest are ours:
 - The glitter is each spark's own trail, twinkling.
 - Words are written in Latin capitals, with digits and common accents. Before they're placed, the page
   warns if it can't write something, or the sky has no room for them. The message that goes with a
-  link can be in any script.
+  link can be in any script, and runs in the direction of its first letter.
 - Words takes 40 characters, and the message 100, and each field says when it's full. They're counted
   as a browser counts them, so most emoji are two.
 - Words are broken into lines at the size that was chosen. If one word is still too wide, or the

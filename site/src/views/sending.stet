@@ -48,6 +48,7 @@ view SendDialog(on.close) {
         }
         <input
           id="message"
+          dir="auto"
           maxlength={Field.message.limit}
           placeholder="Many happy returns! Love, Sam"
           autocomplete="off"

@@ -23,6 +23,7 @@ pub view Transport(children: view()) {
       class="message"
       class.long={theater.message.char_count() > long_message}
       role="status"
+      dir="auto"
       data-text={theater.message}
       on.mount={await viewport.follow_message()}
     >

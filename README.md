@@ -23,7 +23,7 @@ It's written in Stet, whose pages are experimental. It has only been tried in Ch
 
     stet run --watch    # serves it at http://127.0.0.1:8080, and needs Node 22.15 or later
     stet prove          # proves the claims
-    stet test           # runs the tests, some of them in Chromium
+    stet test           # runs the tests, some of them in Chromium; --scripts adds test/, in Python
     stet release        # writes the site to site/dist
 
 ## The rules
@@ -106,7 +106,7 @@ These must always hold:
 - A number below the page's own is met if the page finds a way, and it never gives more rockets than
   the page would choose. The search is the best of 24 tries for each color, so it may miss a way.
 - With a number, a small rocket takes sparks from larger ones, if they're near all of its own. Two
-  dots that are far apart can still end up as a token (see REVIEWS.md).
+  dots that are far apart can still end up as a token.
 - With a number, a straight line is shared out in unbroken stretches, and the bursts come at an even
   pace.
 - With no number, the examples are planned as they were before, and old links are written the same.
@@ -116,6 +116,12 @@ These must always hold:
   the limit that was chosen, for the sender and for a friend.
 - A link gives back the same pictures, settings and message, and one that's cut short is refused.
 - The times of the zeros, the count, the message and the timeline's marks.
+- A double click or tap changes no picture with its second press, and quick presses on the sky count.
+- The warnings in Words and Send can be read in the smallest windows, and come just when they should.
+- At the last zero, the message is in view, in its direction, and clear of the picture and the
+  controls, in windows down to 320 by 568 and 568 by 320.
+- After the browser's graphics are reset, every screen looks as it would have. test/graphics_reset.py
+  really restarts Chromium's.
 - The rest of the page: the tools and the strip, breaking words into lines, undo, saving, the field
   for the number, and the plan's figures. Tests check when each sound is due and that playing it
   doesn't fail, but nobody has listened.
@@ -124,13 +130,15 @@ Outside planning and reading a link, the code's indexes and ranges are still gua
 
 ## Choices that the brief left open
 
-One is a question for the owner. **What should a picture get if the number can't be met?** The cake
-has seven colors, so it can't go up in five rockets, and a line of 41 sparks can't fill 42. For now
-the number is kept, the picture gets the nearest that the page can find within the rules, and the
-firing plan says so under the field.
+The owner has settled these:
 
-The owner has settled these three:
-
+- If the number of rockets can't be met, it's kept, the nearest count within the rules is fired, and
+  the firing plan says so under the field. The cake has seven colors, so it can't go up in five
+  rockets, and a line of 41 sparks can't fill 42.
+- The search may miss a number that the rules allow, and two far-apart dots may go up as a token.
+- The pen stops at an unmarked floor above the hills.
+- The saved picture has the fireworks, without the message.
+- High contrast and a large default font aren't catered for.
 - Undo needn't outlast a reload. So a picture that was cleared, replaced or removed is gone once the
   page is closed, or another tab changes the pictures. An example asks first, and the bin and Remove
   don't.
@@ -160,7 +168,8 @@ The rest are ours:
   faster.
 - If the message would cover the last picture, the harbor sits higher for the whole show, and the sky
   shrinks if that isn't enough. A message of more than 40 characters is written smaller on a phone,
-  down to 14 pixels. It runs to as many lines as it needs.
+  down to 14 pixels. It runs to as many lines as it needs. So dozens of a sign that's as wide as a
+  word, such as ﷽ in a font that has it, could be more than a phone's window holds.
 - The timeline's marks number the pictures that are played, so they skip no number for an empty one.
 - The strip is in the top bar. In a window up to 660 pixels wide it has a row of its own, and the sky
   that can be drawn on starts 40 pixels lower. While drawing, the view fits the current picture alone.
@@ -185,13 +194,13 @@ The rest are ours:
 
 ## The code
 
-All of it is in site/src. The page tests are at the top.
+It's in site/src. The page tests are at the top.
 
 | Folder | What it has |
 |-|-|
 | rules/ | Plain functions, and most of the claims. Start at show.stet, which samples, groups and aims one picture. program.stet and schedule.stet fire several in turn, and strip.stet rearranges them. clustering.stet only suggests groups, grouping.stet enforces the rules on them, and sharing.stet divides them among a chosen number of rockets. coverage.stet defines the words that sampling's claims use. |
 | art/ | The alphabet, the stamps and the examples |
-| state/ | The page's vars: the studio, the theater, a gift from a link, the sound and the keys. theater.stet and gift.stet have claims. |
+| state/ | The page's vars: the studio, the theater, a gift from a link, the sound, the keys and the fields' limits. presses.stet has the rule for double clicks, so give `data-edits` to any new control that changes a picture. theater.stet and gift.stet have claims. |
 | paint/ | What's drawn on the canvas. fireworks.stet has claims. |
 | views/ | The controls |
 

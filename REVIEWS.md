@@ -1,5 +1,7 @@
 # Reviews
 
+Everything in these two reviews has since been fixed, or settled as README.md says.
+
 ## 2027-01-09, at d1e77a0
 
 Places are in sky units. In a window of 1400 by 1033, (x, y) is the pixel (700 + x, 868 − y).

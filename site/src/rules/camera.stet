@@ -35,6 +35,8 @@ pub fn Camera.new(
 pub fn Camera.above_message(self, message_top: F64, pictures: [Drawing]) -> Camera {
   last = pictures.last_where(drawing => not drawing.is_empty()) else return self
   lowest = F64(spots_of(last).map(spot => Int(spot.y)).min() else panic("a line has a spot"))
+
+  // Even a message that fills the window leaves a little sky.
   floor = max(message_top - message_margin, top_margin)
   if @shore - lowest * @scale <= floor { return self }
 

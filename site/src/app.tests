@@ -1,5 +1,5 @@
-import test_tabs { BrowserTab, css, open_tab, wait }
-import ./page { open_page }
+import test_tabs { BoundingBox, css, open_tab, wait }
+import ./page { is_inside, open_page }
 
 with test_tabs
 
@@ -11,20 +11,15 @@ test "the sky fills the window, and follows it" {
   expect tab.color_at(css("#sky"), 385.0, 795.0).a == 255
 }
 
-fn is_inside(tab: BrowserTab, selector: Str, width: Int, height: Int) -> Bool {
-  tab.bounding_boxes(css(selector)).all(box => {
-    0.0 <= box.x <= F64(width) - box.width and 0.0 <= box.y <= F64(height) - box.height
-  })
-}
-
 test "every control is in view, on a phone and on a laptop" {
   set_time_limit(120s)
   (width, height) = each((320, 568), (390, 800), (667, 375), (821, 700), (1280, 800))
   tab = open_page()
   tab.resize(width, height)
+  window = BoundingBox { x: 0.0, y: 0.0, width: F64(width), height: F64(height) }
   for step in ["Pen", "Words", "Stamps", "Launch"] {
     tab.click(step)
-    expect is_inside(tab, "button, input", width, height)
+    expect tab.bounding_boxes(css("button, input")).all(box => is_inside(box, window))
     expect not tab.overflows_horizontally(css(".panel"))
   }
 }

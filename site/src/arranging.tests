@@ -1,9 +1,8 @@
 // Makes shows of several pictures with the strip.
-import json
 import test_tabs { BrowserTab, css, role, wait }
 import ./page {
   drag_through, has_lines, is_lit, open_empty_sky, open_page, open_with, point_at, saved_card, sky,
-  timeline,
+  store_card, timeline,
 }
 import ./rules/card { Card }
 import ./rules/drawing { Drawing }
@@ -93,7 +92,7 @@ test "an example asks again if another tab has taken away the picture that it as
   tab = open_three()
   tab.click("Examples")
   tab.click("Spiky durian")
-  tab.store(:unsent, "card", json.encode(Card { pictures: [red_line(), blue_dot()] }.encode()))
+  store_card(tab, Card { pictures: [red_line(), blue_dot()] })
   wait(200ms)
   tab.click("Replace")
   tab.click("Cancel")
@@ -194,7 +193,7 @@ test "a line is dropped, and lands in no other picture, if another tab removes i
   tab.pointer_down()
   point_at(tab, 400, 300)
   card = Card { pictures: [gold_line(), red_line()] }
-  tab.store(:unsent, "card", json.encode(card.encode()))
+  store_card(tab, card)
   wait(200ms)
   tab.pointer_up()
   expect strip(tab) == "gR" and saved_card(tab) == card

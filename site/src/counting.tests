@@ -1,7 +1,8 @@
 // Asks for a number of rockets in the firing plan.
 import test_tabs { BrowserTab, css, role, wait }
 import ./page {
-  ask_for_rockets, drag_through, expect_sparks_of, open_page, open_with, saved_card, timeline,
+  ask_for_rockets, column, drag_through, expect_sparks_of, is_inside, link_address, link_code,
+  open_page, open_with, saved_card, timeline, totals,
 }
 import ./rules/card { Card }
 import ./rules/drawing { Drawing }
@@ -13,18 +14,13 @@ with test_tabs
 const field = "Rockets for each picture"
 const reason = "Use a whole number from 1 to 120."
 
-fn totals(tab: BrowserTab) -> List<Text> { tab.texts(css(".totals > *")) }
 fn note(tab: BrowserTab) -> Text { tab.texts(css("#rocket-count-note")).join("") }
-
-fn column(tab: BrowserTab, number: Int) -> List<Text> {
-  tab.texts(css("tbody td:nth-child({number})"))
-}
 
 fn code_to_send(tab: BrowserTab) -> Text {
   tab.click("Send")
-  link = tab.value(css("#link"))
+  code = link_code(tab)
   tab.click("Close")
-  link.cut('=').1 else panic("it isn't a show's link")
+  code
 }
 
 test "the cake goes up in forty rockets, and emptying the field puts everything back" {
@@ -165,7 +161,7 @@ test "one number serves each picture, and the sender and a friend fire what the 
   code = code_to_send(tab)
   for size in 0..code.size { expect Card.decode(code.first_bytes(size)) is none }
   tab.click("Launch")
-  friend = open_page("/#show={code}", browser: "friend")
+  friend = open_page(link_address(code), browser: "friend")
   friend.click("Light the fuse")
   for watcher in [tab, friend] {
     expect_sparks_of(Show(gold_line(), Settings { countdown: :ten, rocket_count: 3 }), watcher, -50)
@@ -193,9 +189,7 @@ test "an old link plays as it did, whatever the number in one's own field" {
 }
 
 fn is_in_view(tab: BrowserTab, target: Str) -> Bool {
-  (box, plan) = (tab.bounding_box(target), tab.bounding_box(role(:dialog)))
-  plan.x <= box.x <= plan.x + plan.width - box.width
-    and plan.y <= box.y <= plan.y + plan.height - box.height
+  is_inside(tab.bounding_box(target), tab.bounding_box(role(:dialog)))
 }
 
 // Turns the wheel over an element, a little at a time, until the target is in view.

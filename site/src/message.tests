@@ -3,7 +3,7 @@ import random
 import test_tabs { BoundingBox, BrowserTab, css, wait }
 import unicode
 import ./art/examples { Example }
-import ./page { light_fuse, open_with, saved_card, sky, stop_at }
+import ./page { is_inside, light_fuse, open_with, saved_card, shines, sky, stop_at }
 import ./rules/camera { Camera }
 import ./rules/card { Card }
 import ./rules/drawing { Drawing }
@@ -35,17 +35,14 @@ fn turn_to(tab: BrowserTab, width: Int, height: Int) {
 
 // Returns its box, having seen that it's all in the window, and clear of the controls.
 fn readable_message(tab: BrowserTab) -> BoundingBox {
-  (box, window) = (tab.bounding_box(css(".message span")), tab.bounding_box(sky()))
-  expect 0.0 <= box.x <= window.width - box.width and box.y >= 0.0
+  box = tab.bounding_box(css(".message span"))
+  expect is_inside(box, tab.bounding_box(sky()))
   expect box.y + box.height <= tab.bounding_box(css(".transport")).y
   expect not tab.overflows_horizontally(css(".message, .message span"))
   box
 }
 
-fn is_spark(tab: BrowserTab, x: F64, y: F64) -> Bool {
-  color = tab.color_at(sky(), x, y)
-  max(color.r, max(color.g, color.b)) > 200
-}
+fn is_spark(tab: BrowserTab, x: F64, y: F64) -> Bool { shines(tab.color_at(sky(), x, y)) }
 
 // One pixel could fall between two of a line's sparks, so this looks at two.
 fn is_line(tab: BrowserTab, x: F64, y: F64, is_level: Bool) -> Bool {

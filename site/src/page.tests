@@ -1,6 +1,6 @@
 // Helpers for the page tests. They use a window in which one unit of the sky is one pixel.
 import json
-import test_tabs { BrowserTab, TestColor, css, open_blank_tab, wait }
+import test_tabs { BoundingBox, BrowserTab, TestColor, css, open_blank_tab, wait }
 import ./rules/card { Card }
 import ./rules/drawing { Spot }
 import ./rules/show { Show }
@@ -24,18 +24,30 @@ pub fn open_empty_sky() -> BrowserTab {
 
 pub fn open_with(card: Card) -> BrowserTab {
   tab = open_page()
-  tab.store(:unsent, "card", json.encode(card.encode()))
+  store_card(tab, card)
   tab.reload()
   tab
 }
+
+pub fn stored_text(card: Card) -> Text { json.encode(card.encode()) }
+
+// The page hears this as another tab's save.
+pub fn store_card(tab: BrowserTab, card: Card) { tab.store(:unsent, "card", stored_text(card)) }
 
 pub fn saved_card(tab: BrowserTab) -> Card {
   text = json.decode<Text>(tab.stored(:unsent, "card") else panic("nothing is saved"))
   Card.decode(text) else panic("what's saved isn't a card")
 }
 
+// The card's part of the link that Send is showing.
+pub fn link_code(tab: BrowserTab) -> Text {
+  tab.value(css("#link")).cut_text("/#show=").1 else panic("it isn't a show's link")
+}
+
+pub fn link_address(code: Str) -> Text { "/#show={code}" }
+
 pub fn light_fuse(card: Card) -> BrowserTab {
-  tab = open_page("/#show={card.encode()}", browser: "friend")
+  tab = open_page(link_address(card.encode()), browser: "friend")
   tab.click("Light the fuse")
   tab
 }
@@ -45,6 +57,18 @@ pub fn ask_for_rockets(tab: BrowserTab, text: Str) {
   if tab.count(css("dialog.plan")) == 0 { tab.click("Firing plan") }
   tab.type("Rockets for each picture", text)
   tab.press("enter")
+}
+
+pub fn totals(tab: BrowserTab) -> List<Text> { tab.texts(css(".totals > *")) }
+
+// The cells in one column of the firing plan. The first column is number 1.
+pub fn column(tab: BrowserTab, number: Int) -> List<Text> {
+  tab.texts(css("tbody td:nth-child({number})"))
+}
+
+pub fn is_inside(box: BoundingBox, outer: BoundingBox) -> Bool {
+  outer.x <= box.x <= outer.x + outer.width - box.width
+    and outer.y <= box.y <= outer.y + outer.height - box.height
 }
 
 pub fn clock(tab: BrowserTab) -> Text { tab.texts(css(".clock"))[0] }
@@ -69,11 +93,15 @@ pub fn color_at(tab: BrowserTab, x: Int, y: Int) -> TestColor {
   tab.color_at(sky(), F64(700 + x), F64(868 - y))
 }
 
+// From 0 to 255. The night is under 100, and the middle of a spark is over 240.
+fn brightness(color: TestColor) -> Int { max(color.r, max(color.g, color.b)) }
+
+pub fn shines(color: TestColor) -> Bool { brightness(color) > 200 }
+
 // Whether something shines at this place, once the page has had time to paint.
 pub fn is_lit(tab: BrowserTab, x: Int, y: Int) -> Bool {
   wait(200ms)
-  color = color_at(tab, x, y)
-  max(color.r, max(color.g, color.b)) > 200
+  shines(color_at(tab, x, y))
 }
 
 pub fn has_lines(tab: BrowserTab, count: Int) -> Bool {
@@ -100,11 +128,9 @@ pub fn save_picture(tab: BrowserTab) {
   expect tab.downloads().size == count
 }
 
-// From 0 to 255. The night is under 100, and the middle of a spark is over 240.
 pub fn brightness_at(tab: BrowserTab, point: Vector) -> Int {
   spot = Spot.nearest(point)
-  color = color_at(tab, spot.x, spot.y)
-  max(color.r, max(color.g, color.b))
+  brightness(color_at(tab, spot.x, spot.y))
 }
 
 // Stops the page's show, and looks for each of this one's sparks where its flight has carried it.

@@ -6,7 +6,7 @@ import ./rules/card { Card }
 import ./rules/drawing { Stroke }
 import ./rules/grouping { SparkLimit }
 import ./rules/show { Settings, Show }
-import ./rules/sketches { drawing_of, line }
+import ./rules/sketches { blue_patch, drawing_of, line }
 
 with test_tabs
 
@@ -81,9 +81,7 @@ fn glitter_at(tab: BrowserTab, hundredths: Int) -> List<Int> {
 
 test "the picture droops into glitter, which sinks and goes out" {
   set_time_limit(120s)
-
-  // A patch of 1,100 sparks has enough glitter for a few lines of pixels to cross some.
-  (tab, _) = watch(List.filled_by(100, i => line(:blue, [(i - 50, 530), (i - 50, 600)])))
+  (tab, _) = watch(blue_patch().strokes)
   (early, late) = (glitter_at(tab, 300), glitter_at(tab, 450))
   expect early.size >= 5 and late.size >= 5
   expect late.sum() / late.size < early.sum() / early.size - 20

@@ -1,4 +1,3 @@
-import json
 import test_tabs { BrowserTab, css, wait }
 import ./art/lettering
 import ./rules/camera { Camera }
@@ -6,7 +5,7 @@ import ./rules/card { Card }
 import ./rules/drawing { Drawing, Stroke, max_spots }
 import ./rules/sketches { drawing_of, line }
 import ./page {
-  drag_through, has_lines, is_lit, open_empty_sky, point_at, color_at, saved_card, sky,
+  color_at, drag_through, has_lines, is_lit, open_empty_sky, point_at, saved_card, sky, store_card,
 }
 
 with test_tabs
@@ -133,7 +132,7 @@ test "a line that fills the sky is kept as far as there was room" {
   set_time_limit(120s)
   nearly_full = drawing_of([line(:red, List.filled(max_spots - 3, (0, 700)))])
   tab = open_empty_sky()
-  tab.store(:unsent, "card", json.encode(Card { pictures: [nearly_full] }.encode()))
+  store_card(tab, Card { pictures: [nearly_full] })
   drag_through(tab, [(-200, 300), (0, 300), (0, 500), (200, 500)])
   expect tab.is_visible("The sky is full. Erase something to make room.")
   expect is_lit(tab, -100, 300) and is_lit(tab, 0, 400) and not is_lit(tab, 100, 500)

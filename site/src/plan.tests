@@ -1,9 +1,8 @@
-import json
 import test_tabs { BoundingBox, BrowserTab, css, role, wait }
 import ./art/examples { Example }
 import ./page {
-  ask_for_rockets, drag_through, is_lit, open_empty_sky, open_page, open_with, saved_card, sky,
-  timeline,
+  ask_for_rockets, column, drag_through, is_lit, open_empty_sky, open_page, open_with, saved_card,
+  sky, store_card, timeline, totals,
 }
 import ./rules/camera { Camera }
 import ./rules/card { Card }
@@ -23,13 +22,9 @@ fn open_plan_of_two_lines() -> BrowserTab {
   tab
 }
 
-fn column(tab: BrowserTab, number: Int) -> List<Text> {
-  tab.texts(css("tbody td:nth-child({number})"))
-}
-
 test "the plan lists each rocket, and its totals add up" {
   tab = open_plan_of_two_lines()
-  expect tab.texts(css(".totals > *")) == ["2 rockets", "52 sparks"]
+  expect totals(tab) == ["2 rockets", "52 sparks"]
   expect tab.has_text(css("dialog p"), "52 sparks in 2 rockets.")
   expect column(tab, 1) == ["1", "2"] and column(tab, 4) == ["−2.40 s", "−0.80 s"]
   tab.click("Sparks")
@@ -41,7 +36,7 @@ test "a lower limit divides the same sparks among more rockets" {
   tab.type(css("#limit"), "20")
   sparks = column(tab, 3).filter_map(cell => cell.to_int())
   expect sparks.size == 4 and sparks.sum() == 52 and sparks.all(count => count <= 20)
-  expect tab.texts(css(".totals > *")) == ["4 rockets", "52 sparks"]
+  expect totals(tab) == ["4 rockets", "52 sparks"]
 }
 
 test "the chosen countdown is the one that's counted" {
@@ -55,7 +50,7 @@ test "the chosen countdown is the one that's counted" {
 
 test "the plan is for the current picture, and is timed from its own zero" {
   tab = open_with(Card { pictures: [Drawing(), gold_line(), red_line()] })
-  expect tab.texts(css(".totals > *")) == ["0 rockets", "0 sparks"]
+  expect totals(tab) == ["0 rockets", "0 sparks"]
   tab.click("Picture 2")
   tab.click("Firing plan")
   expect tab.attribute("6 seconds", "aria-pressed") == "true"
@@ -68,7 +63,7 @@ test "the plan is for the current picture, and is timed from its own zero" {
   tab.click("Picture 3")
   tab.click("Firing plan")
   expect tab.texts(css("#plan-title")) == ["Firing plan for picture 3"]
-  expect tab.texts(css(".totals > *")) == ["3 rockets", "41 sparks"]
+  expect totals(tab) == ["3 rockets", "41 sparks"]
   expect column(tab, 2) == ["Red", "Red", "Red"]
   expect column(tab, 4) == ["−1.60 s", "−1.20 s", "−0.80 s"]
   tab.click("Close")
@@ -130,7 +125,7 @@ test "whatever divides the picture afresh, every rocket is shown again" {
   } else {
     lines = [line(:red, [(-140, 600), (140, 600)]), line(:green, [(-335, 400), (-265, 400)])]
     card = Card { pictures: [drawing_of(lines)], settings: Settings { limit: 30 } }
-    tab.store(:unsent, "card", json.encode(card.encode()))
+    store_card(tab, card)
   }
 
   expect is_marked(tab, -140, 600) and is_marked(tab, 140, 600) and is_marked(tab, -335, 400)
@@ -187,11 +182,7 @@ test "the diagram follows the number of rockets, and forgets which one was picke
   ask_for_rockets(tab, "3")
   tab.tap(css("tbody tr", showing: "Blue"))
   expect not is_marked(tab, 140, 600) and not is_marked(tab, 9, 534)
-  tab.store(
-    :unsent,
-    "card",
-    json.encode(Card { ..saved_card(tab), settings: Settings {} }.encode()),
-  )
+  store_card(tab, Card { ..saved_card(tab), settings: Settings {} })
   expect is_marked(tab, 140, 600) and is_marked(tab, 9, 534)
   ask_for_rockets(tab, "3")
   expect is_marked(tab, 140, 600) and not is_marked(tab, 9, 534)

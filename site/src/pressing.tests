@@ -1,7 +1,8 @@
 // Tells double clicks that begin on a control from quick presses that are meant for the sky.
-import json
 import test_tabs { BrowserTab, css, wait }
-import ./page { has_lines, open_empty_sky, open_page, open_with, point_at, saved_card, sky }
+import ./page {
+  has_lines, open_empty_sky, open_page, open_with, point_at, saved_card, sky, store_card, totals,
+}
 import ./rules/card { Card }
 import ./rules/drawing { Drawing }
 import ./rules/sketches { blue_dot, drawing_of, gold_line, line, red_line }
@@ -41,7 +42,7 @@ fn press_twice(tab: BrowserTab, control: Str, pointer: Pointer = :mouse) {
 }
 
 fn is_the_durian(tab: BrowserTab) -> Bool {
-  has_lines(tab, 52) and tab.texts(css(".totals > *")) == ["11 rockets", "853 sparks"]
+  has_lines(tab, 52) and totals(tab) == ["11 rockets", "853 sparks"]
 }
 
 test "a double click on an example opens it, and adds nothing" {
@@ -143,7 +144,7 @@ table Screen | steps: Str                   | buttons: Str {
 }
 
 fn go_to(screen: Screen, tab: BrowserTab, card: Card) {
-  tab.store(:unsent, "card", json.encode(card.encode()))
+  store_card(tab, card)
   tab.reload()
   for step in screen.steps.split_text(", ") { tab.click(step) }
 }

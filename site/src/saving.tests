@@ -1,11 +1,11 @@
-import json
 import test_tabs { css, wait }
 import ./art/examples { Example }
 import ./rules/card { Card }
 import ./rules/show { Settings }
-import ./rules/sketches { blue_dot, drawing_of, gold_line, line, red_line }
+import ./rules/sketches { blue_dot, gold_line, red_line }
 import ./page {
   drag_through, has_lines, is_lit, open_empty_sky, open_page, open_with, saved_card, sky,
+  store_card, stored_text, totals,
 }
 
 with test_tabs
@@ -26,14 +26,13 @@ test "the picture and its settings are there after a reload" {
   tab.click("Firing plan")
   tab.type(css("#limit"), "20")
   tab.reload()
-  expect tab.texts(css(".totals > *")) == ["3 rockets", "41 sparks"]
+  expect totals(tab) == ["3 rockets", "41 sparks"]
 }
 
 test "the picture is kept where a browser that's killed can't lose it" {
   tab = open_empty_sky()
   drag_through(tab, [(-140, 600), (140, 600)])
-  card = Card { pictures: [drawing_of([line(:gold, [(-140, 600), (140, 600)])])] }
-  expect tab.stored(:unsent, "card") == json.encode(card.encode())
+  expect tab.stored(:unsent, "card") == stored_text(Card { pictures: [gold_line()] })
 }
 
 test "a picture that the first version saved is opened, until another has been saved" {
@@ -69,7 +68,7 @@ test "no button or menu item but Undo, Remove and the bin takes someone's pictur
     tab.click(label)
     tab.reload()
     expect has_lines(tab, 1) and card.pictures.all(it => saved_card(tab).pictures.has(it))
-    tab.store(:unsent, "card", json.encode(card.encode()))
+    store_card(tab, card)
     tab.click("Picture 2")
   }
 }
@@ -155,13 +154,13 @@ test "only another picture can take this tab's picture, or its Undo" {
   set_time_limit(120s)
   tab = open_empty_sky()
   drag_through(tab, [(-140, 600), (140, 600)])
-  card = Card { pictures: [drawing_of([line(:gold, [(-140, 600), (140, 600)])])] }
+  card = Card { pictures: [gold_line()] }
   same_picture = [
     Card { ..card, settings: Settings { limit: 20 } },
     Card { ..card, settings: Settings { countdown: :ten } },
     Card { ..card, settings: Settings { gap: :four } },
     Card { ..card, message: "Hooray" },
-  ].map(it => some(json.encode(it.encode())))
+  ].map(it => some(stored_text(it)))
 
   no_picture: List<Text?> = [later_card, "\"nonsense\"", "not JSON", none]
   tab.store(:unsent, "card", each(same_picture + no_picture))

@@ -1,7 +1,7 @@
 import test_tabs { BrowserTab, css, role, wait }
 import ./page {
-  clock, drag_through, expect_sparks_of, has_lines, is_lit, open_empty_sky, open_page, open_with,
-  saved_card, sky, timeline,
+  clock, drag_through, expect_sparks_of, has_lines, is_lit, link_address, link_code, open_empty_sky,
+  open_page, open_with, saved_card, sky, timeline,
 }
 import ./rules/card { Card }
 import ./rules/drawing { Drawing }
@@ -17,17 +17,17 @@ fn send_a_line() -> Text {
   tab.click("Firing plan")
   tab.click("3 seconds")
   tab.click("Close")
-  send(tab)
+  link_address(send(tab))
 }
 
+// Copies the link with a message, and returns its code.
 fn send(tab: BrowserTab) -> Text {
   tab.click("Send")
   tab.type(css("#message"), "Joyeux anniversaire, Zoë <3")
   tab.click("Copy link")
   expect tab.is_visible("Copied. Paste it in a message.")
   expect tab.copied() == tab.value(css("#link"))
-  link = tab.copied() else ""
-  "/#{link.cut('#').1 else ""}"
+  link_code(tab)
 }
 
 fn message(tab: BrowserTab) -> Text { tab.texts(css(".message span")).join("") }
@@ -62,7 +62,7 @@ test "the sender's show and the friend's both keep to the chosen limit" {
   expect_sparks_of(show, sender, -50)
   sender.click("Keep drawing")
 
-  friend = open_page(send(sender), browser: "friend")
+  friend = open_page(link_address(send(sender)), browser: "friend")
   friend.click("Light the fuse")
   expect_sparks_of(show, friend, -50)
 }
@@ -87,11 +87,10 @@ test "empty pictures and the gap outlast a reload, and the link has the rest, in
   expect_line_and_then_dot(tab)
   tab.click("Keep drawing")
 
-  link = send(tab)
-  code = link.strip_prefix("/#show=") else panic("it isn't a show's link")
+  code = send(tab)
   expect Card.decode(code)?.pictures == [gold_line(), blue_dot()]
   for size in 0..code.size { expect Card.decode(code.first_bytes(size)) is none }
-  friend = open_page(link, browser: "friend")
+  friend = open_page(link_address(code), browser: "friend")
   friend.click("Light the fuse")
   expect_line_and_then_dot(friend)
 }
@@ -116,9 +115,9 @@ test "five full pictures each say so, and can be launched, reloaded and sent" {
   tab.reload()
   expect tab.count(role(:tab)) == 5 and saved_card(tab) == card
 
-  link = send(tab)
-  expect Card.decode(link.strip_prefix("/#show=") else "")?.pictures == card.pictures
-  friend = open_page(link, browser: "friend")
+  code = send(tab)
+  expect Card.decode(code)?.pictures == card.pictures
+  friend = open_page(link_address(code), browser: "friend")
   friend.click("Light the fuse")
   expect timeline(friend) == ["-500", "3050"]
 }

@@ -2,15 +2,15 @@
 import test_tabs { BrowserTab, css, role, wait }
 import ./art/examples { Example }
 import ./page {
-  brightness_at, clock, color_at, is_lit, light_fuse, open_page, save_picture, sky, stop_at,
-  timeline,
+  brightness_at, clock, color_at, is_lit, light_fuse, link_address, open_page, save_picture, sky,
+  stop_at, timeline,
 }
 import ./rules/card { Card }
 import ./rules/drawing { Drawing }
 import ./rules/program { Program }
 import ./rules/sampling { sample }
 import ./rules/show { Gap, Settings, Show }
-import ./rules/sketches { blue_dot, drawing_of, gold_line, line, red_line }
+import ./rules/sketches { blue_dot, blue_patch, drawing_of, gold_line, line, red_line }
 
 with test_tabs
 
@@ -89,9 +89,8 @@ test "a picture has the sky to itself at its zero, whatever the gap" {
   set_time_limit(240s)
   settings = Settings { countdown: :three, gap: each(Gap.all) }
 
-  // A patch of 1,100 sparks leaves glitter wherever it has been.
-  patch = drawing_of(List.filled_by(100, i => line(:blue, [(i - 50, 530), (i - 50, 600)])))
-  between = light_fuse(Card { pictures: [patch, blue_dot(), patch], settings })
+  // A patch leaves glitter wherever it has been.
+  between = light_fuse(Card { pictures: [blue_patch(), blue_dot(), blue_patch()], settings })
   seen = pixels_at(between, 100 * settings.gap.seconds)
   expect seen == pixels_at(light_fuse(Card { pictures: [blue_dot()], settings }), 0)
 }
@@ -149,11 +148,11 @@ test "the view has room for the widest picture from the start" {
 }
 
 test "the invitation is the same however many pictures there are" {
-  one = open_page("/#show={Card { pictures: [gold_line()] }.encode()}")
+  one = open_page(link_address(Card { pictures: [gold_line()] }.encode()))
   expect one.is_visible("Light the fuse")
 
   // The first line has the address.
-  three = open_page("/#show={cake_and_two_lines().encode()}")
+  three = open_page(link_address(cake_and_two_lines().encode()))
   expect three.screen().lines()[1..] == one.screen().lines()[1..]
 }
 
@@ -164,7 +163,7 @@ test "an old link plays as it did" {
   expect program.shows.flat_map(show => show.rockets).map(it => (Int(it.sparks.size), it.cue.burst))
     == [(14, -1.6), (14, -1.2), (13, -0.8)]
 
-  tab = open_page("/#show={code}")
+  tab = open_page(link_address(code))
   tab.click("Light the fuse")
   expect timeline(tab) == ["-300", "650"] and tab.texts(css(".message")) == [""]
   tab.click("Go to zero")

@@ -1,6 +1,8 @@
 // Nothing that's typed is left out without a warning that can be read.
 import test_tabs { BrowserTab, css }
-import ./page { drag_through, has_lines, open_empty_sky, open_page, open_with, saved_card }
+import ./page {
+  drag_through, has_lines, is_inside, open_empty_sky, open_page, open_with, saved_card, sky,
+}
 import ./rules/card { Card }
 import ./rules/drawing { max_spots }
 import ./rules/sketches { drawing_of, line }
@@ -17,9 +19,7 @@ const words_field = "Words to write"
 fn can_read(tab: BrowserTab, warning: Str) -> Bool {
   target = css("[role=status]", showing: warning)
   if tab.count(target) == 0 { return false }
-  (box, window) = (tab.bounding_box(target), tab.bounding_box(css("#sky")))
-  0.0 <= box.x <= window.width - box.width
-    and 0.0 <= box.y <= window.height - box.height
+  is_inside(tab.bounding_box(target), tab.bounding_box(sky()))
     and not tab.overflows_horizontally(target)
 }
 

@@ -14,6 +14,11 @@ pub fn gold_line() -> Drawing { drawing_of([line(:gold, [(-140, 600), (140, 600)
 pub fn red_line() -> Drawing { drawing_of([line(:red, [(0, 300), (0, 580)])]) }
 pub fn blue_dot() -> Drawing { drawing_of([line(:blue, [(-200, 700)])]) }
 
+// This has 1,100 sparks, which is enough glitter for a few lines of pixels to cross some.
+pub fn blue_patch() -> Drawing {
+  drawing_of(List.filled_by(100, i => line(:blue, [(i - 50, 530), (i - 50, 600)])))
+}
+
 // As large a drawing as there can be, of long lines that cross the whole sky.
 pub fn largest_scribble() -> Drawing {
   drawing_of(List.filled_by(400, i => {

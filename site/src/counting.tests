@@ -49,6 +49,18 @@ test "the cake goes up in forty rockets, and emptying the field puts everything 
   expect totals(tab) == ["17 rockets", "1,072 sparks"] and code_to_send(tab) == first_code
 }
 
+// A link holds no plan, so a greeting that has been sent depends on each of these staying as it is.
+test "the cake's sparks are shared among 16 rockets, or 20, as they always were" {
+  tab = open_page()
+  tab.resize(1400, 2400)
+  ask_for_rockets(tab, "16")
+  wait(500ms)
+  expect column(tab, 3).join(" ") == "57 90 76 68 71 83 77 59 71 50 56 71 40 58 82 63"
+  ask_for_rockets(tab, "20")
+  wait(500ms)
+  expect column(tab, 3).join(" ") == "36 60 37 65 54 41 71 48 41 42 41 80 59 50 55 71 60 40 58 63"
+}
+
 test "anything but a whole number from 1 to 120 is refused, with a reason" {
   set_time_limit(120s)
   tab = open_page()

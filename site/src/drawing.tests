@@ -32,6 +32,15 @@ test "erasing and clearing can be undone and redone" {
   expect has_lines(tab, 1)
 }
 
+test "Undo goes back 200 steps, and no further" {
+  set_time_limit(360s)
+  tab = open_empty_sky()
+  for i in 0..201 { drag_through(tab, [(3 * i - 300, 400)]) }
+  expect has_lines(tab, 201)
+  for _ in 0..200 { tab.click("Undo") }
+  expect tab.is_disabled("Undo") and has_lines(tab, 1) and is_lit(tab, -300, 400)
+}
+
 test "choosing a color puts the eraser down" {
   tab = open_empty_sky()
   tab.click("Eraser")

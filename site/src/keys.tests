@@ -1,7 +1,9 @@
 import test_tabs { BrowserTab, css, role }
 import ./state/commands { studio_commands }
 import ./state/toolbox { Tool }
-import ./page { color_at, drag_through, has_lines, is_lit, open_empty_sky, open_page, point_at }
+import ./page {
+  clock, color_at, drag_through, has_lines, is_lit, open_empty_sky, open_page, point_at,
+}
 
 with test_tabs
 
@@ -38,6 +40,20 @@ test "Escape or Undo in the middle of a line drops just that line" {
   expect has_lines(tab, 1) and is_lit(tab, 0, 600) and not is_lit(tab, -50, 400)
 }
 
+test "Redo does nothing in the middle of a line, and the new line takes its place" {
+  tab = open_empty_sky()
+  drag_through(tab, [(-140, 600), (140, 600)])
+  tab.click("Undo")
+  point_at(tab, -100, 400)
+  tab.pointer_down()
+  point_at(tab, 0, 400)
+  tab.press("ctrl+shift+z")
+  point_at(tab, 100, 400)
+  tab.pointer_up()
+  expect has_lines(tab, 1) and is_lit(tab, -50, 400) and is_lit(tab, 50, 400)
+  expect not is_lit(tab, 0, 600) and tab.is_disabled("Redo")
+}
+
 test "keys launch and run a show, and don't change the picture meanwhile" {
   tab = open_empty_sky()
   tab.press("l")
@@ -47,12 +63,38 @@ test "keys launch and run a show, and don't change the picture meanwhile" {
   tab.press("space")
   expect tab.is_visible("Play")
   tab.press("0")
-  expect tab.texts(css(".clock")) == ["0.00 s"]
+  expect clock(tab) == "0.00 s"
   tab.press("r")
   expect tab.texts(role(:timer)) == ["5"]
   tab.press("ctrl+z")
   tab.press("escape")
   expect has_lines(tab, 1)
+}
+
+test "no key works behind an invitation, and Escape goes back to it from the show" {
+  tab = open_page("/#show=ARQAAkhpAQAClwKwCbAEAA")
+  for key in ["l", "f", "e"] { tab.press(key) }
+  expect tab.is_visible("Light the fuse") and tab.count(role(:timer)) == 0
+  tab.click("Light the fuse")
+  expect tab.count(role(:timer)) == 1
+  tab.press("escape")
+  expect tab.is_visible("Light the fuse") and tab.count(role(:timer)) == 0
+  for step in ["Light the fuse", "Make your own"] { tab.click(step) }
+  expect has_lines(tab, 38) and tab.attribute("Pen", "aria-pressed") == "true"
+  expect tab.count(role(:dialog)) == 0
+}
+
+test "with Words in hand, a show's keys run the show, and type nothing" {
+  tab = open_page()
+  tab.click("Words")
+  tab.type("Words to write", "Al")
+  tab.click("Launch")
+  tab.press("0")
+  expect clock(tab) == "0.00 s"
+  tab.press("r")
+  expect tab.texts(role(:timer)) == ["5"]
+  tab.press("escape")
+  expect tab.value("Words to write") == "Al" and has_lines(tab, 38)
 }
 
 test "the help lists the keys, and keeps them from the page behind" {

@@ -144,6 +144,15 @@ test "a message is never smaller than 14 pixels" {
   expect 14.0 <= readable_message(tab).height / 1.2 < 28.0
 }
 
+test "on a phone, a message is written smaller once it has more than 40 characters" {
+  (letters, pixels) = each((40, 20.8), (41, 17.16))
+
+  // These fit on one line too.
+  tab = watch_last_zero(Card { pictures: [blue_dot()], message: "i".repeat(letters) })
+  turn_to(tab, 390, 844)
+  expect (readable_message(tab).height / 1.2).is_near(pixels, 0.05)
+}
+
 test "a show with no message to read has the usual view" {
   picture = frame(300, 130, 700)
   tab = watch_last_zero(Card { pictures: [picture], message: each("", "  ") })

@@ -84,6 +84,18 @@ test "the sky marks each bursting point, and pointing at a row picks out its roc
   expect not is_marked(tab, 140, 600) and is_marked(tab, -335, 400)
 }
 
+test "the sky numbers the bursting points of 60 rockets, but not of 61" {
+  set_time_limit(120s)
+
+  // The line has 61 dots, so nearly every rocket bursts on it. This looks just above each number.
+  tab = open_with(Card { pictures: [drawing_of([line(:gold, [(-210, 600), (210, 600)])])] })
+  for (rockets, is_numbered) in [(60, true), (61, false)] {
+    ask_for_rockets(tab, "{rockets}")
+    expect totals(tab) == ["{rockets} rockets", "61 sparks"]
+    for x in -210..=210 by 14 { expect is_marked(tab, x, 609) == is_numbered }
+  }
+}
+
 test "the keyboard can pick out a rocket too" {
   tab = open_plan_of_two_lines()
   tab.focus("Bursts")

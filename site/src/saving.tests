@@ -95,6 +95,20 @@ test "a show stays in view when another tab changes the picture" {
   expect first.color_at(sky(), 12.0, 439.0).r > 200 and first.color_at(sky(), 56.0, 439.0).r > 200
 }
 
+test "a show keeps its message when another tab changes it, until it's launched again" {
+  first = open_page()
+  first.click("Send")
+  first.type(css("#message"), "One")
+  for step in ["Close", "Launch", "Go to zero"] { first.click(step) }
+  second = open_page()
+  second.click("Send")
+  second.type(css("#message"), "Two")
+  wait(200ms)
+  expect first.texts(css(".message")) == ["One"]
+  for step in ["Keep drawing", "Launch", "Go to zero"] { first.click(step) }
+  expect first.texts(css(".message")) == ["Two"]
+}
+
 test "drawing goes on when the browser won't save" {
   tab = open_empty_sky()
   tab.set_storage_full(true)

@@ -1,7 +1,9 @@
+import codec
+import cursor
 import test_tabs { BrowserTab, css, role, wait }
 import ./page {
-  clock, drag_through, expect_sparks_of, has_lines, is_lit, link_address, link_code, open_empty_sky,
-  open_page, open_with, saved_card, sky, timeline,
+  ask_for_rockets, clock, drag_through, expect_sparks_of, has_lines, is_lit, link_address,
+  link_code, open_empty_sky, open_page, open_with, saved_card, sky, timeline,
 }
 import ./rules/card { Card }
 import ./rules/drawing { Drawing }
@@ -95,6 +97,22 @@ test "empty pictures and the gap outlast a reload, and the link has the rest, in
   expect_line_and_then_dot(friend)
 }
 
+test "an empty picture changes neither the link nor the message's label, until it's drawn in" {
+  tab = open_empty_sky()
+  drag_through(tab, [(-140, 600), (140, 600)])
+  ask_for_rockets(tab, "3")
+  for step in ["Close", "Send"] { tab.click(step) }
+  tab.type("A message to appear at zero", "Hi")
+  expect link_code(tab) == "A1oBAQEDAkhpAQAClwKwCbAEAA"
+  for step in ["Close", "Add", "Send"] { tab.click(step) }
+  expect link_code(tab) == "A1oBAQEDAkhpAQAClwKwCbAEAA"
+  expect tab.value("A message to appear at zero") == "Hi"
+  tab.click("Close")
+  drag_through(tab, [(-300, 300)])
+  tab.click("Send")
+  expect tab.value("A message to appear at the last zero") == "Hi"
+}
+
 test "five full pictures each say so, and can be launched, reloaded and sent" {
   set_time_limit(240s)
   strokes = largest_scribble().strokes
@@ -145,6 +163,25 @@ test "a link that was cut short says so" {
   expect tab.is_visible("This one's a dud")
   tab.click("Make your own")
   expect tab.is_enabled("Launch")
+}
+
+test "a link whose only picture is empty is a dud" {
+  expect open_page("/#show=AVoBAAA").is_visible("This one's a dud")
+}
+
+// A link of the first version, which has the gold line under a message of this many letters.
+fn handmade_link(letters: Int) -> Text {
+  var bytes: List<u8> = [1, 90, 1]
+  cursor.put_length_prefixed(edit bytes, "a".repeat(letters))
+  bytes.extend([1, 0, 2, 0x97, 2, 0xb0, 9, 0xb0, 4, 0])
+  link_address(codec.base64_url(bytes))
+}
+
+test "a link that's made by hand can have a message of 400 bytes, and no more" {
+  tab = open_page(handmade_link(400))
+  for step in ["Light the fuse", "Go to zero"] { tab.click(step) }
+  expect is_lit(tab, 140, 600) and message(tab) == "a".repeat(400)
+  expect open_page(handmade_link(401)).is_visible("This one's a dud")
 }
 
 test "an empty sky can't be sent" { expect open_empty_sky().is_disabled("Send") }

@@ -6,8 +6,9 @@ import ./page {
 }
 import ./rules/card { Card }
 import ./rules/drawing { Drawing }
-import ./rules/show { Settings, Show }
+import ./rules/settings { Settings }
 import ./rules/sketches { gold_line, red_line }
+import ./rules/volley { Volley }
 
 with test_tabs
 
@@ -176,8 +177,12 @@ test "one number serves each picture, and the sender and a friend fire what the 
   friend = open_page(link_address(code), browser: "friend")
   friend.click("Light the fuse")
   for watcher in [tab, friend] {
-    expect_sparks_of(Show(gold_line(), Settings { countdown: :ten, rocket_count: 3 }), watcher, -50)
-    later = Show(red_line(), Settings { countdown: :three, rocket_count: 3 })
+    expect_sparks_of(
+      Volley(gold_line(), Settings { countdown: :ten, rocket_count: 3 }),
+      watcher,
+      -50,
+    )
+    later = Volley(red_line(), Settings { countdown: :three, rocket_count: 3 })
     expect_sparks_of(later, watcher, -50, zero: 400)
   }
 }
@@ -190,9 +195,9 @@ test "an old link plays as it did, whatever the number in one's own field" {
   tab.visit("/#show=AhQAAAIAAQAClwKwCbAEAAEBAgDYBACwBA")
   tab.click("Light the fuse")
   for (drawing, zero) in [(gold_line(), 0), (red_line(), 400)] {
-    show = Show(drawing, Settings { limit: 20, countdown: :three })
-    expect show.rockets.map(rocket => Int(rocket.sparks.size)) == [14, 14, 13]
-    expect_sparks_of(show, tab, -50, zero: zero)
+    volley = Volley(drawing, Settings { limit: 20, countdown: :three })
+    expect volley.rockets.map(rocket => Int(rocket.sparks.size)) == [14, 14, 13]
+    expect_sparks_of(volley, tab, -50, zero: zero)
   }
 
   tab.click("Make your own")

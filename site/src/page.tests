@@ -3,8 +3,8 @@ import json
 import test_tabs { BoundingBox, BrowserTab, TestColor, css, open_blank_tab, wait }
 import ./rules/card { Card }
 import ./rules/drawing { Spot }
-import ./rules/show { Show }
 import ./rules/vector { Vector }
+import ./rules/volley { Volley }
 
 pub fn sky() -> Text { css("#sky") }
 
@@ -133,11 +133,11 @@ pub fn brightness_at(tab: BrowserTab, point: Vector) -> Int {
   brightness(color_at(tab, spot.x, spot.y))
 }
 
-// Stops the page's show, and looks for each of this one's sparks where its flight has carried it.
-// The time is from the picture's own `zero`, which is in hundredths too.
-pub fn expect_sparks_of(show: Show, tab: BrowserTab, hundredths: Int, zero: Int = 0) {
+// Stops the page's show, and looks for each of this volley's sparks where its flight has carried
+// it. The time is from the picture's own `zero`, which is in hundredths too.
+pub fn expect_sparks_of(volley: Volley, tab: BrowserTab, hundredths: Int, zero: Int = 0) {
   time = stop_at(tab, zero + hundredths) - F64(zero) / 100.0
-  sparks = show.rockets.filter(it => it.cue.burst < time).flat_map(it => it.sparks)
+  sparks = volley.rockets.filter(it => it.cue.burst < time).flat_map(it => it.sparks)
   expect sparks.size > 0
   for spark in sparks { expect brightness_at(tab, spark.flight.position(time)) > 240 }
 }

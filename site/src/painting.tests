@@ -5,43 +5,44 @@ import ./page { brightness_at, color_at, expect_sparks_of, light_fuse, stop_at }
 import ./rules/card { Card }
 import ./rules/drawing { Stroke }
 import ./rules/grouping { SparkLimit }
-import ./rules/show { Settings, Show }
+import ./rules/settings { Settings }
 import ./rules/sketches { blue_patch, drawing_of, line }
+import ./rules/volley { Volley }
 
 with test_tabs
 
-fn watch(strokes: [Stroke], limit: SparkLimit = 200) -> (BrowserTab, Show) {
+fn watch(strokes: [Stroke], limit: SparkLimit = 200) -> (BrowserTab, Volley) {
   card = Card { pictures: [drawing_of(strokes)], settings: Settings { limit } }
-  (light_fuse(card), Show(card.pictures[0], card.settings))
+  (light_fuse(card), Volley(card.pictures[0], card.settings))
 }
 
 // One blue rocket carries the 120 sparks of this square. It bursts from the middle at -2.4 s.
-fn watch_a_square() -> (BrowserTab, Show) {
+fn watch_a_square() -> (BrowserTab, Volley) {
   corners = [(-105, 400), (105, 400), (105, 610), (-105, 610), (-105, 400)]
   watch([line(:blue, corners)])
 }
 
 test "each spark is painted where its flight has carried it, before zero and after" {
   set_time_limit(120s)
-  (tab, show) = watch_a_square()
+  (tab, volley) = watch_a_square()
   for hundredths in [-220, -180, -120, -60, -20, 0, 50, 100] {
-    expect_sparks_of(show, tab, hundredths)
+    expect_sparks_of(volley, tab, hundredths)
   }
 }
 
 test "no spark is left out of a picture that has many rockets and colors" {
   set_time_limit(120s)
-  (tab, show) = watch(Example.birthday.drawing().strokes, limit: 20)
-  expect show.rockets.size > 50
-  expect_sparks_of(show, tab, 0)
+  (tab, volley) = watch(Example.birthday.drawing().strokes, limit: 20)
+  expect volley.rockets.size > 50
+  expect_sparks_of(volley, tab, 0)
 }
 
 test "a spark's trail lies along its flight" {
   set_time_limit(120s)
-  (tab, show) = watch_a_square()
+  (tab, volley) = watch_a_square()
   for hundredths in [-180, -60] {
     time = stop_at(tab, hundredths)
-    for spark in show.rockets[0].sparks {
+    for spark in volley.rockets[0].sparks {
       expect brightness_at(tab, spark.flight.position(time - 0.12)) > 110
     }
   }
@@ -49,8 +50,8 @@ test "a spark's trail lies along its flight" {
 
 test "a dot is dark until a spark comes near it" {
   set_time_limit(120s)
-  (tab, show) = watch_a_square()
-  sparks = show.rockets[0].sparks
+  (tab, volley) = watch_a_square()
+  sparks = volley.rockets[0].sparks
   for hundredths in [-220, -180, -120] {
     time = stop_at(tab, hundredths)
     paths = sparks.flat_map(spark => {

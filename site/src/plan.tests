@@ -7,8 +7,9 @@ import ./page {
 import ./rules/camera { Camera }
 import ./rules/card { Card }
 import ./rules/drawing { Drawing, Stroke }
-import ./rules/show { Settings, Show }
+import ./rules/settings { Settings }
 import ./rules/sketches { drawing_of, gold_line, line, red_line }
+import ./rules/volley { Volley }
 
 with test_tabs
 
@@ -111,7 +112,7 @@ test "Tab reaches every row of a long plan" {
   tab = open_page()
   tab.click("Firing plan")
   tab.type(css("#limit"), "20")
-  rockets = Show(Example.birthday.drawing(), Settings { limit: 20 }).rockets.size
+  rockets = Volley(Example.birthday.drawing(), Settings { limit: 20 }).rockets.size
   tab.focus("Bursts")
   for number in 1..=rockets {
     tab.press("tab")

@@ -1,7 +1,7 @@
 import test_tabs { css, wait }
 import ./art/examples { Example }
 import ./rules/card { Card }
-import ./rules/show { Settings }
+import ./rules/settings { Settings }
 import ./rules/sketches { blue_dot, gold_line, red_line }
 import ./page {
   drag_through, has_lines, is_lit, open_empty_sky, open_page, open_with, saved_card, sky,

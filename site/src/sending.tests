@@ -7,8 +7,9 @@ import ./page {
 }
 import ./rules/card { Card }
 import ./rules/drawing { Drawing }
-import ./rules/show { Settings, Show }
+import ./rules/settings { Settings }
 import ./rules/sketches { blue_dot, drawing_of, gold_line, largest_scribble, line }
+import ./rules/volley { Volley }
 
 with test_tabs
 
@@ -52,8 +53,8 @@ test "the sender's show and the friend's both keep to the chosen limit" {
   // The line has 51 dots. The usual limit would put them all in one rocket.
   (limit, rockets) = each((20, 3), (30, 2))
   path = [(-175, 600), (175, 600)]
-  show = Show(drawing_of([line(:gold, path)]), Settings { limit })
-  expect show.rockets.size == rockets
+  volley = Volley(drawing_of([line(:gold, path)]), Settings { limit })
+  expect volley.rockets.size == rockets
 
   sender = open_empty_sky()
   drag_through(sender, path)
@@ -61,12 +62,12 @@ test "the sender's show and the friend's both keep to the chosen limit" {
   sender.type(css("#limit"), "{limit}")
   sender.click("Close")
   sender.click("Launch")
-  expect_sparks_of(show, sender, -50)
+  expect_sparks_of(volley, sender, -50)
   sender.click("Keep drawing")
 
   friend = open_page(link_address(send(sender)), browser: "friend")
   friend.click("Light the fuse")
-  expect_sparks_of(show, friend, -50)
+  expect_sparks_of(volley, friend, -50)
 }
 
 fn expect_line_and_then_dot(tab: BrowserTab) {

@@ -9,8 +9,9 @@ import ./rules/card { Card }
 import ./rules/drawing { Drawing }
 import ./rules/program { Program }
 import ./rules/sampling { sample }
-import ./rules/show { Gap, Settings, Show }
+import ./rules/settings { Gap, Settings }
 import ./rules/sketches { blue_dot, blue_patch, drawing_of, gold_line, line, red_line }
+import ./rules/volley { Volley }
 
 with test_tabs
 
@@ -100,7 +101,7 @@ test "with the shortest gap, a picture droops on its own flights, and has faded 
   card = two_quick_lines()
   tab = light_fuse(card)
   expect timeline(tab) == ["-1000", "1050"]
-  sparks = Show(gold_line(), card.settings).rockets.flat_map(rocket => rocket.sparks)
+  sparks = Volley(gold_line(), card.settings).rockets.flat_map(rocket => rocket.sparks)
   _ = stop_at(tab, 150)
   expect sparks.count(spark => brightness_at(tab, spark.flight.position(1.5)) > 150) > 30
   for y in 300..480 by 7 { expect not is_lit(tab, 0, y) }
@@ -160,7 +161,9 @@ test "an old link plays as it did" {
   code = "ARQAAkhpAQAClwKwCbAEAA"
   card = Card.decode(code) else panic("it was refused")
   program = Program.of(card.pictures, card.settings) else panic("it was empty")
-  expect program.shows.flat_map(show => show.rockets).map(it => (Int(it.sparks.size), it.cue.burst))
+  expect program.volleys
+      .flat_map(volley => volley.rockets)
+      .map(it => (Int(it.sparks.size), it.cue.burst))
     == [(14, -1.6), (14, -1.2), (13, -0.8)]
 
   tab = open_page(link_address(code))

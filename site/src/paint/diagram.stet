@@ -3,23 +3,23 @@ import browser
 import math { tau }
 import ../rules/flight { Flight }
 import ../rules/rocket { Rocket }
-import ../rules/show { Show }
+import ../rules/volley { Volley }
 
 const path_steps = 8
 const most_numbered = 60
 
 // `scale` is the camera's, in pixels for each unit.
-pub fn paint(pen: CanvasRenderingContext2D, show: Show, picked: Int?, scale: F64) {
+pub fn paint(pen: CanvasRenderingContext2D, volley: Volley, picked: Int?, scale: F64) {
   // In a small sky, dots and numbers are enlarged so that they can still be made out.
   size = max(1.0, 0.5 / scale)
-  for i, rocket in show.rockets {
+  for i, rocket in volley.rockets {
     strength = if picked is none { 0.5 } else if picked == i + 1 { 1.0 } else { 0.12 }
     paint_paths(pen, rocket, strength, size)
   }
 
   // The numbers would hide a picture that has a great many rockets.
-  for i, rocket in show.rockets {
-    if picked == i + 1 or (picked is none and show.rockets.size <= most_numbered) {
+  for i, rocket in volley.rockets {
+    if picked == i + 1 or (picked is none and volley.rockets.size <= most_numbered) {
       paint_number(pen, rocket, i + 1, size)
     }
   }

@@ -6,8 +6,8 @@ import ../rules/noise { noise }
 import ../rules/program { Program }
 import ../rules/rocket { Rocket, Spark }
 import ../rules/schedule { Burn, full_burn }
-import ../rules/show { Show }
 import ../rules/vector { Vector }
+import ../rules/volley { Volley }
 
 const ember_color = "#ffc98a"
 const flash_seconds = 0.7
@@ -15,59 +15,59 @@ const trail_pieces = 3
 const glitter_specks = 5
 
 // Seconds from a picture's own zero.
-type ShowTime = F64 where -10.0 <= it <= full_burn
+type VolleyTime = F64 where -10.0 <= it <= full_burn
 
 // `time` is on the whole show's clock, and `scale` is the camera's, in pixels for each unit.
 pub fn paint_program(pen: CanvasRenderingContext2D, program: Program, time: F64, scale: F64) {
   // At its zero, a picture is painted exactly as it forms, and nothing of any other is.
-  claim every turn in 0..program.shows.size {
+  claim every turn in 0..program.volleys.size {
     if time == program.schedule.zero(turn) { paint.calls.size == 1 }
   }
 
-  claim before paint(_, show, own_time, _, _) {
-    every turn in 0..program.shows.size {
+  claim before paint(_, volley, own_time, _, _) {
+    every turn in 0..program.volleys.size {
       if time == program.schedule.zero(turn) {
-        identical(show, program.shows[turn]) and own_time == 0.0
+        identical(volley, program.volleys[turn]) and own_time == 0.0
       }
     }
   }
 
   // Every picture's flights keep to the one clock, even if it has to burn faster.
-  claim before paint(_, show, own_time, _, _) {
-    any turn in 0..program.shows.size {
-      identical(show, program.shows[turn]) and own_time == time - program.schedule.zero(turn)
+  claim before paint(_, volley, own_time, _, _) {
+    any turn in 0..program.volleys.size {
+      identical(volley, program.volleys[turn]) and own_time == time - program.schedule.zero(turn)
     }
   }
 
-  for turn, show in program.shows {
-    invariant every formed in 0..program.shows.size {
+  for turn, volley in program.volleys {
+    invariant every formed in 0..program.volleys.size {
       if time == program.schedule.zero(formed) {
         paint.calls.size == (if formed < turn { 1 } else { 0 })
       }
     }
 
     (own_time, burn) = (time - program.schedule.zero(turn), program.schedule.burn(turn))
-    if -F64(show.settings.countdown.seconds) <= own_time < burn {
-      paint(pen, show, own_time, burn, scale)
+    if -F64(volley.settings.countdown.seconds) <= own_time < burn {
+      paint(pen, volley, own_time, burn, scale)
     }
   }
 }
 
-fn paint(pen: CanvasRenderingContext2D, show: Show, time: ShowTime, burn: Burn, scale: F64) {
+fn paint(pen: CanvasRenderingContext2D, volley: Volley, time: VolleyTime, burn: Burn, scale: F64) {
   // Nothing is steered: a disc is only ever put where a flight has carried its rocket or its spark.
   claim before add_disc(_, middle, _) {
-    any rocket in show.rockets { is_flying_at(rocket, middle, time) }
+    any rocket in volley.rockets { is_flying_at(rocket, middle, time) }
   }
 
   // No rocket is left out of the picture.
-  claim if time == 0.0 { paint_sparks.calls.size == show.rockets.size }
+  claim if time == 0.0 { paint_sparks.calls.size == volley.rockets.size }
 
   // On a small screen, sparks are enlarged so that they don't shrink below a pixel.
   size = max(1.0, 0.55 / scale)
 
   // Hundreds of flashes at full size would white out the sky.
-  reach = min(1.0, 24.0 / F64(show.rockets.size)).sqrt()
-  for rocket in show.rockets {
+  reach = min(1.0, 24.0 / F64(volley.rockets.size)).sqrt()
+  for rocket in volley.rockets {
     if time < rocket.cue.lift {
       paint_fuse(pen, rocket, time)
     } else {
@@ -255,10 +255,10 @@ fn lifetime(spark: Spark, burn: Burn) -> F64 {
   burn - 3.0 * (burn / full_burn) * noise(seed_of(spark), salt: -2)
 }
 
-pub fn paint_barges(pen: CanvasRenderingContext2D, show: Show) {
+pub fn paint_barges(pen: CanvasRenderingContext2D, volley: Volley) {
   pen.global_alpha = 1
   pen.fill_style = "#020208"
-  for rocket in show.rockets {
+  for rocket in volley.rockets {
     x = rocket.ascent.origin.x
     pen.begin_path()
     for (across, up) in [(-30.0, 1.0), (30.0, 1.0), (24.0, -9.0), (-24.0, -9.0)] {

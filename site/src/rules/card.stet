@@ -5,8 +5,8 @@ import cursor { Cursor }
 import leb128
 import ./drawing { Across, Drawing, Height, Ink, Pictures, Spot, Stroke }
 import ./grouping { SparkLimit }
+import ./settings { Countdown, Gap, Settings }
 import ./sharing { RocketCount }
-import ./show { Countdown, Gap, Settings }
 
 // Links outlive the page that made them, so a change to the layout needs a new version. Inks,
 // countdowns and gaps are written by position, so add new ones at the end of their tables.

@@ -1,4 +1,4 @@
-import ./show { Gap }
+import ./settings { Gap }
 
 test "at any frame rate, the show stops on each zero once, lingers there, and ends" {
   frame = 1.0 / each(4.0, 5.0, 24.0, 60.0, 144.0)

@@ -2,16 +2,17 @@
 import ./drawing { Drawing, Pictures }
 import ./sampling { sample }
 import ./schedule { Schedule, later_countdown }
-import ./show { Settings, Show, is_right_count }
+import ./settings { Settings }
+import ./volley { Volley, is_right_count }
 
-// Each Show keeps time from its own zero.
-pub type Program { pub readonly schedule: Schedule, pub readonly shows: List<Show> }
-  claim @shows.size == @schedule.turns
-  claim @shows[0].settings.countdown == @schedule.countdown
-  claim every turn in 1..@shows.size { @shows[turn].settings.countdown == later_countdown }
+// Each volley keeps time from its own zero.
+pub type Program { pub readonly schedule: Schedule, pub readonly volleys: List<Volley> }
+  claim @volleys.size == @schedule.turns
+  claim @volleys[0].settings.countdown == @schedule.countdown
+  claim every turn in 1..@volleys.size { @volleys[turn].settings.countdown == later_countdown }
   // No rocket leaves until the picture before has formed, or bursts in the 2 seconds after that.
-  claim every turn in 1..@shows.size {
-    every rocket in @shows[turn].rockets {
+  claim every turn in 1..@volleys.size {
+    every rocket in @volleys[turn].rockets {
       -F64(@schedule.gap.seconds) < rocket.cue.lift
         and 2.0 - F64(@schedule.gap.seconds) <= rocket.cue.burst
     }
@@ -26,10 +27,10 @@ pub fn Program.of(pictures: Pictures, settings: Settings) -> Program? {
 
   drawn = pictures.filter(drawing => not drawing.is_empty())
   if drawn.is_empty() { return none }
-  var shows = List<Show>()
-  for turn, drawing in drawn { shows.push(Show(drawing, settings_for(turn, settings))) }
+  var volleys = List<Volley>()
+  for turn, drawing in drawn { volleys.push(Volley(drawing, settings_for(turn, settings))) }
   schedule = Schedule { countdown: settings.countdown, gap: settings.gap, turns: drawn.size }
-  Program { schedule, shows }
+  Program { schedule, volleys }
 }
 
 // The pictures that have lines come in their order, with the chosen settings. Each has one spark
@@ -38,12 +39,12 @@ pub spec fn performs(program: Program, pictures: [Drawing], settings: Settings) 
   drawn = pictures.filter(drawing => not drawing.is_empty())
   program.schedule.countdown == settings.countdown
     and program.schedule.gap == settings.gap
-    and program.shows.size == drawn.size
-    and every turn, show in program.shows {
-      show.settings.limit == settings.limit
-        and show.settings.rocket_count == settings.rocket_count
-        and is_right_count(show.rockets.size, sample(drawn[turn]), show.settings)
-        and is_permutation(show.rockets.flat_map(rocket => rocket.targets()), sample(drawn[turn]))
+    and program.volleys.size == drawn.size
+    and every turn, volley in program.volleys {
+      volley.settings.limit == settings.limit
+        and volley.settings.rocket_count == settings.rocket_count
+        and is_right_count(volley.rockets.size, sample(drawn[turn]), volley.settings)
+        and is_permutation(volley.rockets.flat_map(rocket => rocket.targets()), sample(drawn[turn]))
     }
 }
 

@@ -1,7 +1,7 @@
 // When each picture of a show has its turn in the sky. Times are on the show's clock, in seconds
 // from the first picture's zero, and turns are numbered from 0.
 import ./drawing { max_pictures }
-import ./show { Countdown, Gap }
+import ./settings { Countdown, Gap }
 
 // A picture takes this long to burn out, if no other needs the sky sooner.
 pub const full_burn = 6.5

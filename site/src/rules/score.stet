@@ -1,7 +1,7 @@
 // Says what's to be heard as a show plays.
 import ./program { Program }
 import ./schedule { Burn, full_burn }
-import ./show { Show }
+import ./volley { Volley }
 
 const crackle_from = 0.7
 const crackle_until = 5.0
@@ -14,21 +14,21 @@ pub type Sound = tick | lift | burst(pan: F64) | chime | crackle(loudness: F64)
 // frame, only one is heard, so that a huge show isn't deafening.
 pub fn sounds_between(program: Program, from: F64, to: F64) -> List<Sound> {
   var sounds = List<Sound>()
-  for turn, show in program.shows {
+  for turn, volley in program.volleys {
     zero = program.schedule.zero(turn)
-    sounds.append(sounds_of(show, program.schedule.burn(turn), from - zero, to - zero))
+    sounds.append(sounds_of(volley, program.schedule.burn(turn), from - zero, to - zero))
   }
 
   sounds
 }
 
 // These times are from the picture's own zero.
-fn sounds_of(show: Show, burn: Burn, from: F64, to: F64) -> List<Sound> {
+fn sounds_of(volley: Volley, burn: Burn, from: F64, to: F64) -> List<Sound> {
   var sounds = List<Sound>()
   beat = from.ceil()
-  if beat < to and -F64(show.settings.countdown.seconds) <= beat < 0.0 { sounds.push(:tick) }
-  if show.rockets.any(rocket => from <= rocket.cue.lift < to) { sounds.push(:lift) }
-  if show.rockets.first_where(rocket => from <= rocket.cue.burst < to) is some(rocket) {
+  if beat < to and -F64(volley.settings.countdown.seconds) <= beat < 0.0 { sounds.push(:tick) }
+  if volley.rockets.any(rocket => from <= rocket.cue.lift < to) { sounds.push(:lift) }
+  if volley.rockets.first_where(rocket => from <= rocket.cue.burst < to) is some(rocket) {
     sounds.push(:burst((F64(rocket.burst_spot.x) / 600.0).clamp(-1.0, 1.0)))
   }
 

@@ -1,6 +1,6 @@
 import ./drawing { Pictures }
 import ./playhead { Playhead }
-import ./show { Settings }
+import ./settings { Settings }
 import ./sketches { drawing_of, line }
 
 fn listen_to(pictures: Pictures, settings: Settings, frame: F64) -> List<Sound> {

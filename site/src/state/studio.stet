@@ -10,9 +10,10 @@ import ../rules/drawing { Drawing, Spot, Stroke }
 import ../rules/gesture { Gesture }
 import ../rules/grouping { SparkLimit }
 import ../rules/program { Program, settings_for }
+import ../rules/settings { Countdown, Gap }
 import ../rules/sharing { RocketCount }
-import ../rules/show { Countdown, Gap, Show }
 import ../rules/strip { Change, Strip }
+import ../rules/volley { Volley }
 import ./theater
 import ./toolbox
 import ./viewport
@@ -64,7 +65,7 @@ pub live has_room = Drawing.of(@strokes + @ghost) is not none
 // How many pictures are fired before the current one.
 pub live turn = @strip.pictures[..@strip.current].count(earlier => not earlier.is_empty())
 
-pub live show = Show(@drawing, settings_for(@turn, @settings))
+pub live volley = Volley(@drawing, settings_for(@turn, @settings))
 
 pub live card = Card { pictures: @strip.pictures, settings: @settings, message: @message }
 

@@ -7,8 +7,8 @@ import widgets/dialog
 import ../rules/drawing { Ink }
 import ../rules/grouping { highest_limit, lowest_limit }
 import ../rules/rocket { Rocket }
+import ../rules/settings { Countdown, Gap }
 import ../rules/sharing { most_rockets, parse_count }
-import ../rules/show { Countdown, Gap }
 import ../state/inspector
 import ../state/studio
 import ../state/viewport
@@ -22,9 +22,11 @@ fn row_for(rocket: Rocket, number: Int) -> Row {
   Row { number, color: rocket.ink.name, sparks: rocket.sparks.size, burst: rocket.cue.burst }
 }
 
-live rows = List.filled_by(studio.show.rockets.size, i => row_for(studio.show.rockets[i], i + 1))
-live sparks = studio.show.spark_count().with_noun("spark", "sparks")
-live rockets = studio.show.rockets.size.with_noun("rocket", "rockets")
+live rows =
+  List.filled_by(studio.volley.rockets.size, i => row_for(studio.volley.rockets[i], i + 1))
+
+live sparks = studio.volley.spark_count().with_noun("spark", "sparks")
+live rockets = studio.volley.rockets.size.with_noun("rocket", "rockets")
 
 pub view PlanButton() {
   <button class="ghost plan-button" aria-label="Firing plan" on.click={inspector.open()}>
@@ -156,7 +158,7 @@ fn count_text() -> Text { studio.settings.rocket_count.map(count => "{count}") e
 // Says why the current picture doesn't have the number of rockets that was asked for.
 fn count_note() -> Text {
   asked = studio.settings.rocket_count else return ""
-  planned = studio.show.rockets.size
+  planned = studio.volley.rockets.size
   if planned > asked {
     limit = studio.settings.limit
     "This picture takes {@rockets}, since each carries nearby sparks of one color, up to {limit}."

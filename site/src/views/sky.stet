@@ -118,13 +118,13 @@ fn paint() {
       theater.time,
       pen => fireworks.paint_program(pen, program, theater.time, @camera.scale),
     )
-    for show in program.shows { fireworks.paint_barges(target.overlay(), show) }
+    for volley in program.volleys { fireworks.paint_barges(target.overlay(), volley) }
   } else if gift.is_open {
     target.paint(0.0, _ => {})
   } else if inspector.is_open {
     target.paint(0.0, pen => sketch.paint_lines(pen, studio.strokes, 0.1))
-    diagram.paint(target.overlay(), studio.show, inspector.picked, @camera.scale)
-    fireworks.paint_barges(target.overlay(), studio.show)
+    diagram.paint(target.overlay(), studio.volley, inspector.picked, @camera.scale)
+    fireworks.paint_barges(target.overlay(), studio.volley)
   } else {
     paint_studio(target)
   }

@@ -1,36 +1,14 @@
-// Turns one drawing into timed rockets. program.stet fires several of these in turn.
+// A volley is one picture's timed rockets. program.stet fires several of these in turn.
 import ./clustering
 import ./drawing { Drawing }
 import ./grouping { Group, SparkLimit, can_share_a_rocket, counts_add_up, deal }
 import ./noise { noise }
 import ./rocket { Cue, Rocket }
 import ./sampling { Dot, sample }
-import ./sharing { RocketCount, are_within, share_out }
+import ./settings { Countdown, Settings }
+import ./sharing { are_within, share_out }
 
-// The other columns are in milliseconds: how long a rocket climbs, and how long before zero the
-// first and the last ones burst.
-pub table Countdown | seconds: Int | climb: Int | first_burst: Int | last_burst: Int {
-  three             | 3            | 1300       | 1600             | 800
-  five              | 5            | 2300       | 2400             | 800
-  ten               | 10           | 3200       | 3400             | 900
-}
-
-// The time from one picture's zero to the next.
-pub table Gap | seconds: Int {
-  four        | 4
-  six         | 6
-  eight       | 8
-}
-
-pub data Settings {
-  limit: SparkLimit = 90,
-  countdown: Countdown = :five,
-  gap: Gap = :six,
-  // How many rockets each picture should have. If this is none, the page chooses.
-  rocket_count: RocketCount? = none,
-}
-
-pub type Show { pub readonly settings: Settings, pub readonly rockets: List<Rocket> }
+pub type Volley { pub readonly settings: Settings, pub readonly rockets: List<Rocket> }
   // No rocket is empty, or over its limit.
   claim every rocket in @rockets { 1 <= rocket.sparks.size <= @settings.limit }
   // A rocket's sparks are bound for dots of one color that are near each other.
@@ -50,13 +28,13 @@ pub type Show { pub readonly settings: Settings, pub readonly rockets: List<Rock
     rocket.cue.burst <= -F64(@settings.countdown.last_burst) / 1000.0
   }
 
-pub fn Show.new(drawing: Drawing, settings: Settings) -> Show {
+pub fn Volley.new(drawing: Drawing, settings: Settings) -> Volley {
   // Each dot gets exactly one spark, and there are no other sparks.
   claim is_permutation(result.rockets.flat_map(rocket => rocket.targets()), sample(drawing))
   claim result.settings == settings
   claim is_right_count(result.rockets.size, sample(drawing), settings)
 
-  // Every drawing gets a show.
+  // Every drawing gets a volley.
   claim never panics
   claim terminates
 
@@ -71,10 +49,10 @@ pub fn Show.new(drawing: Drawing, settings: Settings) -> Show {
     rockets.push(Rocket(group, cue_for(turn, groups.size, settings.countdown)))
   }
 
-  Show { settings, rockets }
+  Volley { settings, rockets }
 }
 
-pub fn Show.spark_count(self) -> Int { @rockets.sum(rocket => rocket.sparks.size) }
+pub fn Volley.spark_count(self) -> Int { @rockets.sum(rocket => rocket.sparks.size) }
 
 // The rules of a group come first, so there may be more or fewer than the settings ask for.
 fn groups_for(dots: [Dot], settings: Settings) -> List<Group> {

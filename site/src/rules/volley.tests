@@ -1,49 +1,51 @@
 import ../art/examples { Example }
 import ./camera { Camera }
 import ./drawing { Spot, Stroke }
+import ./sharing { RocketCount }
 import ./sketches { blue_dot, drawing_of, gold_line, largest_scribble, line }
 import ./vector { Vector }
 
-fn show_of(strokes: [Stroke], limit: SparkLimit = 90, countdown: Countdown = :five) -> Show {
-  Show(drawing_of(strokes), Settings { limit, countdown })
+fn volley_of(strokes: [Stroke], limit: SparkLimit = 90, countdown: Countdown = :five) -> Volley {
+  Volley(drawing_of(strokes), Settings { limit, countdown })
 }
 
 // The spots that the sparks are at as the countdown ends, in order.
-fn spots_at_zero(show: Show) -> List<(Int, Int)> {
-  sparks = show.rockets.flat_map(rocket => rocket.sparks)
+fn spots_at_zero(volley: Volley) -> List<(Int, Int)> {
+  sparks = volley.rockets.flat_map(rocket => rocket.sparks)
   spots = sparks.map(spark => Spot.nearest(spark.flight.position(0.0)))
   spots.map(spot => (Int(spot.x), Int(spot.y))).sorted()
 }
 
-expect show_of([]).rockets.is_empty()
+expect volley_of([]).rockets.is_empty()
 
 test "at zero there's one spark on each dot of a line" {
-  show = show_of([line(:red, [(0, 200), (413, 200)])], limit: 20, countdown: each(Countdown.all))
-  expect show.rockets.size == 3 and show.spark_count() == 60
-  expect spots_at_zero(show) == List.filled_by(60, i => (7 * i, 200))
+  volley =
+    volley_of([line(:red, [(0, 200), (413, 200)])], limit: 20, countdown: each(Countdown.all))
+  expect volley.rockets.size == 3 and volley.spark_count() == 60
+  expect spots_at_zero(volley) == List.filled_by(60, i => (7 * i, 200))
 }
 
 test "the bursts are spread evenly, and each rocket climbs for the same time" {
-  show = show_of([line(:red, [(0, 200), (413, 200)])], limit: 20)
-  expect show.rockets.map(rocket => (rocket.cue.lift, rocket.cue.burst))
+  volley = volley_of([line(:red, [(0, 200), (413, 200)])], limit: 20)
+  expect volley.rockets.map(rocket => (rocket.cue.lift, rocket.cue.burst))
     == [(-4.7, -2.4), (-3.9, -1.6), (-3.1, -0.8)]
 }
 
 test "a square bursts from its middle, and a level line from below" {
   square = line(:blue, [(300, 400), (440, 400), (440, 540), (300, 540), (300, 400)])
-  rocket = show_of([square]).rockets[0]
+  rocket = volley_of([square]).rockets[0]
   expect rocket.burst_spot == Spot { x: 370, y: 470 }
   expect rocket.ascent.origin == Vector { x: 300.0, y: 0.0 }
 
   // Its 21 dots have a standard deviation of 42.4, and 0.8 of that is 34.
   level = line(:blue, [(-70, 400), (70, 400)])
-  expect show_of([level]).rockets[0].burst_spot == Spot { x: 0, y: 366 }
+  expect volley_of([level]).rockets[0].burst_spot == Spot { x: 0, y: 366 }
 }
 
 test "an upright line at the window's edge bursts in view, and from beside the line" {
   x = each(-688, 688)
   upright = line(:blue, [(x, 300), (x, 640)])
-  burst = show_of([upright]).rockets[0].burst_spot
+  burst = volley_of([upright]).rockets[0].burst_spot
   expect 0.0 < Camera(1400, 1033, [drawing_of([upright])]).to_screen(burst.point()).x < 1400.0
   expect burst.x.abs() < 640
 }
@@ -51,14 +53,14 @@ test "an upright line at the window's edge bursts in view, and from beside the l
 test "every rocket bursts in view" (stroke: Stroke, settings: Settings, is_tall: Bool) {
   drawing = drawing_of([stroke])
   camera = if is_tall { Camera(390, 800, [drawing]) } else { Camera(1280, 600, [drawing]) }
-  for rocket in Show(drawing, settings).rockets {
+  for rocket in Volley(drawing, settings).rockets {
     pixel = camera.to_screen(rocket.burst_spot.point())
     expect 0.0 < pixel.x < camera.width and 0.0 < pixel.y < camera.shore
   }
 }
 
 test "the picture hangs at zero, and then droops" (stroke: Stroke, settings: Settings) {
-  for rocket in Show(drawing_of([stroke]), settings).rockets {
+  for rocket in Volley(drawing_of([stroke]), settings).rockets {
     for spark in rocket.sparks {
       dot = spark.target.spot.point()
 
@@ -80,18 +82,18 @@ test "a spark that's thrown far upward is sinking too, before the first ones go 
   }
 }
 
-test "the largest drawing makes a show" {
+test "the largest drawing makes a volley" {
   set_time_limit(120s)
   settings = Settings { limit: each(20, 200), rocket_count: each(none, some(1), some(120)) }
-  show = Show(largest_scribble(), settings)
+  volley = Volley(largest_scribble(), settings)
   dots = sample(largest_scribble())
-  expect spots_at_zero(show) == dots.map(dot => (Int(dot.spot.x), Int(dot.spot.y))).sorted()
+  expect spots_at_zero(volley) == dots.map(dot => (Int(dot.spot.x), Int(dot.spot.y))).sorted()
 }
 
 // This changes if a dot moves to another rocket, or a rocket to another turn or bursting point.
-fn digest(show: Show) -> Int {
+fn digest(volley: Volley) -> Int {
   var sum = 0
-  for rocket in show.rockets {
+  for rocket in volley.rockets {
     spots = [rocket.burst_spot] + rocket.targets().map(dot => dot.spot)
     for spot in spots {
       sum = (31 * sum + 2000 * Int(spot.x) + spot.y).floor_mod(1_000_000_007)
@@ -107,11 +109,12 @@ test "with no number of rockets, the examples are planned as they were before th
     (90, [755946199, 59142753, 892618237, 167755669]),
   )
 
-  expect Example.all.map(example => digest(Show(example.drawing(), Settings { limit }))) == digests
+  expect Example.all.map(example => digest(Volley(example.drawing(), Settings { limit })))
+    == digests
 }
 
-fn sizes(show: Show) -> List<Int> { show.rockets.map(rocket => Int(rocket.sparks.size)) }
-fn bursts(show: Show) -> List<F64> { show.rockets.map(rocket => rocket.cue.burst) }
+fn sizes(volley: Volley) -> List<Int> { volley.rockets.map(rocket => Int(rocket.sparks.size)) }
+fn bursts(volley: Volley) -> List<F64> { volley.rockets.map(rocket => rocket.cue.burst) }
 
 fn is_unbroken(rocket: Rocket) -> Bool {
   xs = rocket.targets().map(dot => Int(dot.spot.x)).sorted()
@@ -119,33 +122,33 @@ fn is_unbroken(rocket: Rocket) -> Bool {
 }
 
 test "forty rockets share the cake's sparks, and burst evenly in the usual time" {
-  show = Show(Example.birthday.drawing(), Settings { rocket_count: 40 })
-  expect show.rockets.size == 40 and show.spark_count() == 1072
-  expect sizes(show).all(size => size >= 10)
-  expect bursts(show)[0] == -2.4 and bursts(show)[39] == -0.8
-  for turn, burst in bursts(show) { expect (burst + 2.4 - 1.6 * F64(turn) / 39.0).abs() < 0.001 }
+  volley = Volley(Example.birthday.drawing(), Settings { rocket_count: 40 })
+  expect volley.rockets.size == 40 and volley.spark_count() == 1072
+  expect sizes(volley).all(size => size >= 10)
+  expect bursts(volley)[0] == -2.4 and bursts(volley)[39] == -0.8
+  for turn, burst in bursts(volley) { expect (burst + 2.4 - 1.6 * F64(turn) / 39.0).abs() < 0.001 }
 }
 
 test "five rockets each carry an unbroken stretch of a line" {
-  show = Show(gold_line(), Settings { limit: 20, countdown: :three, rocket_count: 5 })
-  expect bursts(show) == [-1.6, -1.4, -1.2, -1.0, -0.8]
-  expect show.rockets.all(rocket => rocket.sparks.size >= 4 and is_unbroken(rocket))
+  volley = Volley(gold_line(), Settings { limit: 20, countdown: :three, rocket_count: 5 })
+  expect bursts(volley) == [-1.6, -1.4, -1.2, -1.0, -0.8]
+  expect volley.rockets.all(rocket => rocket.sparks.size >= 4 and is_unbroken(rocket))
 }
 
 test "a line can go up in one rocket, or in one for each spark" {
-  one = Show(gold_line(), Settings { rocket_count: 1 })
+  one = Volley(gold_line(), Settings { rocket_count: 1 })
   expect sizes(one) == [41] and bursts(one) == [-2.4]
-  expect sizes(Show(gold_line(), Settings { rocket_count: 41 })) == List.filled(41, 1)
+  expect sizes(Volley(gold_line(), Settings { rocket_count: 41 })) == List.filled(41, 1)
 }
 
 test "a long line can go up in fewer rockets than the page would choose, and in even stretches" {
   // Its 261 dots need six rockets, and filling five of those would leave one dot for the last.
   drawing = drawing_of([line(:red, [(-910, 200), (910, 200)])])
-  expect Show(drawing, Settings {}).rockets.size == 8
+  expect Volley(drawing, Settings {}).rockets.size == 8
   count = each(6..=8)
-  show = Show(drawing, Settings { rocket_count: count })
-  expect show.rockets.size == count and show.rockets.all(rocket => is_unbroken(rocket))
-  expect sizes(show).all(size => size >= 20)
+  volley = Volley(drawing, Settings { rocket_count: count })
+  expect volley.rockets.size == count and volley.rockets.all(rocket => is_unbroken(rocket))
+  expect sizes(volley).all(size => size >= 20)
 }
 
 test "a number that the rules forbid gives the nearest that they allow" {
@@ -161,7 +164,7 @@ test "a number that the rules forbid gives the nearest that they allow" {
     (Drawing(), 90, 40, 0),
   )
 
-  expect Show(drawing, Settings { limit, rocket_count: asked }).rockets.size == fired
+  expect Volley(drawing, Settings { limit, rocket_count: asked }).rockets.size == fired
 }
 
 test "any number from the fewest up to one for each spark is met" (
@@ -171,8 +174,8 @@ test "any number from the fewest up to one for each spark is met" (
 ) {
   set_time_limit(120s)
   drawing = drawing_of(strokes[..min(strokes.size, 3)])
-  fewest = Show(drawing, Settings { limit, rocket_count: 1 }).rockets.size
-  show = Show(drawing, Settings { limit, rocket_count: count })
-  expect fewest <= Show(drawing, Settings { limit }).rockets.size
-  expect show.rockets.size == max(fewest, min(count, sample(drawing).size))
+  fewest = Volley(drawing, Settings { limit, rocket_count: 1 }).rockets.size
+  volley = Volley(drawing, Settings { limit, rocket_count: count })
+  expect fewest <= Volley(drawing, Settings { limit }).rockets.size
+  expect volley.rockets.size == max(fewest, min(count, sample(drawing).size))
 }

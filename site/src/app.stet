@@ -21,7 +21,7 @@ const config = site.Config { base: "./" }
 view Page() {
   <main class="dark" on.mount={presses.watch()} on.keydown={commands.press(event)}>
     <Sky/>
-    if theater.program is not none {
+    if theater.show is not none {
       <Count/>
       <Transport><WayOut/></Transport>
     } else if gift.is_open {

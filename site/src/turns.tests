@@ -7,9 +7,9 @@ import ./page {
 }
 import ./rules/card { Card }
 import ./rules/drawing { Drawing }
-import ./rules/program { Program }
 import ./rules/sampling { sample }
 import ./rules/settings { Gap, Settings }
+import ./rules/show { Show }
 import ./rules/sketches { blue_dot, blue_patch, drawing_of, gold_line, line, red_line }
 import ./rules/volley { Volley }
 
@@ -160,8 +160,8 @@ test "the invitation is the same however many pictures there are" {
 test "an old link plays as it did" {
   code = "ARQAAkhpAQAClwKwCbAEAA"
   card = Card.decode(code) else panic("it was refused")
-  program = Program.of(card.pictures, card.settings) else panic("it was empty")
-  expect program.volleys
+  show = Show.of(card.pictures, card.settings) else panic("it was empty")
+  expect show.volleys
       .flat_map(volley => volley.rockets)
       .map(it => (Int(it.sparks.size), it.cue.burst))
     == [(14, -1.6), (14, -1.2), (13, -0.8)]

@@ -3,9 +3,9 @@
 import browser
 import math { tau }
 import ../rules/noise { noise }
-import ../rules/program { Program }
 import ../rules/rocket { Rocket, Spark }
 import ../rules/schedule { Burn, full_burn }
+import ../rules/show { Show }
 import ../rules/vector { Vector }
 import ../rules/volley { Volley }
 
@@ -18,35 +18,35 @@ const glitter_specks = 5
 type VolleyTime = F64 where -10.0 <= it <= full_burn
 
 // `time` is on the whole show's clock, and `scale` is the camera's, in pixels for each unit.
-pub fn paint_program(pen: CanvasRenderingContext2D, program: Program, time: F64, scale: F64) {
+pub fn paint_show(pen: CanvasRenderingContext2D, show: Show, time: F64, scale: F64) {
   // At its zero, a picture is painted exactly as it forms, and nothing of any other is.
-  claim every turn in 0..program.volleys.size {
-    if time == program.schedule.zero(turn) { paint.calls.size == 1 }
+  claim every turn in 0..show.volleys.size {
+    if time == show.schedule.zero(turn) { paint.calls.size == 1 }
   }
 
   claim before paint(_, volley, own_time, _, _) {
-    every turn in 0..program.volleys.size {
-      if time == program.schedule.zero(turn) {
-        identical(volley, program.volleys[turn]) and own_time == 0.0
+    every turn in 0..show.volleys.size {
+      if time == show.schedule.zero(turn) {
+        identical(volley, show.volleys[turn]) and own_time == 0.0
       }
     }
   }
 
   // Every picture's flights keep to the one clock, even if it has to burn faster.
   claim before paint(_, volley, own_time, _, _) {
-    any turn in 0..program.volleys.size {
-      identical(volley, program.volleys[turn]) and own_time == time - program.schedule.zero(turn)
+    any turn in 0..show.volleys.size {
+      identical(volley, show.volleys[turn]) and own_time == time - show.schedule.zero(turn)
     }
   }
 
-  for turn, volley in program.volleys {
-    invariant every formed in 0..program.volleys.size {
-      if time == program.schedule.zero(formed) {
+  for turn, volley in show.volleys {
+    invariant every formed in 0..show.volleys.size {
+      if time == show.schedule.zero(formed) {
         paint.calls.size == (if formed < turn { 1 } else { 0 })
       }
     }
 
-    (own_time, burn) = (time - program.schedule.zero(turn), program.schedule.burn(turn))
+    (own_time, burn) = (time - show.schedule.zero(turn), show.schedule.burn(turn))
     if -F64(volley.settings.countdown.seconds) <= own_time < burn {
       paint(pen, volley, own_time, burn, scale)
     }

@@ -1,6 +1,6 @@
 // Says what's to be heard as a show plays.
-import ./program { Program }
 import ./schedule { Burn, full_burn }
+import ./show { Show }
 import ./volley { Volley }
 
 const crackle_from = 0.7
@@ -12,11 +12,11 @@ pub type Sound = tick | lift | burst(pan: F64) | chime | crackle(loudness: F64)
 
 // The sounds that begin at `from` or later, and before `to`. Of several lifts or bursts in one
 // frame, only one is heard, so that a huge show isn't deafening.
-pub fn sounds_between(program: Program, from: F64, to: F64) -> List<Sound> {
+pub fn sounds_between(show: Show, from: F64, to: F64) -> List<Sound> {
   var sounds = List<Sound>()
-  for turn, volley in program.volleys {
-    zero = program.schedule.zero(turn)
-    sounds.append(sounds_of(volley, program.schedule.burn(turn), from - zero, to - zero))
+  for turn, volley in show.volleys {
+    zero = show.schedule.zero(turn)
+    sounds.append(sounds_of(volley, show.schedule.burn(turn), from - zero, to - zero))
   }
 
   sounds

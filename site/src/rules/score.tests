@@ -4,12 +4,12 @@ import ./settings { Settings }
 import ./sketches { drawing_of, line }
 
 fn listen_to(pictures: Pictures, settings: Settings, frame: F64) -> List<Sound> {
-  program = Program.of(pictures, settings) else panic("there's nothing to hear")
-  var heard = List<Sound>(), playhead = Playhead(program.schedule)
-  while playhead.time < program.schedule.end() {
+  show = Show.of(pictures, settings) else panic("there's nothing to hear")
+  var heard = List<Sound>(), playhead = Playhead(show.schedule)
+  while playhead.time < show.schedule.end() {
     before = playhead.time
     playhead.advance(frame)
-    heard.append(sounds_between(program, before, playhead.time))
+    heard.append(sounds_between(show, before, playhead.time))
   }
 
   heard

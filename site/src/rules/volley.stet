@@ -1,4 +1,4 @@
-// A volley is one picture's timed rockets. program.stet fires several of these in turn.
+// A volley is one picture's timed rockets. show.stet fires several of these in turn.
 import ./clustering
 import ./drawing { Drawing }
 import ./grouping { Group, SparkLimit, can_share_a_rocket, counts_add_up, deal }

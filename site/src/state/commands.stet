@@ -45,7 +45,7 @@ const other_commands: List<Command<Action>> = Ink.all.map(ink => {
 
 var listener = shortcuts.Listener()
 
-live available: List<Command<Action>> = if theater.program is not none {
+live available: List<Command<Action>> = if theater.show is not none {
   show_commands
 } else if gift.is_open {
   []
@@ -65,7 +65,7 @@ pub fn press(event: KeyEvent) {
 
 // Placing a word takes the focus from its field. The L of the next word mustn't launch the show.
 fn is_meant_for_words(event: KeyEvent) -> Bool {
-  is_writing = toolbox.tool == :words and theater.program is none and not gift.is_open
+  is_writing = toolbox.tool == :words and theater.show is none and not gift.is_open
   is_letter = event.key.char_count() == 1 and event.key != " " and not (event.ctrl or event.meta)
   is_writing and is_letter and not event.in_text_field
 }

@@ -14,12 +14,12 @@ pub live spot = studio.frame.nearest_spot(@wanted.point())
 
 // A click gives the sky the focus too, but needs no crosshair. Nor does Alt+Tab or Ctrl+Tab.
 pub fn show_after_tab(event: KeyEvent) {
-  if event.key == "Tab" and not has_modifier(event) { show() }
+  if event.key == "Tab" and not has_modifier(event) { appear() }
 }
 
 fn has_modifier(event: KeyEvent) -> Bool { event.ctrl or event.meta or event.alt }
 
-fn show() {
+fn appear() {
   @is_shown = true
   studio.hover_over(@spot)
 }
@@ -45,7 +45,7 @@ pub fn press(event: KeyEvent) {
 
 fn move_by(offset: Vector) {
   @wanted = studio.frame.nearest_spot(@spot.point() + offset)
-  show()
+  appear()
   studio.drag(@spot)
 }
 

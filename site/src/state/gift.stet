@@ -2,7 +2,7 @@
 import browser
 import router
 import ../rules/card { Card }
-import ../rules/program { Program, performs }
+import ../rules/show { Show, performs }
 import ./theater
 
 const prefix = "show="
@@ -31,12 +31,12 @@ pub fn light_fuse() {
 
 fn put_on(sent: Card) {
   // The friend sees the pictures and the message that were sent, with the sender's settings.
-  claim before theater.launch(program, _, greeting) {
-    performs(program, sent.pictures, sent.settings) and greeting == sent.message
+  claim before theater.launch(show, _, greeting) {
+    performs(show, sent.pictures, sent.settings) and greeting == sent.message
   }
 
-  program = Program.of(sent.pictures, sent.settings) else return
-  theater.launch(program, sent.pictures, sent.message)
+  show = Show.of(sent.pictures, sent.settings) else return
+  theater.launch(show, sent.pictures, sent.message)
 }
 
 pub fn close() { router.push("#") }

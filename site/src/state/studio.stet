@@ -9,9 +9,9 @@ import ../rules/card { Card, message_from }
 import ../rules/drawing { Drawing, Spot, Stroke }
 import ../rules/gesture { Gesture }
 import ../rules/grouping { SparkLimit }
-import ../rules/program { Program, settings_for }
 import ../rules/settings { Countdown, Gap }
 import ../rules/sharing { RocketCount }
+import ../rules/show { Show, settings_for }
 import ../rules/strip { Change, Strip }
 import ../rules/volley { Volley }
 import ./theater
@@ -97,8 +97,8 @@ fn adopt_saved() {
 
 pub fn launch() {
   release()
-  program = Program.of(@card.pictures, @settings) else return
-  theater.launch(program, @card.pictures, @message)
+  show = Show.of(@card.pictures, @settings) else return
+  theater.launch(show, @card.pictures, @message)
 }
 
 pub fn set_limit(limit: SparkLimit) {

@@ -1,15 +1,15 @@
 // The show that's being watched, and how far it has got.
 import ../rules/drawing { Pictures }
 import ../rules/playhead { Playhead }
-import ../rules/program { Program }
 import ../rules/schedule { Schedule }
 import ../rules/score { sounds_between }
+import ../rules/show { Show }
 import ./speaker
 
 // After a longer gap than this, as when the tab was hidden, the show goes on from where it was.
 const longest_frame_ms = 250.0
 
-pub var program: Program? = none
+pub var show: Show? = none
 pub var message = ""
 var playhead = Playhead(Schedule {})
 pub var is_playing = false
@@ -21,9 +21,9 @@ pub live time: F64 = @playhead.time
 pub live schedule = @playhead.schedule
 pub live has_ended = @time >= @schedule.end()
 
-pub fn launch(take planned: Program, take drawn: Pictures, greeting: Str) {
+pub fn launch(take planned: Show, take drawn: Pictures, greeting: Str) {
   @playhead = Playhead(planned.schedule)
-  (@program, @pictures, @message) = (planned, drawn, greeting)
+  (@show, @pictures, @message) = (planned, drawn, greeting)
   replay()
 }
 
@@ -46,7 +46,7 @@ pub fn seek(to: F64) {
 pub fn go_to_nearest_zero() { seek(@schedule.nearest_zero(@time)) }
 
 pub fn leave() {
-  (@program, @pictures) = (none, none)
+  (@show, @pictures) = (none, none)
   @is_playing = false
 }
 
@@ -81,7 +81,7 @@ fn play_for(seconds: F64) {
 
   before = @time
   @playhead.advance(seconds)
-  if @program is some(program) {
-    for sound in sounds_between(program, before, @time) { speaker.play(sound) }
+  if @show is some(show) {
+    for sound in sounds_between(show, before, @time) { speaker.play(sound) }
   }
 }

@@ -24,7 +24,7 @@ live camera = if theater.pictures is some(pictures) {
   viewport.camera_below_strip(studio.drawing)
 }
 
-live has_show = theater.program is not none
+live has_show = theater.show is not none
 live is_watching = @has_show or gift.is_open
 
 live description = if @is_watching {
@@ -113,12 +113,9 @@ fn spot_under(event: PointerEvent) -> Spot {
 
 fn paint() {
   target = @layers else return
-  if theater.program is some(program) {
-    target.paint(
-      theater.time,
-      pen => fireworks.paint_program(pen, program, theater.time, @camera.scale),
-    )
-    for volley in program.volleys { fireworks.paint_barges(target.overlay(), volley) }
+  if theater.show is some(show) {
+    target.paint(theater.time, pen => fireworks.paint_show(pen, show, theater.time, @camera.scale))
+    for volley in show.volleys { fireworks.paint_barges(target.overlay(), volley) }
   } else if gift.is_open {
     target.paint(0.0, _ => {})
   } else if inspector.is_open {

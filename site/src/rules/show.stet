@@ -1,4 +1,4 @@
-// A program is the whole show. It has the rockets for each picture that isn't empty, in turn.
+// A show is the whole performance. It has a volley for each picture that isn't empty, in turn.
 import ./drawing { Drawing, Pictures }
 import ./sampling { sample }
 import ./schedule { Schedule, later_countdown }
@@ -6,7 +6,7 @@ import ./settings { Settings }
 import ./volley { Volley, is_right_count }
 
 // Each volley keeps time from its own zero.
-pub type Program { pub readonly schedule: Schedule, pub readonly volleys: List<Volley> }
+pub type Show { pub readonly schedule: Schedule, pub readonly volleys: List<Volley> }
   claim @volleys.size == @schedule.turns
   claim @volleys[0].settings.countdown == @schedule.countdown
   claim every turn in 1..@volleys.size { @volleys[turn].settings.countdown == later_countdown }
@@ -19,9 +19,9 @@ pub type Program { pub readonly schedule: Schedule, pub readonly volleys: List<V
   }
 
 // This is none if there's nothing to show.
-pub fn Program.of(pictures: Pictures, settings: Settings) -> Program? {
+pub fn Show.of(pictures: Pictures, settings: Settings) -> Show? {
   claim (result is none) == pictures.all(drawing => drawing.is_empty())
-  claim if result is some(program) { performs(program, pictures, settings) }
+  claim if result is some(show) { performs(show, pictures, settings) }
   claim never panics
   claim terminates
 
@@ -30,17 +30,17 @@ pub fn Program.of(pictures: Pictures, settings: Settings) -> Program? {
   var volleys = List<Volley>()
   for turn, drawing in drawn { volleys.push(Volley(drawing, settings_for(turn, settings))) }
   schedule = Schedule { countdown: settings.countdown, gap: settings.gap, turns: drawn.size }
-  Program { schedule, volleys }
+  Show { schedule, volleys }
 }
 
 // The pictures that have lines come in their order, with the chosen settings. Each has one spark
 // for every point that it would have alone, and no other sparks.
-pub spec fn performs(program: Program, pictures: [Drawing], settings: Settings) -> Bool {
+pub spec fn performs(show: Show, pictures: [Drawing], settings: Settings) -> Bool {
   drawn = pictures.filter(drawing => not drawing.is_empty())
-  program.schedule.countdown == settings.countdown
-    and program.schedule.gap == settings.gap
-    and program.volleys.size == drawn.size
-    and every turn, volley in program.volleys {
+  show.schedule.countdown == settings.countdown
+    and show.schedule.gap == settings.gap
+    and show.volleys.size == drawn.size
+    and every turn, volley in show.volleys {
       volley.settings.limit == settings.limit
         and volley.settings.rocket_count == settings.rocket_count
         and is_right_count(volley.rockets.size, sample(drawn[turn]), volley.settings)

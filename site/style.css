@@ -252,7 +252,7 @@ dialog.plan {
 
 /* Watching a show */
 
-.count {
+.countdown {
   position: fixed;
   inset: 3vh auto auto 4vw;
   font: 500 clamp(4rem, 17vmin, 10rem) / 1 var(--font-heading);
@@ -345,7 +345,7 @@ dialog.plan {
 }
 
 @media (prefers-reduced-motion: reduce) {
-  .count span, .message span { animation: none }
+  .countdown span, .message span { animation: none }
 }
 
 /* A narrow window. The camera makes the water deeper at the same width. */

@@ -102,7 +102,7 @@ class Tab:
         self.call("Browser.crashGpuProcess")
         self.until(f"restores > {restores}")
 
-    # The count is skipped up to its last moments, since painting in software is slow.
+    # The countdown is skipped up to its last moments, since painting in software is slow.
     def play_through_zero(self):
         self.until("find('.timeline input')")
         self.run("""find('.timeline input').value = -20;
@@ -144,7 +144,7 @@ def friend_before_the_fuse(tab, upset):
     return [invitation, tab.pixels()]
 
 
-def friend_during_the_count_and_at_zero(tab, upset):
+def friend_during_the_countdown_and_at_zero(tab, upset):
     open_a_link(tab)
     tab.click("Light the fuse")
     upset()
@@ -179,7 +179,7 @@ def check(tab):
     results = [
         report(steps.__name__, steps(tab, lambda: None), steps(tab, tab.restart_graphics))
         for steps in
-        [sender, with_the_plan_open, friend_before_the_fuse, friend_during_the_count_and_at_zero]
+        [sender, with_the_plan_open, friend_before_the_fuse, friend_during_the_countdown_and_at_zero]
     ]
     return all([*results, each_canvas_alone(tab)])
 

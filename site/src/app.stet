@@ -13,7 +13,7 @@ import ./views/invitation { Invitation }
 import ./views/plan { Plan }
 import ./views/sky { Sky }
 import ./views/top_bar { TopBar }
-import ./views/transport { Count, Transport }
+import ./views/transport { SecondsLeft, Transport }
 
 // The built page works in any folder of any site.
 const config = site.Config { base: "./" }
@@ -22,7 +22,7 @@ view Page() {
   <main class="dark" on.mount={presses.watch()} on.keydown={commands.press(event)}>
     <Sky/>
     if theater.show is not none {
-      <Count/>
+      <SecondsLeft/>
       <Transport><WayOut/></Transport>
     } else if gift.is_open {
       <Invitation/>

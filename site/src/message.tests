@@ -28,7 +28,7 @@ fn watch_last_zero(card: Card, is_friend: Bool = true) -> BrowserTab {
   tab
 }
 
-fn turn_to(tab: BrowserTab, width: Int, height: Int) {
+fn resize_to(tab: BrowserTab, width: Int, height: Int) {
   tab.resize(width, height)
   wait(300ms)
 }
@@ -81,7 +81,7 @@ test "a long message is clear of the cake, for the sender and for a friend" {
   card = Card { pictures: [Example.birthday.drawing()], message: long_message }
   tab = watch_last_zero(card, is_friend: each(false, true))
   for (width, height) in [(320, 568), (568, 320), (667, 375)] {
-    turn_to(tab, width, height)
+    resize_to(tab, width, height)
     plate = crossings(tab).last() else panic("the cake isn't there")
     message_top = readable_message(tab).y
     expect plate < message_top
@@ -96,7 +96,7 @@ test "a long message is clear of a low frame, and stays so when the phone is tur
   message = each(long_message, "W".repeat(100))
   tab = watch_last_zero(Card { pictures: [frame(300, 130, 700)], message })
   for (width, height) in [(390, 664), (844, 390), (390, 664)] {
-    turn_to(tab, width, height)
+    resize_to(tab, width, height)
     expect_frame_above_message(tab)
   }
 }
@@ -123,7 +123,7 @@ test "any message is clear of any last picture, in any window" {
   (width, height) = (320 + rng.below(1081), 320 + rng.below(441))
   card = Card { pictures: [blue_dot(), picture, Drawing()], message }
   tab = watch_last_zero(card, is_friend: false)
-  turn_to(tab, if height < 568 { max(width, 568) } else { width }, height)
+  resize_to(tab, if height < 568 { max(width, 568) } else { width }, height)
   expect_frame_above_message(tab)
 }
 
@@ -132,7 +132,7 @@ test "the longest messages are clear of the largest picture in the smallest wind
   message = message_of(each(Filler.all), 100)
   tab = watch_last_zero(Card { pictures: [frame(1200, 130, 1500)], message })
   for (width, height) in [(320, 568), (568, 320)] {
-    turn_to(tab, width, height)
+    resize_to(tab, width, height)
     expect_frame_above_message(tab)
   }
 }
@@ -140,7 +140,7 @@ test "the longest messages are clear of the largest picture in the smallest wind
 test "a message is never smaller than 14 pixels" {
   // Dots are so narrow that these fit on one line, which is 1.2 times as high as its letters.
   tab = watch_last_zero(Card { pictures: [blue_dot()], message: ".".repeat(each(1, 100)) })
-  turn_to(tab, 568, 320)
+  resize_to(tab, 568, 320)
   expect 14.0 <= readable_message(tab).height / 1.2 < 28.0
 }
 
@@ -149,7 +149,7 @@ test "on a phone, a message is written smaller once it has more than 40 characte
 
   // These fit on one line too.
   tab = watch_last_zero(Card { pictures: [blue_dot()], message: "i".repeat(letters) })
-  turn_to(tab, 390, 844)
+  resize_to(tab, 390, 844)
   expect (readable_message(tab).height / 1.2).is_near(pixels, 0.05)
 }
 
@@ -157,7 +157,7 @@ test "a show with no message to read has the usual view" {
   picture = frame(300, 130, 700)
   tab = watch_last_zero(Card { pictures: [picture], message: each("", "  ") })
   for (width, height) in [(320, 568), (568, 320)] {
-    turn_to(tab, width, height)
+    resize_to(tab, width, height)
     for spot in picture.strokes[0].spots {
       pixel = Camera(width, height, [picture]).to_screen(spot.point())
       expect is_spark(tab, pixel.x, pixel.y)
@@ -168,7 +168,7 @@ test "a show with no message to read has the usual view" {
 test "the view doesn't jump when the message appears" {
   picture = frame(300, 130, 700)
   tab = watch_last_zero(Card { pictures: [picture, picture], message: long_message })
-  turn_to(tab, 568, 320)
+  resize_to(tab, 568, 320)
   at_last_zero = crossings(tab)
   _ = stop_at(tab, 0)
   expect tab.texts(css(".message")) == [""] and crossings(tab) == at_last_zero

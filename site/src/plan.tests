@@ -36,7 +36,7 @@ test "a lower limit divides the same sparks among more rockets" {
   tab = open_plan_of_two_lines()
   tab.type(css("#limit"), "20")
   sparks = column(tab, 3).filter_map(cell => cell.to_int())
-  expect sparks.size == 4 and sparks.sum() == 52 and sparks.all(count => count <= 20)
+  expect sparks.size == 4 and sparks.sum() == 52 and sparks.all(size => size <= 20)
   expect totals(tab) == ["4 rockets", "52 sparks"]
 }
 

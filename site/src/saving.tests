@@ -146,7 +146,7 @@ test "Redo, the countdown and the message are each saved" {
   tab.type(css("#message"), "Hooray")
   tab.reload()
   tab.click("Launch")
-  expect tab.texts(css(".count")) == ["10"]
+  expect tab.texts(css(".countdown")) == ["10"]
   tab.click("Go to zero")
   expect tab.texts(css(".message")) == ["Hooray"]
 }
@@ -161,7 +161,7 @@ test "Undo still brings a picture back after another tab has changed the countdo
   first.click("Undo")
   expect has_lines(first, 1)
   first.click("Launch")
-  expect first.texts(css(".count")) == ["3"]
+  expect first.texts(css(".countdown")) == ["3"]
 }
 
 test "only another picture can take this tab's picture, or its Undo" {

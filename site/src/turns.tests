@@ -42,12 +42,12 @@ test "the timeline covers the whole show, and each mark goes to its picture" {
 
 test "each later zero is counted from 3, and the message waits for the last" {
   tab = light_fuse(cake_and_two_lines())
-  for (hundredths, count, message) in [
+  for (hundredths, seconds_left, message) in [
     (0, "", ""), (250, "", ""), (350, "3", ""), (600, "", ""), (1150, "1", ""), (1195, "1", ""),
     (1200, "", "Love, Sam"), (1850, "", "Love, Sam"),
   ] {
     _ = stop_at(tab, hundredths)
-    expect tab.texts(role(:timer)) == [count] and tab.texts(css(".message")) == [message]
+    expect tab.texts(role(:timer)) == [seconds_left] and tab.texts(css(".message")) == [message]
   }
 }
 

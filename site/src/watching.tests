@@ -18,16 +18,16 @@ fn launch_two_lines() -> BrowserTab {
 
 test "an empty sky can't be launched" { expect open_empty_sky().is_disabled("Launch") }
 
-test "the count runs down in real seconds, and the show plays out and can be played again" {
+test "the countdown runs down in real seconds, and the show plays out and can be played again" {
   set_time_limit(120s)
   tab = launch_two_lines()
   wait(600ms)
-  for count in reverse 1..=5 {
-    expect tab.texts(role(:timer)) == ["{count}"]
+  for seconds_left in reverse 1..=5 {
+    expect tab.texts(role(:timer)) == ["{seconds_left}"]
     wait(1s)
   }
 
-  expect tab.count(css(".count span")) == 0
+  expect tab.count(css(".countdown span")) == 0
   wait(8s)
   expect clock(tab) == "+6.50 s"
   tab.click("Play again")

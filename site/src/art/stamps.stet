@@ -73,7 +73,7 @@ fn thorn(number: Int) -> Curve {
   size = Vector { x: 13.0, y: 13.0 }
   Curve {
     ink: :green,
-    points: [-125.0, 0.0, 125.0].map(turn => root + on_ellipse(size, degrees + turn)),
+    points: [-125.0, 0.0, 125.0].map(offset => root + on_ellipse(size, degrees + offset)),
   }
 }
 

@@ -42,9 +42,9 @@ test "the second version has the gap, and counts its pictures, of which there ar
     settings: Settings { limit: 40, countdown: :ten, gap: :four },
   }
 
-  (gap, count) = (each(0..=3), each(0..=6))
-  bytes = [2, 40, 2, u8(gap), u8(count), 0] + List.filled(count, u8(0))
-  expect (Card.decode(codec.base64_url(bytes)) is not none) == (gap < 3 and 1 <= count <= 5)
+  (gap, picture_count) = (each(0..=3), each(0..=6))
+  bytes = [2, 40, 2, u8(gap), u8(picture_count), 0] + List.filled(picture_count, u8(0))
+  expect (Card.decode(codec.base64_url(bytes)) is not none) == (gap < 3 and 1 <= picture_count <= 5)
 }
 
 test "a link of the second version has no number of rockets, and is written as it always was" {

@@ -73,7 +73,7 @@ fn split_until_small(take members: Cluster, limit: SparkLimit) -> List<Cluster> 
       if fit([everyone], size) { fit(small, size) and fit(waiting, size) }
     }
 
-    // This is how many more turns the loop would take if it cut everything down to single dots.
+    // This is how many more times the loop would run if it cut everything down to single dots.
     decreases waiting.sum(it => max(2 * it.size - 1, 1))
 
     if cluster.is_empty() { continue }
@@ -104,8 +104,8 @@ fn best_cut(cluster: [Member], limit: SparkLimit) -> Cut {
   }
 
   var best = cut_across(cluster, 0.0, limit)
-  for turn in 1..cut_directions {
-    cut = cut_across(cluster, pi * F64(turn) / F64(cut_directions), limit)
+  for step in 1..cut_directions {
+    cut = cut_across(cluster, pi * F64(step) / F64(cut_directions), limit)
     if cut.cost < best.cost { best = cut }
   }
 
@@ -204,11 +204,11 @@ fn fewest_clusters(
   }
 
   var best = usual
-  for turn in 0..2 * sweep_directions {
+  for step in 0..2 * sweep_directions {
     if best.size <= members.size.ceil_div(limit) { break }
-    angle = 2.0 * pi * F64(turn) / F64(sweep_directions)
+    angle = 2.0 * pi * F64(step) / F64(sweep_directions)
     packed =
-      pack(members, Vector { x: angle.cos(), y: angle.sin() }, turn < sweep_directions, limit)
+      pack(members, Vector { x: angle.cos(), y: angle.sin() }, step < sweep_directions, limit)
     if packed.size < best.size { best = packed }
   }
 

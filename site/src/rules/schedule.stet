@@ -6,7 +6,7 @@ import ./settings { Countdown, Gap }
 // A picture takes this long to burn out, if no other needs the sky sooner.
 pub const full_burn = 6.5
 
-// The pictures after the first have this count. It fits any gap, and leaves 2 seconds with no
+// The pictures after the first have this countdown. It fits any gap, and leaves 2 seconds with no
 // burst.
 pub const later_countdown = Countdown.three
 
@@ -52,7 +52,7 @@ pub fn Schedule.nearest_zero(self, time: F64) -> F64 {
 }
 
 // The number that the countdown shows, while there is one.
-pub fn Schedule.count_at(self, time: F64) -> Int? {
-  count = try ((try @next_zero(time)) - time).ceil().to_int()
-  if time < 0.0 or count <= later_countdown.seconds { count } else { none }
+pub fn Schedule.seconds_left_at(self, time: F64) -> Int? {
+  seconds_left = try ((try @next_zero(time)) - time).ceil().to_int()
+  if time < 0.0 or seconds_left <= later_countdown.seconds { seconds_left } else { none }
 }

@@ -1,11 +1,13 @@
 const three_pictures = Schedule { turns: 3 }
 
-fn counts_at(times: [F64]) -> List<Int> { times.map(time => three_pictures.count_at(time) else 0) }
+fn seconds_left_at(times: [F64]) -> List<Int> {
+  times.map(time => three_pictures.seconds_left_at(time) else 0)
+}
 
-expect counts_at([-5.0, -4.01, -4.0, -0.01]) == [5, 5, 4, 1]
-expect counts_at([3.0, 3.5, 4.0, 5.99, 9.0, 11.5]) == [3, 3, 2, 1, 3, 1]
-expect three_pictures.count_at(each(0.0, 2.5, 2.99, 6.0, 12.0, 15.5, 18.5)) is none
-expect Schedule {}.count_at(each(0.0, 3.5)) is none
+expect seconds_left_at([-5.0, -4.01, -4.0, -0.01]) == [5, 5, 4, 1]
+expect seconds_left_at([3.0, 3.5, 4.0, 5.99, 9.0, 11.5]) == [3, 3, 2, 1, 3, 1]
+expect three_pictures.seconds_left_at(each(0.0, 2.5, 2.99, 6.0, 12.0, 15.5, 18.5)) is none
+expect Schedule {}.seconds_left_at(each(0.0, 3.5)) is none
 
 test "the zeros are a gap apart, and the show ends 6.5 seconds after the last" {
   expect three_pictures.start() == -5.0 and three_pictures.end() == 18.5

@@ -8,15 +8,15 @@ pub const most_rockets = 120
 
 pub type RocketCount = Int where 1 <= it <= most_rockets
 
-pub fn parse_count(text: Str) -> RocketCount? { RocketCount.of(try text.trim().to_int()) }
+pub fn parse_rocket_count(text: Str) -> RocketCount? { RocketCount.of(try text.trim().to_int()) }
 
 // A group is a mere token beside one that's more than this many times its size.
 const token_ratio = 3
 
-// Makes up `count` groups, or one for each dot if there aren't enough. It never joins two.
-pub fn share_out(take groups: List<Group>, count: RocketCount) -> List<Group> {
+// Makes up `rocket_count` groups, or one for each dot if there aren't enough. It never joins two.
+pub fn share_out(take groups: List<Group>, rocket_count: RocketCount) -> List<Group> {
   spec start = old groups
-  claim result.size == max(start.size, min(count, dots_of(start).size))
+  claim result.size == max(start.size, min(rocket_count, dots_of(start).size))
   claim result.size <= dots_of(start).size
   claim is_permutation(dots_of(result), dots_of(start))
   claim every limit: Int {
@@ -32,7 +32,7 @@ pub fn share_out(take groups: List<Group>, count: RocketCount) -> List<Group> {
   claim terminates
 
   proof sizes_add_up(start)
-  while groups.size < count {
+  while groups.size < rocket_count {
     invariant groups.sum(it => it.dots.size) == dots_of(start).size
     invariant has_same_dots(groups, start)
 

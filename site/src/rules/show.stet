@@ -3,7 +3,7 @@ import ./drawing { Drawing, Pictures }
 import ./sampling { sample }
 import ./schedule { Schedule, later_countdown }
 import ./settings { Settings }
-import ./volley { Volley, is_right_count }
+import ./volley { Volley, is_right_rocket_count }
 
 // Each volley keeps time from its own zero.
 pub type Show { pub readonly schedule: Schedule, pub readonly volleys: List<Volley> }
@@ -43,7 +43,7 @@ pub spec fn performs(show: Show, pictures: [Drawing], settings: Settings) -> Boo
     and every turn, volley in show.volleys {
       volley.settings.limit == settings.limit
         and volley.settings.rocket_count == settings.rocket_count
-        and is_right_count(volley.rockets.size, sample(drawn[turn]), volley.settings)
+        and is_right_rocket_count(volley.rockets.size, sample(drawn[turn]), volley.settings)
         and is_permutation(volley.rockets.flat_map(rocket => rocket.targets()), sample(drawn[turn]))
     }
 }

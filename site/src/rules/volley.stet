@@ -32,7 +32,7 @@ pub fn Volley.new(drawing: Drawing, settings: Settings) -> Volley {
   // Each dot gets exactly one spark, and there are no other sparks.
   claim is_permutation(result.rockets.flat_map(rocket => rocket.targets()), sample(drawing))
   claim result.settings == settings
-  claim is_right_count(result.rockets.size, sample(drawing), settings)
+  claim is_right_rocket_count(result.rockets.size, sample(drawing), settings)
 
   // Every drawing gets a volley.
   claim never panics
@@ -43,10 +43,10 @@ pub fn Volley.new(drawing: Drawing, settings: Settings) -> Volley {
   in_order = groups.sorted_by(firing_rank)
   proof reordering_keeps_the_dots(in_order, groups)
   var rockets = List<Rocket>()
-  for turn, group in in_order {
-    invariant rockets.flat_map(it => it.targets()) == in_order[..turn].flat_map(it => it.dots)
+  for index, group in in_order {
+    invariant rockets.flat_map(it => it.targets()) == in_order[..index].flat_map(it => it.dots)
 
-    rockets.push(Rocket(group, cue_for(turn, groups.size, settings.countdown)))
+    rockets.push(Rocket(group, cue_for(index, groups.size, settings.countdown)))
   }
 
   Volley { settings, rockets }
@@ -58,18 +58,18 @@ pub fn Volley.spark_count(self) -> Int { @rockets.sum(rocket => rocket.sparks.si
 fn groups_for(dots: [Dot], settings: Settings) -> List<Group> {
   claim is_permutation(result.flat_map(group => group.dots), dots)
   claim are_within(result, settings.limit)
-  claim is_right_count(result.size, dots, settings)
+  claim is_right_rocket_count(result.size, dots, settings)
 
   limit = settings.limit
   usual = usual_groups(dots, limit)
-  count = settings.rocket_count else return usual
-  groups = if usual.size <= count {
+  rocket_count = settings.rocket_count else return usual
+  groups = if usual.size <= rocket_count {
     usual
   } else {
     deal(dots, clustering.suggest(dots, limit, is_thrifty: true), limit)
   }
 
-  share_out(groups, count)
+  share_out(groups, rocket_count)
 }
 
 fn usual_groups(dots: [Dot], limit: SparkLimit) -> List<Group> {
@@ -78,7 +78,7 @@ fn usual_groups(dots: [Dot], limit: SparkLimit) -> List<Group> {
 
 // A picture only falls short of the number if it runs out of dots, and only goes over it if the
 // page would have chosen more.
-pub spec fn is_right_count(rockets: Int, dots: [Dot], settings: Settings) -> Bool {
+pub spec fn is_right_rocket_count(rockets: Int, dots: [Dot], settings: Settings) -> Bool {
   usual = usual_groups(dots, settings.limit).size
   match settings.rocket_count {
     none => rockets == usual
@@ -91,16 +91,16 @@ fn firing_rank(group: Group) -> u64 {
   noise(group.dots[0].spot.y, salt: group.dots[0].spot.x).ordered_bits()
 }
 
-// The bursts come at an even pace.
-fn cue_for(turn: Int, count: Int, countdown: Countdown) -> Cue {
-  require 0 <= turn < count
+// The cue for the rocket at this index in the firing order. The bursts come at an even pace.
+fn cue_for(index: Int, rocket_count: Int, countdown: Countdown) -> Cue {
+  require 0 <= index < rocket_count
   claim -F64(countdown.seconds) <= result.lift
   claim -F64(countdown.first_burst) / 1000.0 <= result.burst
   claim result.burst <= -F64(countdown.last_burst) / 1000.0
   claim never panics
 
   // The product is an i128, so that it fits however many rockets there are.
-  delay = Int(i128(countdown.first_burst - countdown.last_burst) * turn / max(count - 1, 1))
+  delay = Int(i128(countdown.first_burst - countdown.last_burst) * index / max(rocket_count - 1, 1))
   burst = delay - countdown.first_burst
   Cue { lift: F64(burst - countdown.climb) / 1000.0, burst: F64(burst) / 1000.0 }
 }

@@ -90,7 +90,7 @@ test "the largest drawing makes a volley" {
   expect spots_at_zero(volley) == dots.map(dot => (Int(dot.spot.x), Int(dot.spot.y))).sorted()
 }
 
-// This changes if a dot moves to another rocket, or a rocket to another turn or bursting point.
+// This changes if a dot moves to another rocket, or a rocket to another cue or bursting point.
 fn digest(volley: Volley) -> Int {
   var sum = 0
   for rocket in volley.rockets {
@@ -126,7 +126,9 @@ test "forty rockets share the cake's sparks, and burst evenly in the usual time"
   expect volley.rockets.size == 40 and volley.spark_count() == 1072
   expect sizes(volley).all(size => size >= 10)
   expect bursts(volley)[0] == -2.4 and bursts(volley)[39] == -0.8
-  for turn, burst in bursts(volley) { expect (burst + 2.4 - 1.6 * F64(turn) / 39.0).abs() < 0.001 }
+  for index, burst in bursts(volley) {
+    expect (burst + 2.4 - 1.6 * F64(index) / 39.0).abs() < 0.001
+  }
 }
 
 test "five rockets each carry an unbroken stretch of a line" {
@@ -145,9 +147,9 @@ test "a long line can go up in fewer rockets than the page would choose, and in 
   // Its 261 dots need six rockets, and filling five of those would leave one dot for the last.
   drawing = drawing_of([line(:red, [(-910, 200), (910, 200)])])
   expect Volley(drawing, Settings {}).rockets.size == 8
-  count = each(6..=8)
-  volley = Volley(drawing, Settings { rocket_count: count })
-  expect volley.rockets.size == count and volley.rockets.all(rocket => is_unbroken(rocket))
+  rocket_count = each(6..=8)
+  volley = Volley(drawing, Settings { rocket_count })
+  expect volley.rockets.size == rocket_count and volley.rockets.all(rocket => is_unbroken(rocket))
   expect sizes(volley).all(size => size >= 20)
 }
 
@@ -170,12 +172,12 @@ test "a number that the rules forbid gives the nearest that they allow" {
 test "any number from the fewest up to one for each spark is met" (
   strokes: List<Stroke>,
   limit: SparkLimit,
-  count: RocketCount,
+  rocket_count: RocketCount,
 ) {
   set_time_limit(120s)
   drawing = drawing_of(strokes[..min(strokes.size, 3)])
   fewest = Volley(drawing, Settings { limit, rocket_count: 1 }).rockets.size
-  volley = Volley(drawing, Settings { limit, rocket_count: count })
+  volley = Volley(drawing, Settings { limit, rocket_count })
   expect fewest <= Volley(drawing, Settings { limit }).rockets.size
-  expect volley.rockets.size == max(fewest, min(count, sample(drawing).size))
+  expect volley.rockets.size == max(fewest, min(rocket_count, sample(drawing).size))
 }

@@ -116,8 +116,8 @@ pub fn set_gap(gap: Gap) {
   save()
 }
 
-pub fn set_rocket_count(count: RocketCount?) {
-  @settings.rocket_count = count
+pub fn set_rocket_count(rocket_count: RocketCount?) {
+  @settings.rocket_count = rocket_count
   save()
 }
 

@@ -8,7 +8,7 @@ import ../rules/drawing { Ink }
 import ../rules/grouping { highest_limit, lowest_limit }
 import ../rules/rocket { Rocket }
 import ../rules/settings { Countdown, Gap }
-import ../rules/sharing { most_rockets, parse_count }
+import ../rules/sharing { most_rockets, parse_rocket_count }
 import ../state/inspector
 import ../state/studio
 import ../state/viewport
@@ -102,27 +102,27 @@ view SettingsFields() {
 }
 
 view RocketCountField() {
-  var typed = count_text()
+  var typed = rocket_count_text()
   var is_refused = false
   live note = if @is_refused {
     "Use a whole number from 1 to {most_rockets}."
   } else {
-    count_note()
+    rocket_count_note()
   }
 
   task follow_setting {
     restart on studio.settings.rocket_count
 
-    (@typed, @is_refused) = (count_text(), false)
+    (@typed, @is_refused) = (rocket_count_text(), false)
   }
 
   action enter() {
     restart if running
 
-    count = parse_count(@typed)
-    @is_refused = count is none and not @typed.is_blank()
-    if not @is_refused { studio.set_rocket_count(count) }
-    @typed = count_text()
+    asked = parse_rocket_count(@typed)
+    @is_refused = asked is none and not @typed.is_blank()
+    if not @is_refused { studio.set_rocket_count(asked) }
+    @typed = rocket_count_text()
 
     // On a phone, the note may be below the edge of the plan.
     await next_draw()
@@ -153,10 +153,10 @@ view RocketCountField() {
   </div>
 }
 
-fn count_text() -> Text { studio.settings.rocket_count.map(count => "{count}") else "" }
+fn rocket_count_text() -> Text { studio.settings.rocket_count.map(asked => "{asked}") else "" }
 
 // Says why the current picture doesn't have the number of rockets that was asked for.
-fn count_note() -> Text {
+fn rocket_count_note() -> Text {
   asked = studio.settings.rocket_count else return ""
   planned = studio.volley.rockets.size
   if planned > asked {

@@ -11,9 +11,11 @@ import ./icon_button { IconButton }
 // A message with more characters than this is written smaller on a phone.
 const long_message = 40
 
-pub view Count() {
-  <div class="count" role="timer" aria-live="polite">
-    if theater.schedule.count_at(theater.time) is some(count) { <span key={count}>"{count}"</span> }
+pub view SecondsLeft() {
+  <div class="countdown" role="timer" aria-live="polite">
+    if theater.schedule.seconds_left_at(theater.time) is some(seconds_left) {
+      <span key={seconds_left}>"{seconds_left}"</span>
+    }
   </div>
 }
 

@@ -39,7 +39,7 @@ test "the cake goes up in forty rockets, and emptying the field puts everything 
   tab.resize(1400, 2400)
   wait(500ms)
   sparks = column(tab, 3).filter_map(cell => cell.to_int())
-  expect sparks.size == 40 and sparks.sum() == 1072 and sparks.all(count => count >= 10)
+  expect sparks.size == 40 and sparks.sum() == 1072 and sparks.all(size => size >= 10)
   expect column(tab, 4)[0] == "−2.40 s" and column(tab, 4)[39] == "−0.80 s"
   tab.click("Close")
   tab.click("Launch")

@@ -21,9 +21,9 @@ const config = site.Config { base: "./" }
 view Page() {
   <main class="dark" on.mount={presses.watch()} on.keydown={commands.press(event)}>
     <Sky/>
-    if theater.show is not none {
+    if theater.show is some(show) {
       <SecondsLeft/>
-      <Transport><WayOut/></Transport>
+      <Transport message={show.card.message}><WayOut/></Transport>
     } else if gift.is_open {
       <Invitation/>
     } else {

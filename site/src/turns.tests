@@ -160,7 +160,7 @@ test "the invitation is the same however many pictures there are" {
 test "an old link plays as it did" {
   code = "ARQAAkhpAQAClwKwCbAEAA"
   card = Card.decode(code) else panic("it was refused")
-  show = Show.of(card.pictures, card.settings) else panic("it was empty")
+  show = Show.of(card) else panic("it was empty")
   expect show.volleys
       .flat_map(volley => volley.rockets)
       .map(it => (Int(it.sparks.size), it.cue.burst))

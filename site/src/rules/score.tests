@@ -1,10 +1,11 @@
+import ./card { Card }
 import ./drawing { Pictures }
 import ./playhead { Playhead }
 import ./settings { Settings }
 import ./sketches { drawing_of, line }
 
 fn listen_to(pictures: Pictures, settings: Settings, frame: F64) -> List<Sound> {
-  show = Show.of(pictures, settings) else panic("there's nothing to hear")
+  show = Show.of(Card { pictures, settings }) else panic("there's nothing to hear")
   var heard = List<Sound>(), playhead = Playhead(show.schedule)
   while playhead.time < show.schedule.end() {
     before = playhead.time

@@ -1,11 +1,12 @@
 import ../art/examples { Example }
+import ./drawing { Drawing, Pictures }
 import ./sketches { blue_dot, gold_line, red_line }
 
 fn show_of(pictures: Pictures, settings: Settings = Settings {}) -> Show {
-  Show.of(pictures, settings) else panic("there's nothing to show")
+  Show.of(Card { pictures, settings }) else panic("there's nothing to show")
 }
 
-expect Show.of([Drawing(), Drawing()], Settings {}) is none
+expect Show.of(Card { pictures: [Drawing(), Drawing()] }) is none
 
 test "each picture has its own sparks, in turn" {
   show = show_of([Example.birthday.drawing(), gold_line(), red_line()])

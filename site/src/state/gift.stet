@@ -31,12 +31,9 @@ pub fn light_fuse() {
 
 fn put_on(sent: Card) {
   // The friend sees the pictures and the message that were sent, with the sender's settings.
-  claim before theater.launch(show, _, greeting) {
-    performs(show, sent.pictures, sent.settings) and greeting == sent.message
-  }
+  claim before theater.launch(show) { performs(show, sent) }
 
-  show = Show.of(sent.pictures, sent.settings) else return
-  theater.launch(show, sent.pictures, sent.message)
+  if Show.of(sent) is some(show) { theater.launch(show) }
 }
 
 pub fn close() { router.push("#") }

@@ -97,8 +97,7 @@ fn adopt_saved() {
 
 pub fn launch() {
   release()
-  show = Show.of(@card.pictures, @settings) else return
-  theater.launch(show, @card.pictures, @message)
+  if Show.of(@card) is some(show) { theater.launch(show) }
 }
 
 pub fn set_limit(limit: SparkLimit) {

@@ -1,5 +1,4 @@
 // The show that's being watched, and how far it has got.
-import ../rules/drawing { Pictures }
 import ../rules/playhead { Playhead }
 import ../rules/schedule { Schedule }
 import ../rules/score { sounds_between }
@@ -10,20 +9,16 @@ import ./speaker
 const longest_frame_ms = 250.0
 
 pub var show: Show? = none
-pub var message = ""
 var playhead = Playhead(Schedule {})
 pub var is_playing = false
-
-// What the show was planned from. Another tab may change the studio's pictures while it plays.
-pub var pictures: Pictures? = none
 
 pub live time: F64 = @playhead.time
 pub live schedule = @playhead.schedule
 pub live has_ended = @time >= @schedule.end()
 
-pub fn launch(take planned: Show, take drawn: Pictures, greeting: Str) {
+pub fn launch(take planned: Show) {
   @playhead = Playhead(planned.schedule)
-  (@show, @pictures, @message) = (planned, drawn, greeting)
+  @show = planned
   replay()
 }
 
@@ -46,7 +41,7 @@ pub fn seek(to: F64) {
 pub fn go_to_nearest_zero() { seek(@schedule.nearest_zero(@time)) }
 
 pub fn leave() {
-  (@show, @pictures) = (none, none)
+  @show = none
   @is_playing = false
 }
 

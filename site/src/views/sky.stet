@@ -14,8 +14,8 @@ import ../state/theater
 import ../state/toolbox
 import ../state/viewport
 
-live camera = if theater.pictures is some(pictures) {
-  viewport.camera_for_show(pictures)
+live camera = if theater.show is some(show) {
+  viewport.camera_for_show(show.card.pictures)
 } else if gift.is_open {
   viewport.camera_for(gift.card?.pictures else [studio.drawing])
 } else if inspector.is_open {

@@ -19,17 +19,17 @@ pub view SecondsLeft() {
   </div>
 }
 
-pub view Transport(children: view()) {
+pub view Transport(message: Str, children: view()) {
   <footer class="dock" class.resting={theater.is_playing}>
     <p
       class="message"
-      class.long={theater.message.char_count() > long_message}
+      class.long={message.char_count() > long_message}
       role="status"
       dir="auto"
-      data-text={theater.message}
+      data-text={message}
       on.mount={await viewport.follow_message()}
     >
-      if theater.time >= theater.schedule.last_zero() { <span>{theater.message}</span> }
+      if theater.time >= theater.schedule.last_zero() { <span>{message}</span> }
     </p>
     <div class="panel transport">
       <PlayButton/>

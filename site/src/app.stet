@@ -5,8 +5,8 @@ import widgets/toasts
 import widgets/tooltips
 import ./state/commands
 import ./state/gift
-import ./state/inspector
 import ./state/presses
+import ./state/screen
 import ./state/theater
 import ./views/dock { Dock }
 import ./views/invitation { Invitation }
@@ -21,15 +21,17 @@ const config = site.Config { base: "./" }
 view Page() {
   <main class="dark" on.mount={presses.watch()} on.keydown={commands.press(event)}>
     <Sky/>
-    if theater.show is some(show) {
-      <SecondsLeft/>
-      <Transport message={show.card.message}><WayOut/></Transport>
-    } else if gift.is_open {
-      <Invitation/>
-    } else {
-      <TopBar/>
-      <Dock/>
-      if inspector.is_open { <Plan/> }
+    match screen.current {
+      :studio | :plan => {
+        <TopBar/>
+        <Dock/>
+        if screen.current is :plan { <Plan/> }
+      }
+      :invitation => <Invitation/>
+      :show(show) => {
+        <SecondsLeft/>
+        <Transport message={show.card.message}><WayOut/></Transport>
+      }
     }
     <dialog.ConfirmDialog/>
     <toasts.ToastList/>

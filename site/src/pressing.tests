@@ -131,34 +131,34 @@ test "a double click on the sky draws twice, on Undo undoes twice, and places or
   expect saved_card(tab).pictures == [red_line(), blue_dot()]
 }
 
-// Each screen has the steps that lead to it, and the buttons that have the sky under them or beside
+// Each scene has the steps that lead to it, and the buttons that have the sky under them or beside
 // them.
-table Screen | steps: Str                   | buttons: Str {
-  studio     | "Stamps"                     | ".tray > button, .main-panel > button"
-  menu       | "Clear the sky, Examples"    | "[role=menuitem]"
-  question   | "Stamps, Examples, New year" | "dialog button"
-  sending    | "Stamps, Send"               | "dialog button"
-  help       | "Eraser, How it works"       | "dialog button"
-  plan       | "Stamps, Firing plan"        | "dialog > header button"
-  show       | "Stamps, Launch"             | ".extras > :last-child"
+table Scene | steps: Str                   | buttons: Str {
+  studio    | "Stamps"                     | ".tray > button, .main-panel > button"
+  menu      | "Clear the sky, Examples"    | "[role=menuitem]"
+  question  | "Stamps, Examples, New year" | "dialog button"
+  sending   | "Stamps, Send"               | "dialog button"
+  help      | "Eraser, How it works"       | "dialog button"
+  plan      | "Stamps, Firing plan"        | "dialog > header button"
+  show      | "Stamps, Launch"             | ".extras > :last-child"
 }
 
-fn go_to(screen: Screen, tab: BrowserTab, card: Card) {
+fn go_to(scene: Scene, tab: BrowserTab, card: Card) {
   store_card(tab, card)
   tab.reload()
-  for step in screen.steps.split_text(", ") { tab.click(step) }
+  for step in scene.steps.split_text(", ") { tab.click(step) }
 }
 
 test "the second press of a double click changes no picture, whatever it lands on" {
   set_time_limit(240s)
-  screen = each(Screen.all)
+  scene = each(Scene.all)
   (width, height, pointer) = each((320, 568, Pointer.finger), (667, 375, Pointer.mouse))
   card = Card { pictures: [gold_line(), red_line(), blue_dot()] }
   tab = open_with(card)
   tab.resize(width, height)
-  go_to(screen, tab, card)
-  for box in tab.bounding_boxes(css(screen.buttons)) {
-    go_to(screen, tab, card)
+  go_to(scene, tab, card)
+  for box in tab.bounding_boxes(css(scene.buttons)) {
+    go_to(scene, tab, card)
     pixel = Vector { x: box.x + box.width / 2.0, y: box.y + 6.0 }
     press_at(tab, pixel, pointer: pointer)
     wait(150ms)

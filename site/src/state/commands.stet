@@ -1,8 +1,8 @@
 // What the keyboard can do.
 import widgets/shortcuts { Command }
 import ../rules/drawing { Ink }
-import ./gift
 import ./inspector
+import ./screen
 import ./speaker
 import ./studio
 import ./theater
@@ -45,12 +45,10 @@ const other_commands: List<Command<Action>> = Ink.all.map(ink => {
 
 var listener = shortcuts.Listener()
 
-live available: List<Command<Action>> = if theater.show is not none {
-  show_commands
-} else if gift.is_open {
-  []
-} else {
-  studio_commands + other_commands
+live available: List<Command<Action>> = match screen.current {
+  :studio | :plan => studio_commands + other_commands
+  :invitation => []
+  :show(_) => show_commands
 }
 
 pub fn press(event: KeyEvent) {
@@ -65,7 +63,7 @@ pub fn press(event: KeyEvent) {
 
 // Placing a word takes the focus from its field. The L of the next word mustn't launch the show.
 fn is_meant_for_words(event: KeyEvent) -> Bool {
-  is_writing = toolbox.tool == :words and theater.show is none and not gift.is_open
+  is_writing = toolbox.tool == :words and not screen.is_watching
   is_letter = event.key.char_count() == 1 and event.key != " " and not (event.ctrl or event.meta)
   is_writing and is_letter and not event.in_text_field
 }

@@ -5,29 +5,25 @@ import ../paint/fireworks
 import ../paint/layers { Layers }
 import ../paint/sketch
 import ../rules/drawing { Spot }
+import ../rules/show { Show }
 import ../rules/vector { Vector }
 import ../state/crosshair
 import ../state/gift
 import ../state/inspector
+import ../state/screen
 import ../state/studio
 import ../state/theater
 import ../state/toolbox
 import ../state/viewport
 
-live camera = if theater.show is some(show) {
-  viewport.camera_for_show(show.card.pictures)
-} else if gift.is_open {
-  viewport.camera_for(gift.card?.pictures else [studio.drawing])
-} else if inspector.is_open {
-  viewport.camera_beside_plan(studio.drawing)
-} else {
-  viewport.camera_below_strip(studio.drawing)
+live camera = match screen.current {
+  :studio => viewport.camera_below_strip(studio.drawing)
+  :plan => viewport.camera_beside_plan(studio.drawing)
+  :invitation => viewport.camera_for(gift.card?.pictures else [studio.drawing])
+  :show(show) => viewport.camera_for_show(show.card.pictures)
 }
 
-live has_show = theater.show is not none
-live is_watching = @has_show or gift.is_open
-
-live description = if @is_watching {
+live description = if screen.is_watching {
   "The night sky over a harbor"
 } else {
   "The night sky, with {studio.drawing.strokes.size.with_noun("line", "lines")}"
@@ -52,15 +48,15 @@ pub view Sky() {
   }
 
   task repaint {
+    run while not screen.is_watching
     restart on studio.strokes,
       studio.ghost,
       studio.hover,
       crosshair.is_shown,
       toolbox.tool,
-      @is_watching,
       studio.settings,
       studio.turn,
-      inspector.is_open,
+      screen.current,
       inspector.picked
 
     _ = await Window.next_frame()
@@ -69,8 +65,8 @@ pub view Sky() {
 
   // The clock only moves in a frame, so there's no need to wait for another.
   task animate {
-    run while @is_watching
-    restart on theater.time, @has_show
+    run while screen.is_watching
+    restart on theater.time, screen.current
 
     paint()
   }
@@ -78,13 +74,13 @@ pub view Sky() {
   <canvas
     id="sky"
     class="tool-{toolbox.tool.name}"
-    class.watching={@is_watching}
+    class.watching={screen.is_watching}
     data-edits=""
     role="img"
     aria-label={@description}
-    tabindex={if @is_watching { none } else { some(0) }}
-    on.keydown={if not @is_watching { crosshair.press(event) }}
-    on.keyup={if not @is_watching { crosshair.show_after_tab(event) }}
+    tabindex={if screen.is_watching { none } else { some(0) }}
+    on.keydown={if not screen.is_watching { crosshair.press(event) }}
+    on.keyup={if not screen.is_watching { crosshair.show_after_tab(event) }}
     on.blur={crosshair.hide()}
     on.pointerdown={press(event)}
     on.pointermove={move(event)}
@@ -95,7 +91,7 @@ pub view Sky() {
 }
 
 fn press(event: PointerEvent) {
-  if @is_watching or event.button != 0 { return }
+  if screen.is_watching or event.button != 0 { return }
   crosshair.hide()
   if studio.gesture is not none and event.id != @holder { return }
   @holder = event.id
@@ -104,7 +100,7 @@ fn press(event: PointerEvent) {
 
 fn move(event: PointerEvent) {
   if event.id == @holder and not crosshair.is_shown { studio.drag(spot_under(event)) }
-  if not event.touch and not @is_watching { studio.hover_over(spot_under(event)) }
+  if not event.touch and not screen.is_watching { studio.hover_over(spot_under(event)) }
 }
 
 fn spot_under(event: PointerEvent) -> Spot {
@@ -113,17 +109,11 @@ fn spot_under(event: PointerEvent) -> Spot {
 
 fn paint() {
   target = @layers else return
-  if theater.show is some(show) {
-    target.paint(theater.time, pen => fireworks.paint_show(pen, show, theater.time, @camera.scale))
-    for volley in show.volleys { fireworks.paint_barges(target.overlay(), volley) }
-  } else if gift.is_open {
-    target.paint(0.0, _ => {})
-  } else if inspector.is_open {
-    target.paint(0.0, pen => sketch.paint_lines(pen, studio.strokes, 0.1))
-    diagram.paint(target.overlay(), studio.volley, inspector.picked, @camera.scale)
-    fireworks.paint_barges(target.overlay(), studio.volley)
-  } else {
-    paint_studio(target)
+  match screen.current {
+    :studio => paint_studio(target)
+    :plan => paint_plan(target)
+    :invitation => target.paint(0.0, _ => {})
+    :show(show) => paint_theater(target, show)
   }
 }
 
@@ -137,4 +127,15 @@ fn paint_studio(target: Layers) {
   if crosshair.is_shown {
     sketch.paint_crosshair(target.overlay(), crosshair.spot, @camera.scale)
   }
+}
+
+fn paint_plan(target: Layers) {
+  target.paint(0.0, pen => sketch.paint_lines(pen, studio.strokes, 0.1))
+  diagram.paint(target.overlay(), studio.volley, inspector.picked, @camera.scale)
+  fireworks.paint_barges(target.overlay(), studio.volley)
+}
+
+fn paint_theater(target: Layers, show: Show) {
+  target.paint(theater.time, pen => fireworks.paint_show(pen, show, theater.time, @camera.scale))
+  for volley in show.volleys { fireworks.paint_barges(target.overlay(), volley) }
 }

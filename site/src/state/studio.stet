@@ -1,7 +1,6 @@
 // The pictures that are being made, and the gestures that change the current one.
 import json
 import storage
-import extra/undo
 import widgets/dialog
 import widgets/toasts
 import ../art/examples { Example }
@@ -9,6 +8,7 @@ import ../rules/card { Card, message_from }
 import ../rules/drawing { Drawing, Spot, Stroke }
 import ../rules/gesture { Gesture }
 import ../rules/grouping { SparkLimit }
+import ../rules/history { History }
 import ../rules/settings { Countdown, Gap }
 import ../rules/sharing { RocketCount }
 import ../rules/show { Show, settings_for }
@@ -27,21 +27,18 @@ live saved =
 // The first versions of the page kept the card here. It's only read.
 live saved_earlier = storage.slot("card", "")
 
-// The strip as a step has left it. Choosing a picture isn't a step, so this also keeps which one
-// was current before the step and after it, for Undo and Redo to go back to.
-pub data Version { strip: Strip, current_before: Int = 0, current_after: Int = 0 }
-
-var version = Version { strip: Strip(saved_card().pictures) }
+var history = History(Strip(saved_card().pictures))
 pub var settings = saved_card().settings
 pub var message = saved_card().message
-pub var history = undo.History<Version>.new(max_steps: 200)
 pub var gesture: Gesture? = none
 
 // Where a mouse or the crosshair is resting over the sky.
 pub var hover: Spot? = none
 
-pub live strip = @version.strip
+pub live strip = @history.strip()
 pub live drawing = @strip.drawing()
+pub live can_undo = @history.can_undo()
+pub live can_redo = @history.can_redo()
 
 // The lines to show, which include what a gesture has done so far.
 pub live strokes = @gesture?.outcome(@drawing) else @drawing.strokes
@@ -91,8 +88,7 @@ fn adopt_saved() {
   if adopted.drawing() != @drawing { cancel_gesture() }
 
   // Undoing an older step here would now throw the other tab's work away.
-  @version = Version { strip: adopted }
-  @history.clear()
+  @history = History(adopted)
 }
 
 pub fn launch() {
@@ -122,7 +118,7 @@ pub fn set_rocket_count(rocket_count: RocketCount?) {
 
 pub fn choose(index: Int) {
   release()
-  @version.strip.choose(index)
+  @history.choose(index)
 }
 
 pub fn rearrange(change: Change) {
@@ -208,15 +204,14 @@ fn may_replace_picture() -> Bool {
 
 // In the middle of a gesture, the thing to take back is that gesture.
 pub fn undo() {
-  affected = @version.current_before
-  if @gesture is none and @history.undo(edit @version) { @version.strip.choose(affected) }
+  if @gesture is none { @history.undo() }
   cancel_gesture()
   save()
 }
 
 pub fn redo() {
   if @gesture is not none { return }
-  if @history.redo(edit @version) { @version.strip.choose(@version.current_after) }
+  @history.redo()
   save()
 }
 
@@ -225,17 +220,7 @@ fn redraw(changed: Drawing) {
   take_step(:redraw(changed))
 }
 
-// Makes a change, as one step that can be undone.
 fn take_step(change: Change) {
-  if @strip.allows(change) {
-    changed = @strip.changed(change)
-    @history.record(@version)
-    @version = Version {
-      strip: changed,
-      current_before: @strip.current,
-      current_after: changed.current,
-    }
-  }
-
+  @history.take_step(change)
   save()
 }

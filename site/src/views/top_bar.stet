@@ -10,20 +10,10 @@ import ./strip { PictureStrip }
 pub view TopBar() {
   <header class="top-bar">
     <h1>"Fireworks " <em>"on the Count"</em></h1>
-    <IconButton
-      label="Undo"
-      data-edits=""
-      disabled={not studio.history.can_undo()}
-      on.click={studio.undo()}
-    >
+    <IconButton label="Undo" data-edits="" disabled={not studio.can_undo} on.click={studio.undo()}>
       <Icon name={icons.undo_2}/>
     </IconButton>
-    <IconButton
-      label="Redo"
-      data-edits=""
-      disabled={not studio.history.can_redo()}
-      on.click={studio.redo()}
-    >
+    <IconButton label="Redo" data-edits="" disabled={not studio.can_redo} on.click={studio.redo()}>
       <Icon name={icons.redo_2}/>
     </IconButton>
     <IconButton

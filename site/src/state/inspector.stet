@@ -1,4 +1,5 @@
 // Whether the firing plan is open, and which of its rockets is being pointed at.
+import ./draft
 import ./studio
 
 pub var is_open = false
@@ -17,7 +18,7 @@ pub fn pick(number: Int?) { @picked = number }
 
 // Once the picture is divided afresh, the number would mean some other rocket, or none.
 task forget_pick {
-  restart on studio.drawing, studio.settings.limit, studio.settings.rocket_count
+  restart on draft.drawing, draft.settings.limit, draft.settings.rocket_count
 
   @picked = none
 }

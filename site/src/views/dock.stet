@@ -1,6 +1,7 @@
 // The controls that float on the water while a picture is being made.
 import icons { Icon }
 import ../rules/drawing { Ink }
+import ../state/draft
 import ../state/studio
 import ../state/toolbox { Tool }
 import ./plan { PlanButton }
@@ -29,7 +30,7 @@ pub view Dock() {
         }
       </div>
       <PlanButton/>
-      <button class="primary launch" disabled={studio.card.is_empty()} on.click={studio.launch()}>
+      <button class="primary launch" disabled={draft.card.is_empty()} on.click={studio.launch()}>
         <Icon name={icons.rocket}/>"Launch"
       </button>
     </div>

@@ -9,6 +9,7 @@ import ../rules/grouping { highest_limit, lowest_limit }
 import ../rules/rocket { Rocket }
 import ../rules/settings { Countdown, Gap }
 import ../rules/sharing { most_rockets, parse_rocket_count }
+import ../state/draft
 import ../state/inspector
 import ../state/studio
 import ../state/viewport
@@ -42,8 +43,8 @@ pub view Plan() {
     <header>
       <h2 id="plan-title">
         "Firing plan"
-        if studio.strip.pictures.size > 1 {
-          <small class="muted">" for picture {studio.strip.current + 1}"</small>
+        if draft.strip.pictures.size > 1 {
+          <small class="muted">" for picture {draft.strip.current + 1}"</small>
         }
       </h2>
       <CloseButton on.click={inspector.close()}/>
@@ -60,15 +61,15 @@ pub view Plan() {
 
 view SettingsFields() {
   <label>
-    <span>"Up to {studio.settings.limit} sparks in a rocket"</span>
+    <span>"Up to {draft.settings.limit} sparks in a rocket"</span>
     <input
       id="limit"
       type="range"
       min={lowest_limit}
       max={highest_limit}
       step="10"
-      value={studio.settings.limit}
-      on.input={studio.set_limit(value)}
+      value={draft.settings.limit}
+      on.input={draft.set_limit(value)}
     />
   </label>
   <div class="setting">
@@ -77,8 +78,8 @@ view SettingsFields() {
       for countdown in Countdown.all {
         <button
           aria-label="{countdown.seconds} seconds"
-          aria-pressed={studio.settings.countdown == countdown}
-          on.click={studio.set_countdown(countdown)}
+          aria-pressed={draft.settings.countdown == countdown}
+          on.click={draft.set_countdown(countdown)}
         >
           "{countdown.seconds}"
         </button>
@@ -91,8 +92,8 @@ view SettingsFields() {
       for gap in Gap.all {
         <button
           aria-label="{gap.seconds} seconds"
-          aria-pressed={studio.settings.gap == gap}
-          on.click={studio.set_gap(gap)}
+          aria-pressed={draft.settings.gap == gap}
+          on.click={draft.set_gap(gap)}
         >
           "{gap.seconds}"
         </button>
@@ -111,7 +112,7 @@ view RocketCountField() {
   }
 
   task follow_setting {
-    restart on studio.settings.rocket_count
+    restart on draft.settings.rocket_count
 
     (@typed, @is_refused) = (rocket_count_text(), false)
   }
@@ -121,7 +122,7 @@ view RocketCountField() {
 
     asked = parse_rocket_count(@typed)
     @is_refused = asked is none and not @typed.is_blank()
-    if not @is_refused { studio.set_rocket_count(asked) }
+    if not @is_refused { draft.set_rocket_count(asked) }
     @typed = rocket_count_text()
 
     // On a phone, the note may be below the edge of the plan.
@@ -153,14 +154,14 @@ view RocketCountField() {
   </div>
 }
 
-fn rocket_count_text() -> Text { studio.settings.rocket_count.map(asked => "{asked}") else "" }
+fn rocket_count_text() -> Text { draft.settings.rocket_count.map(asked => "{asked}") else "" }
 
 // Says why the current picture doesn't have the number of rockets that was asked for.
 fn rocket_count_note() -> Text {
-  asked = studio.settings.rocket_count else return ""
+  asked = draft.settings.rocket_count else return ""
   planned = studio.volley.rockets.size
   if planned > asked {
-    limit = studio.settings.limit
+    limit = draft.settings.limit
     "This picture takes {@rockets}, since each carries nearby sparks of one color, up to {limit}."
   } else if 0 < planned < asked {
     "This picture has only {@sparks}, so it takes {@rockets}."

@@ -2,14 +2,14 @@
 import browser
 import icons { Icon }
 import widgets/dialog
+import ../state/draft
 import ../state/gift
-import ../state/studio
 import ../state/typing { Field }
 
 pub view SendButton() {
   var is_open = false
 
-  <button disabled={studio.card.is_empty()} aria-label="Send" on.click={@is_open = true}>
+  <button disabled={draft.card.is_empty()} aria-label="Send" on.click={@is_open = true}>
     <Icon name={icons.send}/><span class="wide-only">"Send"</span>
   </button>
   if @is_open { <SendDialog on.close={@is_open = false}/> }
@@ -18,12 +18,12 @@ pub view SendButton() {
 view SendDialog(on.close) {
   var link = ""
   var notice = ""
-  live has_several = studio.card.pictures.count(drawing => not drawing.is_empty()) > 1
+  live has_several = draft.card.pictures.count(drawing => not drawing.is_empty()) > 1
 
   task write_link {
-    restart on studio.card
+    restart on draft.card
 
-    (@link, @notice) = (gift.link_to(studio.card), "")
+    (@link, @notice) = (gift.link_to(draft.card), "")
   }
 
   action copy_link() {
@@ -52,12 +52,12 @@ view SendDialog(on.close) {
           maxlength={Field.message.limit}
           placeholder="Many happy returns! Love, Sam"
           autocomplete="off"
-          value={studio.message}
+          value={draft.message}
           on.beforeinput={typing.before_input(:message, event.handle)}
-          on.input={studio.set_message(value)}
+          on.input={draft.set_message(value)}
         />
         <small class="warning" role="status">
-          if typing.is_full(:message, studio.message) {
+          if typing.is_full(:message, draft.message) {
             "The message is full, at {Field.message.limit} characters."
           }
         </small>

@@ -8,6 +8,7 @@ import ../rules/drawing { Spot }
 import ../rules/show { Show }
 import ../rules/vector { Vector }
 import ../state/crosshair
+import ../state/draft
 import ../state/gift
 import ../state/inspector
 import ../state/screen
@@ -17,16 +18,16 @@ import ../state/toolbox
 import ../state/viewport
 
 live camera = match screen.current {
-  :studio => viewport.camera_below_strip(studio.drawing)
-  :plan => viewport.camera_beside_plan(studio.drawing)
-  :invitation => viewport.camera_for(gift.card?.pictures else [studio.drawing])
+  :studio => viewport.camera_below_strip(draft.drawing)
+  :plan => viewport.camera_beside_plan(draft.drawing)
+  :invitation => viewport.camera_for(gift.card?.pictures else [draft.drawing])
   :show(show) => viewport.camera_for_show(show.card.pictures)
 }
 
 live description = if screen.is_watching {
   "The night sky over a harbor"
 } else {
-  "The night sky, with {studio.drawing.strokes.size.with_noun("line", "lines")}"
+  "The night sky, with {draft.drawing.strokes.size.with_noun("line", "lines")}"
 }
 
 var layers: Layers? = none
@@ -54,7 +55,7 @@ pub view Sky() {
       studio.hover,
       crosshair.is_shown,
       toolbox.tool,
-      studio.settings,
+      draft.settings,
       studio.turn,
       screen.current,
       inspector.picked

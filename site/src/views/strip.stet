@@ -4,6 +4,7 @@ import widgets/tabs
 import ../rules/camera { room_for }
 import ../rules/drawing { Drawing, Ink, Stroke }
 import ../rules/strip { Change }
+import ../state/draft
 import ../state/studio
 
 pub view PictureStrip() {
@@ -11,12 +12,12 @@ pub view PictureStrip() {
     <tabs.Tabs
       id="pictures"
       aria-label="Pictures"
-      items={List.filled_by(studio.strip.pictures.size, index => Int(index))}
-      selected={studio.strip.current}
+      items={List.filled_by(draft.strip.pictures.size, index => Int(index))}
+      selected={draft.strip.current}
       on.select={studio.choose(value)}
     >
       view label(index) {
-        if studio.strip.pictures.get(index) is some(drawing) { <Thumbnail drawing={drawing}/> }
+        if draft.strip.pictures.get(index) is some(drawing) { <Thumbnail drawing={drawing}/> }
         <span class="sr-only">"Picture "</span><small>"{index + 1}"</small>
       }
     </tabs.Tabs>
@@ -34,7 +35,7 @@ view ChangeButton(change: Change, label: Str, children: view()) {
   <button
     class="ghost"
     data-edits={if change == :remove { "once" } else { "" }}
-    disabled={not studio.strip.allows(change)}
+    disabled={not draft.strip.allows(change)}
     on.click={studio.rearrange(change)}
   >
     children()

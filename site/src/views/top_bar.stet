@@ -1,6 +1,7 @@
 import icons { Icon }
 import widgets/menus
 import ../art/examples { Example }
+import ../state/draft
 import ../state/studio
 import ./help { HelpButton }
 import ./icon_button { IconButton }
@@ -10,16 +11,16 @@ import ./strip { PictureStrip }
 pub view TopBar() {
   <header class="top-bar">
     <h1>"Fireworks " <em>"on the Count"</em></h1>
-    <IconButton label="Undo" data-edits="" disabled={not studio.can_undo} on.click={studio.undo()}>
+    <IconButton label="Undo" data-edits="" disabled={not draft.can_undo} on.click={studio.undo()}>
       <Icon name={icons.undo_2}/>
     </IconButton>
-    <IconButton label="Redo" data-edits="" disabled={not studio.can_redo} on.click={studio.redo()}>
+    <IconButton label="Redo" data-edits="" disabled={not draft.can_redo} on.click={studio.redo()}>
       <Icon name={icons.redo_2}/>
     </IconButton>
     <IconButton
       label="Clear the sky"
       data-edits=""
-      disabled={studio.drawing.is_empty()}
+      disabled={draft.drawing.is_empty()}
       on.click={studio.clear()}
     >
       <Icon name={icons.trash_2}/>

@@ -2,6 +2,7 @@
 import ../art/lettering
 import ../art/stamps { Stamp }
 import ../state/crosshair
+import ../state/draft
 import ../state/studio
 import ../state/toolbox
 import ../state/typing { Field }
@@ -20,7 +21,7 @@ pub view Tray() {
 live hint: Str = match toolbox.tool {
   :pen if crosshair.is_shown => "Arrow keys move the cross. Space starts a line, and ends it."
   :eraser if crosshair.is_shown => "Arrow keys move the cross, and Space removes a line."
-  :pen if studio.drawing.is_empty() => "Draw anything in the sky: a cake, a name, a spiky durian."
+  :pen if draft.drawing.is_empty() => "Draw anything in the sky: a cake, a name, a spiky durian."
   :pen => "Draw in the sky, and sparks will meet your lines at zero."
   :eraser => "Rub a line to remove it."
   :words if toolbox.words.is_blank() => "Type a name or a wish."

@@ -2,6 +2,7 @@
 import widgets/shortcuts { Command }
 import ../rules/drawing { Ink }
 import ./inspector
+import ./planner
 import ./screen
 import ./speaker
 import ./studio
@@ -76,7 +77,7 @@ fn run(chosen: Action) {
     :redo => studio.redo()
     :drop_line => studio.cancel_gesture()
     :open_plan => inspector.open()
-    :launch => studio.launch()
+    :launch => planner.launch()
     :go_to_zero => theater.go_to_nearest_zero()
     :replay => theater.replay()
     :mute => speaker.toggle_mute()

@@ -1,5 +1,6 @@
 // The keyboard's pointer, which shows while the sky has the focus.
 import ../rules/vector { Vector }
+import ./preview
 import ./studio
 
 // These are in the sky's units. A step is less than the eraser's radius, so any line can be hit.
@@ -21,14 +22,14 @@ fn has_modifier(event: KeyEvent) -> Bool { event.ctrl or event.meta or event.alt
 
 fn appear() {
   @is_shown = true
-  studio.hover_over(@spot)
+  preview.hover_over(@spot)
 }
 
 pub fn hide() {
   if not @is_shown { return }
   @is_shown = false
   studio.release()
-  studio.hover_over(none)
+  preview.hover_over(none)
 }
 
 pub fn press(event: KeyEvent) {

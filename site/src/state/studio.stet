@@ -1,15 +1,11 @@
-// The pictures that are being made, and the gestures that change the current one.
-import widgets/dialog
+// The gestures that change the current picture, and what becomes of one that's under way when
+// something else changes the strip.
 import widgets/toasts
-import ../art/examples { Example }
-import ../rules/drawing { Drawing, Spot, Stroke }
+import ../rules/drawing { Drawing, Spot }
 import ../rules/gesture { Gesture }
-import ../rules/show { Show, settings_for }
 import ../rules/strip { Change }
-import ../rules/volley { Volley }
 import ./draft
 import ./saving
-import ./theater
 import ./toolbox
 import ./viewport
 
@@ -17,49 +13,12 @@ pub const middle_of_sky = Spot { x: 0, y: 460 }
 
 pub var gesture: Gesture? = none
 
-// Where a mouse or the crosshair is resting over the sky.
-pub var hover: Spot? = none
-
 // The lines to show, which include what a gesture has done so far.
 pub live strokes = @gesture?.outcome(draft.drawing) else draft.drawing.strokes
 
 pub live frame = viewport.camera_below_strip(draft.drawing).frame()
 
 pub live figure = toolbox.figure_for(@frame)
-
-// A preview of the words or the stamp that's about to be placed.
-pub live ghost = preview()
-
-fn preview() -> List<Stroke> {
-  chosen = @figure else return []
-  if @gesture is not none or (@hover is none and toolbox.has_just_placed) { return [] }
-  chosen.placed((@hover else middle_of_sky).point(), @frame)
-}
-
-// Whether the picture can hold what a gesture or a preview would add to it.
-pub live has_room = Drawing.of(@strokes + @ghost) is not none
-
-// How many pictures are fired before the current one.
-pub live turn = draft.strip.pictures[..draft.strip.current].count(earlier => not earlier.is_empty())
-
-pub live volley = Volley(draft.drawing, settings_for(@turn, draft.settings))
-
-pub fn launch() {
-  release()
-  if Show.of(draft.card) is some(show) { theater.launch(show) }
-}
-
-pub fn choose(index: Int) {
-  release()
-  draft.choose(index)
-}
-
-pub fn rearrange(change: Change) {
-  release()
-  draft.take_step(change)
-}
-
-pub fn hover_over(spot: Spot?) { @hover = spot }
 
 pub fn press(spot: Spot) {
   release()
@@ -103,34 +62,25 @@ pub fn place_in_middle() {
 
 pub fn cancel_gesture() { @gesture = none }
 
+// Replaces the current picture, as one step.
+pub fn redraw(changed: Drawing) {
+  cancel_gesture()
+  draft.take_step(:redraw(changed))
+}
+
 pub fn clear() {
   release()
   redraw(Drawing())
 }
 
-pub action open_example(example: Example) {
-  skip if running
-
+pub fn choose(index: Int) {
   release()
-  loop {
-    asked_about = copy draft.drawing
-    if not await may_replace_picture() { return }
-
-    // Another tab may have put some other picture in its place meanwhile.
-    if draft.drawing == asked_about { break }
-  }
-
-  redraw(example.drawing())
+  draft.choose(index)
 }
 
-// Undo isn't saved, so a picture that's replaced is gone once the page is closed.
-fn may_replace_picture() -> Bool {
-  if draft.drawing.is_empty() or Example.all.any(it => it.drawing() == draft.drawing) {
-    return true
-  }
-
-  detail = "Undo can bring yours back, but only until you close or reload this page."
-  await dialog.confirm("Replace your picture?", detail: detail, accept: "Replace")
+pub fn rearrange(change: Change) {
+  release()
+  draft.take_step(change)
 }
 
 // In the middle of a gesture, the thing to take back is that gesture.
@@ -145,9 +95,4 @@ pub fn undo() {
 
 pub fn redo() {
   if @gesture is none { draft.redo() }
-}
-
-fn redraw(changed: Drawing) {
-  cancel_gesture()
-  draft.take_step(:redraw(changed))
 }

@@ -2,7 +2,7 @@
 import icons { Icon }
 import ../rules/drawing { Ink }
 import ../state/draft
-import ../state/studio
+import ../state/planner
 import ../state/toolbox { Tool }
 import ./plan { PlanButton }
 import ./tray { Tray }
@@ -30,7 +30,7 @@ pub view Dock() {
         }
       </div>
       <PlanButton/>
-      <button class="primary launch" disabled={draft.card.is_empty()} on.click={studio.launch()}>
+      <button class="primary launch" disabled={draft.card.is_empty()} on.click={planner.launch()}>
         <Icon name={icons.rocket}/>"Launch"
       </button>
     </div>

@@ -11,7 +11,7 @@ import ../rules/settings { Countdown, Gap }
 import ../rules/sharing { most_rockets, parse_rocket_count }
 import ../state/draft
 import ../state/inspector
-import ../state/studio
+import ../state/planner
 import ../state/viewport
 import ./icon_button { CloseButton }
 import ./transport { seconds_text }
@@ -24,10 +24,10 @@ fn row_for(rocket: Rocket, number: Int) -> Row {
 }
 
 live rows =
-  List.filled_by(studio.volley.rockets.size, i => row_for(studio.volley.rockets[i], i + 1))
+  List.filled_by(planner.volley.rockets.size, i => row_for(planner.volley.rockets[i], i + 1))
 
-live sparks = studio.volley.spark_count().with_noun("spark", "sparks")
-live rockets = studio.volley.rockets.size.with_noun("rocket", "rockets")
+live sparks = planner.volley.spark_count().with_noun("spark", "sparks")
+live rockets = planner.volley.rockets.size.with_noun("rocket", "rockets")
 
 pub view PlanButton() {
   <button class="ghost plan-button" aria-label="Firing plan" on.click={inspector.open()}>
@@ -159,7 +159,7 @@ fn rocket_count_text() -> Text { draft.settings.rocket_count.map(asked => "{aske
 // Says why the current picture doesn't have the number of rockets that was asked for.
 fn rocket_count_note() -> Text {
   asked = draft.settings.rocket_count else return ""
-  planned = studio.volley.rockets.size
+  planned = planner.volley.rockets.size
   if planned > asked {
     limit = draft.settings.limit
     "This picture takes {@rockets}, since each carries nearby sparks of one color, up to {limit}."

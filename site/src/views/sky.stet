@@ -11,6 +11,8 @@ import ../state/crosshair
 import ../state/draft
 import ../state/gift
 import ../state/inspector
+import ../state/planner
+import ../state/preview
 import ../state/screen
 import ../state/studio
 import ../state/theater
@@ -51,12 +53,12 @@ pub view Sky() {
   task repaint {
     run while not screen.is_watching
     restart on studio.strokes,
-      studio.ghost,
-      studio.hover,
+      preview.ghost,
+      preview.hover,
       crosshair.is_shown,
       toolbox.tool,
       draft.settings,
-      studio.turn,
+      planner.turn,
       screen.current,
       inspector.picked
 
@@ -87,7 +89,7 @@ pub view Sky() {
     on.pointermove={move(event)}
     on.pointerup={if event.id == @holder { studio.release() }}
     on.pointercancel={if event.id == @holder { studio.cancel_gesture() }}
-    on.pointerleave={studio.hover_over(none)}
+    on.pointerleave={preview.hover_over(none)}
   ></canvas>
 }
 
@@ -101,7 +103,7 @@ fn press(event: PointerEvent) {
 
 fn move(event: PointerEvent) {
   if event.id == @holder and not crosshair.is_shown { studio.drag(spot_under(event)) }
-  if not event.touch and not screen.is_watching { studio.hover_over(spot_under(event)) }
+  if not event.touch and not screen.is_watching { preview.hover_over(spot_under(event)) }
 }
 
 fn spot_under(event: PointerEvent) -> Spot {
@@ -120,8 +122,8 @@ fn paint() {
 
 fn paint_studio(target: Layers) {
   target.paint(0.0, pen => sketch.paint_lines(pen, studio.strokes, 1.0))
-  sketch.paint_lines(target.overlay(), studio.ghost, 0.6)
-  if toolbox.tool == :eraser and studio.hover is some(spot) {
+  sketch.paint_lines(target.overlay(), preview.ghost, 0.6)
+  if toolbox.tool == :eraser and preview.hover is some(spot) {
     sketch.paint_eraser(target.overlay(), spot)
   }
 
@@ -132,8 +134,8 @@ fn paint_studio(target: Layers) {
 
 fn paint_plan(target: Layers) {
   target.paint(0.0, pen => sketch.paint_lines(pen, studio.strokes, 0.1))
-  diagram.paint(target.overlay(), studio.volley, inspector.picked, @camera.scale)
-  fireworks.paint_barges(target.overlay(), studio.volley)
+  diagram.paint(target.overlay(), planner.volley, inspector.picked, @camera.scale)
+  fireworks.paint_barges(target.overlay(), planner.volley)
 }
 
 fn paint_theater(target: Layers, show: Show) {

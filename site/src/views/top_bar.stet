@@ -1,8 +1,7 @@
 import icons { Icon }
-import widgets/menus
-import ../art/examples { Example }
 import ../state/draft
 import ../state/studio
+import ./examples_menu { ExamplesMenu }
 import ./help { HelpButton }
 import ./icon_button { IconButton }
 import ./sending { SendButton }
@@ -25,16 +24,7 @@ pub view TopBar() {
     >
       <Icon name={icons.trash_2}/>
     </IconButton>
-    <menus.Menu class="ghost" aria-label="Examples">
-      view label() {
-        <Icon name={icons.images}/><span class="wide-only">"Examples"</span>
-      }
-      for example in Example.all {
-        <menus.MenuItem data-edits="" on.click={studio.open_example(example)}>
-          {example.label}
-        </menus.MenuItem>
-      }
-    </menus.Menu>
+    <ExamplesMenu/>
     <HelpButton/>
     <SendButton/>
     <PictureStrip/>

@@ -3,6 +3,7 @@ import ../art/lettering
 import ../art/stamps { Stamp }
 import ../state/crosshair
 import ../state/draft
+import ../state/preview
 import ../state/studio
 import ../state/toolbox
 import ../state/typing { Field }
@@ -43,7 +44,7 @@ fn reasons_for_loss(words: Str) -> List<Text> {
     reasons.push("Some of that has no firework letters. Use the pen for it.")
   }
 
-  if not studio.has_room {
+  if not preview.has_room {
     reasons.push("The sky has no room for that. Erase something first.")
   }
 

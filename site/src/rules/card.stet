@@ -8,16 +8,24 @@ import ./grouping { SparkLimit }
 import ./settings { Countdown, Gap, Settings }
 import ./sharing { RocketCount }
 
-// Links outlive the page that made them, so a change to the layout needs a new version. Inks,
-// countdowns and gaps are written by position, so add new ones at the end of their tables.
-const version = 3
+// Links outlive the page that made them, so a row here never changes. A new layout needs a new row,
+// with a column for what it adds, which writing and reading then both go by. Inks, countdowns and
+// gaps are written by position, so add new ones at the end of their tables.
+table Version | number: u8 | has_gap_and_picture_count: Bool | has_rocket_count: Bool {
+  first       | 1          | false                           | false
+  second      | 2          | true                            | false
+  third       | 3          | true                            | true
+}
 
-// The first version has one picture, and no gap. Neither has a number of rockets. They're still
-// written where they will do, so that a tab which has an older page open can read them.
-const first_version = 1
-const second_version = 2
+// Send's field takes this many characters, as a browser counts them.
+pub const max_typed_message = 100
 
+// A card's message can have this many bytes, which only a link that's made by hand reaches. This is
+// part of the layout, so it doesn't follow the field's limit.
 const max_message_bytes = 400
+
+// Whatever can be typed fits, since what a browser counts as one character is at most three bytes.
+claim 3 * max_typed_message <= max_message_bytes
 
 // Some words to go under the last picture.
 pub type Message = Text where it.size <= max_message_bytes
@@ -34,23 +42,33 @@ pub fn Card.without_empty_pictures(self) -> Card {
   Card { ..self, pictures: drawn }
 }
 
-fn Card.oldest_version(self) -> u8 {
-  if @settings.rocket_count is not none { return version }
-  if @pictures.size == 1 and @settings.gap == Settings {}.gap {
-    first_version
-  } else {
-    second_version
-  }
+// Where the gap and the number of pictures aren't written, there's one picture and the usual gap.
+// The layout has no way to write "no number of rockets", other than leaving it out.
+fn Version.can_hold(self, card: Card) -> Bool {
+  is_simple = card.pictures.size == 1 and card.settings.gap == Settings {}.gap
+  (@has_gap_and_picture_count or is_simple)
+    and @has_rocket_count == (card.settings.rocket_count is not none)
+}
+
+// A card is written in the oldest version that will do, so that a tab which has an older page open
+// can read it.
+fn Card.oldest_version(self) -> Version {
+  claim never panics
+
+  Version.all.first_where(version => version.can_hold(self)) else panic("no version holds it")
 }
 
 pub fn Card.encode(self) -> Text {
-  written_as = @oldest_version()
-  var out: List<u8> = [written_as]
+  version = @oldest_version()
+  var out: List<u8> = [version.number]
   out.extend([u8(@settings.limit), u8(Int(@settings.countdown))])
 
-  // The count gives away a link that's cut between two pictures.
-  if written_as >= second_version { out.extend([u8(Int(@settings.gap)), u8(@pictures.size)]) }
-  if @settings.rocket_count is some(count) { out.push(u8(count)) }
+  // The number of pictures gives away a link that's cut between two of them.
+  if version.has_gap_and_picture_count { out.extend([u8(Int(@settings.gap)), u8(@pictures.size)]) }
+  if version.has_rocket_count {
+    out.push(u8(@settings.rocket_count else panic("the version can't hold it")))
+  }
+
   cursor.put_length_prefixed(edit out, @message)
   for drawing in @pictures {
     leb128.put(edit out, u64(drawing.strokes.size))
@@ -85,20 +103,20 @@ pub fn Card.decode(text: Str) -> Card? {
 }
 
 fn read_card(edit input: Cursor) -> Card? {
-  written_as = input.u8()
-  if not (first_version <= written_as <= version) { return none }
+  number = input.u8()
+  version = try Version.all.first_where(it => it.number == number)
   limit = try SparkLimit.of(input.u8())
   countdown = try Countdown.all.get(input.u8())
-  var settings = Settings { limit, countdown }, count = 1
-  if written_as >= second_version {
+  var settings = Settings { limit, countdown }, picture_count = 1
+  if version.has_gap_and_picture_count {
     settings.gap = try Gap.all.get(input.u8())
-    count = input.u8()
+    picture_count = input.u8()
   }
 
-  if written_as == version { settings.rocket_count = try RocketCount.of(input.u8()) }
+  if version.has_rocket_count { settings.rocket_count = try RocketCount.of(input.u8()) }
   message = try Message.of(try input.length_prefixed().utf8())
   var pictures = List<Drawing>()
-  for _ in 0..count { pictures.push(try read_drawing(edit input)) }
+  for _ in 0..picture_count { pictures.push(try read_drawing(edit input)) }
   Card { pictures: try Pictures.of(pictures), settings, message }
 }
 

@@ -64,6 +64,12 @@ test "the third version has a number of rockets, from 1 to 120" {
   }
 }
 
+test "a link of the third version still opens, and is written as it always was" {
+  code = "A1oBAQEDAkhpAQAClwKwCbAEAA"
+  card = Card { pictures: [gold_line()], settings: Settings { rocket_count: 3 }, message: "Hi" }
+  expect Card.decode(code) == card and card.encode() == code
+}
+
 test "a card that's cut short, or has more after it, is refused" (
   strokes: List<Stroke>,
   others: List<Stroke>,

@@ -1,10 +1,11 @@
 // The text fields that have a limit, and whether they have reached it.
 import browser
+import ../rules/card { max_typed_message }
 
 // The limits count as `maxlength` does, for which most emoji are two characters.
 pub table Field | limit: Int {
   words         | 40
-  message       | 100
+  message       | max_typed_message
 }
 
 // The field that was given more than it had room for, by the latest key or paste.

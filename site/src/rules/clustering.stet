@@ -1,5 +1,8 @@
 // Suggests which dots should share a rocket. This only has to make the groups look good, since
 // grouping.stet enforces the rules on whatever it suggests.
+//
+// A link holds no plan, so a change here, even in rounding or in ties, alters greetings that have
+// already been sent.
 import math { pi }
 import ./drawing { Ink }
 import ./grouping { SparkLimit, can_share_a_rocket }
@@ -19,36 +22,32 @@ data Member { index: Int, dot: Dot, point: Vector }
 
 type Cluster = List<Member>
 
-// Returns the number of a cluster for each dot. A thrifty suggestion gives up some of its looks to
-// have as few clusters as can be found.
-pub fn suggest(dots: [Dot], limit: SparkLimit, is_thrifty: Bool = false) -> List<Int> {
+// Returns the number of a cluster for each dot.
+pub fn suggest_compact(dots: [Dot], limit: SparkLimit) -> List<Int> {
   claim result.size == dots.size
   claim never panics
   claim terminates
 
-  everyone = List.filled_by(dots.size, index => {
-    Member { index, dot: dots[index], point: dots[index].spot.point() }
-  })
-
-  var numbers = List.filled(dots.size, 0), count = 0
+  var clusters = List<Cluster>()
   for ink in Ink.all {
-    members = everyone.filter(member => member.dot.ink == ink)
-    var clusters = split_until_small(members, limit)
-    for _ in 0..settling_rounds {
-      invariant fit(clusters, dots.size)
-
-      settle(edit clusters, limit)
-    }
-
-    clusters = merge_neighbors(clusters, limit)
-    if is_thrifty { clusters = fewest_clusters(clusters, members, limit) }
-    for cluster in clusters {
-      for member in cluster { numbers[member.index] = count }
-      count += 1
-    }
+    clusters.append(compact_clusters(members_of(dots, ink), limit))
   }
 
-  numbers
+  cluster_numbers(clusters, dots.size)
+}
+
+// Does the same, but gives up some of its looks to have as few clusters as can be found.
+pub fn suggest_fewest(dots: [Dot], limit: SparkLimit) -> List<Int> {
+  claim result.size == dots.size
+  claim never panics
+  claim terminates
+
+  var clusters = List<Cluster>()
+  for ink in Ink.all {
+    clusters.append(fewest_clusters(members_of(dots, ink), limit))
+  }
+
+  cluster_numbers(clusters, dots.size)
 }
 
 // Whether every member's index is a position in a list of this size.
@@ -56,6 +55,46 @@ spec fn fit(clusters: [Cluster], size: Int) -> Bool {
   every cluster in clusters {
     every member in cluster { 0 <= member.index < size }
   }
+}
+
+fn members_of(dots: [Dot], ink: Ink) -> Cluster {
+  claim fit([result], dots.size)
+
+  var members = List<Member>()
+  for index, dot in dots {
+    if dot.ink == ink { members.push(Member { index, dot, point: dot.spot.point() }) }
+  }
+
+  members
+}
+
+fn cluster_numbers(clusters: [Cluster], dot_count: Size) -> List<Int> {
+  proved require fit(clusters, dot_count)
+  claim result.size == dot_count
+
+  var numbers = List.filled(dot_count, 0)
+  for number, cluster in clusters {
+    for member in cluster { numbers[member.index] = number }
+  }
+
+  numbers
+}
+
+fn compact_clusters(members: Cluster, limit: SparkLimit) -> List<Cluster> {
+  claim every size: Int {
+    if fit([members], size) { fit(result, size) }
+  }
+
+  var clusters = split_until_small(members, limit)
+  for _ in 0..settling_rounds {
+    invariant every size: Int {
+      if fit([members], size) { fit(clusters, size) }
+    }
+
+    settle(edit clusters, limit)
+  }
+
+  merge_neighbors(clusters, limit)
 }
 
 fn split_until_small(take members: Cluster, limit: SparkLimit) -> List<Cluster> {
@@ -192,32 +231,40 @@ fn merge_neighbors(take clusters: List<Cluster>, limit: SparkLimit) -> List<Clus
   merged
 }
 
-// Tries packing the members from each side, and keeps `usual` unless that takes fewer clusters.
-// Round ones look better, so they're tried first.
-fn fewest_clusters(
-  take usual: List<Cluster>,
-  members: Cluster,
-  limit: SparkLimit,
-) -> List<Cluster> {
+// Once a sweep has started a cluster, a round one takes the members nearest to its first, and a
+// band takes those that the sweep comes to next. Round ones look better, so they're tried first.
+type Shape = round | band
+
+// Tries packing the members from each side, and keeps the compact clusters unless that takes fewer.
+fn fewest_clusters(members: Cluster, limit: SparkLimit) -> List<Cluster> {
   claim every size: Int {
-    if fit(usual, size) and fit([members], size) { fit(result, size) }
+    if fit([members], size) { fit(result, size) }
   }
 
-  var best = usual
-  for step in 0..2 * sweep_directions {
-    if best.size <= members.size.ceil_div(limit) { break }
-    angle = 2.0 * pi * F64(step) / F64(sweep_directions)
-    packed =
-      pack(members, Vector { x: angle.cos(), y: angle.sin() }, step < sweep_directions, limit)
-    if packed.size < best.size { best = packed }
+  var best = compact_clusters(members, limit)
+  for shape in Shape.all {
+    for step in 0..sweep_directions {
+      if best.size <= members.size.ceil_div(limit) { return best }
+      packed = pack(members, sweep_direction(shape, step), shape, limit)
+      if packed.size < best.size { best = packed }
+    }
   }
 
   best
 }
 
-// Sweeps across the sky, and fills one cluster at a time. Each starts from the first member that's
-// left. A round one then takes those nearest to it, and any other those that come next.
-fn pack(members: Cluster, direction: Vector, is_round: Bool, limit: SparkLimit) -> List<Cluster> {
+// A band's angles are a full circle further on. That only changes how they round, but the rounding
+// decides the order of members that are abreast, so links that have been sent depend on it.
+fn sweep_direction(shape: Shape, step: Int) -> Vector {
+  require 0 <= step < sweep_directions
+
+  steps = if shape is :band { sweep_directions + step } else { step }
+  angle = 2.0 * pi * F64(steps) / F64(sweep_directions)
+  Vector { x: angle.cos(), y: angle.sin() }
+}
+
+// Sweeps across the sky, and fills one cluster at a time. Each starts from the first member left.
+fn pack(members: Cluster, direction: Vector, shape: Shape, limit: SparkLimit) -> List<Cluster> {
   claim every size: Int {
     if fit([members], size) { fit(result, size) }
   }
@@ -231,7 +278,7 @@ fn pack(members: Cluster, direction: Vector, is_round: Bool, limit: SparkLimit) 
 
     first = left.remove(0)
     var near = left.filter(member => can_share_a_rocket(first.dot, member.dot))
-    if is_round {
+    if shape is :round {
       near.sort_by(member => member.point.distance_to(first.point).ordered_bits())
     }
 

@@ -4,9 +4,14 @@ import ./grouping { Group, deal }
 import ./sampling { sample }
 import ./sketches { drawing_of, largest_scribble, line }
 
-fn groups_of(strokes: [Stroke], limit: SparkLimit, is_thrifty: Bool = false) -> List<Group> {
+fn groups_of(strokes: [Stroke], limit: SparkLimit) -> List<Group> {
   dots = sample(drawing_of(strokes))
-  deal(dots, suggest(dots, limit, is_thrifty: is_thrifty), limit)
+  deal(dots, suggest_compact(dots, limit), limit)
+}
+
+fn fewest_groups_of(strokes: [Stroke], limit: SparkLimit) -> List<Group> {
+  dots = sample(drawing_of(strokes))
+  deal(dots, suggest_fewest(dots, limit), limit)
 }
 
 // The leftmost and rightmost x of each group, from left to right.
@@ -64,25 +69,25 @@ test "the largest drawing needs few more rockets than its sparks alone would" {
   expect groups.size * 20 < 2 * groups.sum(group => group.dots.size)
 }
 
-test "a thrifty suggestion cuts a level line into the fewest stretches that the rules allow" {
+test "the search for the fewest cuts a level line into the fewest stretches that the rules allow" {
   (dots, limit) = (each(1..=300), each(20, 50, 90))
   strokes = [line(:red, [(-1100, 200), (7 * dots - 1107, 200)])]
 
   // No more than 52 of its dots are within 360 of each other.
-  expect groups_of(strokes, limit, is_thrifty: true).size == dots.ceil_div(min(limit, 52))
+  expect fewest_groups_of(strokes, limit).size == dots.ceil_div(min(limit, 52))
 }
 
-test "a thrifty suggestion fits a wide ring in five rockets" {
+test "the search for the fewest fits a wide ring in five rockets" {
   // A fifth of the ring is 353 across, and a quarter is 424.
   spots = List.filled_by(91, i => {
     angle = 2.0 * pi * F64(i) / 90.0
     Spot.nearest(Vector { x: 300.0 * angle.cos(), y: 500.0 + 300.0 * angle.sin() })
   })
 
-  expect groups_of([Stroke { ink: :red, spots }], 90, is_thrifty: true).size == 5
+  expect fewest_groups_of([Stroke { ink: :red, spots }], 90).size == 5
 }
 
-test "a thrifty suggestion saves rockets on each example" {
+test "the search for the fewest saves rockets on each example" {
   // A long search by another method found no fewer.
   (example, limit, usual, fewest) = each(
     (Example.birthday, 90, 17, 16),
@@ -93,5 +98,5 @@ test "a thrifty suggestion saves rockets on each example" {
   )
 
   expect groups_of(example.drawing().strokes, limit).size == usual
-  expect groups_of(example.drawing().strokes, limit, is_thrifty: true).size == fewest
+  expect fewest_groups_of(example.drawing().strokes, limit).size == fewest
 }

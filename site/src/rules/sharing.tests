@@ -1,5 +1,5 @@
 import ../art/examples { Example }
-import ./clustering { suggest }
+import ./clustering { suggest_compact }
 import ./drawing { Drawing, Stroke }
 import ./grouping { SparkLimit, deal }
 import ./sampling { sample }
@@ -7,7 +7,7 @@ import ./sketches { drawing_of, gold_line, line }
 
 fn shared(drawing: Drawing, rocket_count: RocketCount, limit: SparkLimit = 90) -> List<Group> {
   dots = sample(drawing)
-  share_out(deal(dots, suggest(dots, limit), limit), rocket_count)
+  share_out(deal(dots, suggest_compact(dots, limit), limit), rocket_count)
 }
 
 fn sizes(groups: [Group]) -> List<Int> { groups.map(group => Int(group.dots.size)).sorted() }

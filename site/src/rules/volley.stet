@@ -66,14 +66,14 @@ fn groups_for(dots: [Dot], settings: Settings) -> List<Group> {
   groups = if usual.size <= rocket_count {
     usual
   } else {
-    deal(dots, clustering.suggest(dots, limit, is_thrifty: true), limit)
+    deal(dots, clustering.suggest_fewest(dots, limit), limit)
   }
 
   share_out(groups, rocket_count)
 }
 
 fn usual_groups(dots: [Dot], limit: SparkLimit) -> List<Group> {
-  deal(dots, clustering.suggest(dots, limit), limit)
+  deal(dots, clustering.suggest_compact(dots, limit), limit)
 }
 
 // A picture only falls short of the number if it runs out of dots, and only goes over it if the

@@ -116,6 +116,12 @@ test "with no number of rockets, the examples are planned as they were before th
 fn sizes(volley: Volley) -> List<Int> { volley.rockets.map(rocket => Int(rocket.sparks.size)) }
 fn bursts(volley: Volley) -> List<F64> { volley.rockets.map(rocket => rocket.cue.burst) }
 
+test "a frame is packed as it always was, though a sweep meets a whole side of it at once" {
+  corners = [(-315, 200), (315, 200), (315, 690), (-315, 690), (-315, 200)]
+  volley = Volley(drawing_of([line(:gold, corners)]), Settings { rocket_count: 1 })
+  expect sizes(volley) == [67, 72, 71, 52, 58] and digest(volley) == 468595771
+}
+
 fn is_unbroken(rocket: Rocket) -> Bool {
   xs = rocket.targets().map(dot => Int(dot.spot.x)).sorted()
   xs == List.filled_by(xs.size, i => xs[0] + 7 * i)

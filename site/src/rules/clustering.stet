@@ -6,7 +6,7 @@
 import math { pi }
 import ./drawing { Ink }
 import ./grouping { SparkLimit, can_share_a_rocket }
-import ./sampling { Dot }
+import ./sampling { Dot, middle_of }
 import ./vector { Vector }
 
 const cut_directions = 6
@@ -160,7 +160,8 @@ fn cut_across(cluster: [Member], angle: F64, limit: SparkLimit) -> Cut {
 
   direction = Vector { x: angle.cos(), y: angle.sin() }
   members = cluster.sorted_by(member => member.point.dot(direction).ordered_bits())
-  total = sum_of(members)
+  var total = Vector {}
+  for member in members { total += member.point }
   var before = Vector {}, best_at = 1, best_cost = F64.infinity()
   for at in 1..members.size {
     before += members[at - 1].point
@@ -177,19 +178,13 @@ fn side_cost(sum: Vector, count: Int, limit: SparkLimit) -> F64 {
   rocket_price * F64(count.ceil_div(limit)) - sum.dot(sum) / F64(count)
 }
 
-fn sum_of(members: [Member]) -> Vector {
-  var sum = Vector {}
-  for member in members { sum += member.point }
-  sum
-}
-
 // Straight cuts leave some dots nearer to another cluster's middle, so move those that can go.
 fn settle(edit clusters: List<Cluster>, limit: SparkLimit) {
   claim every size: Int {
     if fit(old clusters, size) { fit(clusters, size) }
   }
 
-  middles = clusters.map(cluster => sum_of(cluster) / F64(cluster.size))
+  middles = clusters.map(cluster => middle_of(cluster.map(member => member.dot)))
   for home in 0..clusters.size {
     for i in reverse 0..clusters[home].size {
       member = clusters[home][i]

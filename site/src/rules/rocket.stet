@@ -5,7 +5,7 @@ import ./exponential { exponential }
 import ./flight { Drag, Flight, aim, coincide }
 import ./grouping { Group }
 import ./noise { noise }
-import ./sampling { Dot }
+import ./sampling { Dot, middle_of }
 import ./vector { Vector }
 
 const barge_spacing = 150
@@ -78,12 +78,7 @@ pub fn Rocket.targets(self) -> List<Dot> { @sparks.map(spark => spark.target) }
 fn bursting_point(dots: [Dot]) -> Spot {
   claim result.x.abs() <= core_half_width or any dot in dots { result.x.abs() <= dot.spot.x.abs() }
 
-  count = F64(dots.size)
-  middle = Vector {
-    x: dots.sum(dot => F64(dot.spot.x)) / count,
-    y: dots.sum(dot => F64(dot.spot.y)) / count,
-  }
-
+  middle = middle_of(dots)
   offsets = dots.map(dot => dot.spot.point() - middle)
   angle = offsets.sum(it => 2.0 * it.x * it.y).atan2(offsets.sum(it => it.x * it.x - it.y * it.y))
   lengthwise = Vector { x: (angle / 2.0).cos(), y: (angle / 2.0).sin() }

@@ -5,6 +5,7 @@ import ./coverage {
 }
 import ./drawing { Drawing, Ink, Spot, Stroke, max_spots }
 import ./segment { Segment, point_of, runs_from_end_to_end, unit }
+import ./vector { Vector }
 
 // Dots are this far apart, unless the lines are so long that there would be too many.
 const finest_spacing = 7 * unit
@@ -15,6 +16,12 @@ const corner_cosine = 77
 
 // One sampled point.
 pub data Dot { spot: Spot, ink: Ink }
+
+pub fn middle_of(dots: [Dot]) -> Vector {
+  var sum = Vector {}
+  for dot in dots { sum += dot.spot.point() }
+  sum / F64(dots.size)
+}
 
 // Where two lines put a dot on the same spot, the later line's color is kept.
 pub fn sample(drawing: Drawing) -> List<Dot> {

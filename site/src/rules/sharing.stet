@@ -1,7 +1,7 @@
 // Shares a picture's dots among a chosen number of rockets, by halving its groups and then evening
 // them out.
 import ./grouping { Group, counts_add_up, highest_limit, max_span }
-import ./sampling { Dot }
+import ./sampling { Dot, middle_of }
 import ./vector { Vector }
 
 pub const most_rockets = 120
@@ -98,9 +98,7 @@ fn largest(groups: [Group]) -> Int? {
 data Outline { middle: Vector, tip: Vector, radius: F64 }
 
 fn outline_of(group: Group) -> Outline {
-  var sum = Vector {}
-  for dot in group.dots { sum += dot.spot.point() }
-  middle = sum / F64(group.dots.size)
+  middle = middle_of(group.dots)
   var outline = Outline { middle, tip: middle, radius: 0.0 }
   for dot in group.dots {
     radius = dot.spot.point().distance_to(middle)

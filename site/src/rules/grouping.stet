@@ -13,13 +13,10 @@ pub type SparkLimit = Int where lowest_limit <= it <= highest_limit
 pub const max_span = 360
 
 pub fn can_share_a_rocket(a: Dot, b: Dot) -> Bool {
-  // A rocket is never asked to mix colors, or to reach across the sky.
+  // A rocket is never asked to mix colors.
   claim if result { a.ink == b.ink }
-  claim if result {
-    (a.spot.x - b.spot.x).abs() <= 360 and (a.spot.y - b.spot.y).abs() <= 360
-  }
 
-  // The reach is the same in every direction, and any two dots of one color within it may share.
+  // Its reach is the same in every direction, and any two dots of one color within it may share.
   spec width = a.spot.x - b.spot.x
   spec height = a.spot.y - b.spot.y
   claim if a.ink == b.ink { result == (width * width + height * height <= 360 * 360) }

@@ -25,12 +25,7 @@ pub fn middle_of(dots: [Dot]) -> Vector {
 
 // Where two lines put a dot on the same spot, the later line's color is kept.
 pub fn sample(drawing: Drawing) -> List<Dot> {
-  // No line is left out, however short it is.
-  claim every stroke in drawing.strokes {
-    any dot in result { dot.spot == stroke.spots[0] }
-  }
-
-  // Its far end gets a dot too, and so does each of its corners.
+  // No line is left out, however short it is. Both its ends get a dot, and so does each corner.
   claim every stroke in drawing.strokes { marks_landmarks(result, stroke.spots) }
 
   // Every dot lies on a line of its own color, and no part of a line is far from a dot.

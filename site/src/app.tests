@@ -1,7 +1,28 @@
-import test_tabs { BoundingBox, css, open_tab, wait }
-import ./page { is_inside, open_page }
+import test_tabs { BoundingBox, css, open_tab, role, wait }
+import ./page { ask_for_rockets, clock, is_inside, link_address, link_code, open_page, totals }
 
 with test_tabs
+
+test "the example in README.md runs as shown" {
+  set_time_limit(120s)
+  tab = open_page()
+  expect totals(tab) == ["17 rockets", "1,072 sparks"]
+  for step in ["Add", "Words"] { tab.click(step) }
+  tab.type("Words to write", "Sam")
+  tab.click("Place")
+  expect totals(tab) == ["2 rockets", "120 sparks"]
+  ask_for_rockets(tab, "40")
+  tab.click("Close")
+  expect totals(tab) == ["40 rockets", "120 sparks"]
+  tab.click("Launch")
+  expect tab.texts(role(:timer)) == ["5"]
+  for step in ["Keep drawing", "Send"] { tab.click(step) }
+  tab.type(css("#message"), "Love, Al")
+  tab.click("Copy link")
+  friend = open_page(link_address(link_code(tab)))
+  for step in ["Light the fuse", "Go to zero 2"] { friend.click(step) }
+  expect clock(friend) == "+6.00 s" and friend.texts(css(".message")) == ["Love, Al"]
+}
 
 test "the sky fills the window, and follows it" {
   tab = open_tab("/")
